@@ -1,0 +1,48 @@
+// Record types as a program declares them, laid out the way that a C compiler would.
+
+// The machine has 48-bit addresses, so nothing in it can be larger than this.
+pub const memory_size = 1 << 48
+
+pub type ByteCount = Int where 1 <= it <= memory_size
+pub type Alignment = Int where it == 1 or it == 2 or it == 4 or it == 8
+
+// The room that a value needs.
+pub data Shape { size: ByteCount, alignment: Alignment }
+
+pub data Field { name: Text, shape: Shape, offset: Size, is_fixed: Bool }
+
+pub fn Field.end(self) -> Int { @offset + @shape.size }
+
+pub type Record {
+  pub readonly name: Text,
+  pub readonly fields: List<Field> = [],
+  pub readonly size: Size = 0,  // This includes the padding at the end.
+  pub readonly alignment: Alignment = 1,
+}
+  claim @size % @alignment == 0
+  claim every field in @fields {
+    field.offset % field.shape.alignment == 0
+      and field.end() <= @size
+      and field.shape.alignment <= @alignment
+  }
+  claim every i in 0..@fields.size {
+    every j in 0..i { @fields[j].end() <= @fields[i].offset }
+  }
+
+// A record or an array doesn't fit in the machine's memory.
+pub data TooLarge {}
+
+pub fn Record.new(name: Str) -> Record { Record { name } }
+
+// Adds a field after the others, at the first offset that's aligned for it.
+pub fn Record.add_field(edit self, name: Str, shape: Shape, is_fixed: Bool = false) {
+  end = if @fields.last() is some(last) { last.end() } else { 0 }
+  offset = end.round_up(shape.alignment)
+  alignment: Alignment = max(@alignment, shape.alignment)
+  size = (offset + shape.size).round_up(alignment)
+  if size > memory_size { fail TooLarge {} }
+
+  @fields.push(Field { name, shape, offset, is_fixed })
+  @alignment = alignment
+  @size = size
+}

@@ -1,0 +1,14 @@
+import ./samples { scalars }
+
+test "fields are padded as in C" {
+  record = scalars([1, 8, 2, 4, 1])
+  expect record.fields.map(field => field.offset) == [0, 8, 16, 20, 24]
+  expect record.size == 32 and record.alignment == 8
+  expect scalars([1, 1, 1]).size == 3
+}
+
+test "a record can't outgrow the machine" {
+  var record = Record("Huge")
+  record.add_field("all", Shape { size: memory_size, alignment: 1 })
+  expect record.add_field("more", Shape { size: 1, alignment: 1 }) fails TooLarge {}
+}

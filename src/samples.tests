@@ -1,0 +1,34 @@
+// Small records and memories for the other tests to generate.
+import ./memory { Memory }
+import ./records { Alignment, Record, Shape }
+
+pub type Length = Int where 1 <= it <= 5
+pub data FieldSample { alignment: Alignment, length: Length = 1, is_fixed: Bool = false }
+pub type RecordSample = List<FieldSample> where 1 <= it.size <= 12
+
+// The fields are named f0, f1 and so on.
+pub fn record_of(sample: [FieldSample]) -> Record {
+  var record = Record("R")
+  for i, field in sample {
+    shape = Shape { size: field.alignment * field.length, alignment: field.alignment }
+    record.add_field("f{i}", shape, field.is_fixed)
+  }
+
+  record
+}
+
+// A record with a scalar of each of these sizes.
+pub fn scalars(sizes: [Int], fixed: [Int] = []) -> Record {
+  record_of(List.filled_by(sizes.size, i => FieldSample {
+    alignment: sizes[i],
+    is_fixed: fixed.has(i),
+  }))
+}
+
+// A memory with one type of record, and an array of it for each count.
+pub fn memory_of(record: Record, counts: [Int]) -> Memory {
+  var made = Memory()
+  made.add_record(record)
+  for i, count in counts { made.add_array("a{i}", 0, count) }
+  made
+}
