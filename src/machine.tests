@@ -1,0 +1,73 @@
+import ./samples { memory_of, scalars }
+
+// Returns the index of each record that's used, in an array of 20,000 words at address 4096.
+fn indexes_used(operations: [Operation], seed: Int = 1) -> List<Int> {
+  code = List.filled_by(operations.size, i => Instruction { operation: operations[i], line: i + 1 })
+  program = Program { memory: memory_of(scalars([8]), [20_000]), code, register_count: 1 }
+  var indexes = List<Int>()
+  program.trace(seed, batch => indexes.append(batch.map(use => Int(use.index))))
+  indexes
+}
+
+fn number(constant: Int) -> Sum { Sum { constant } }
+
+// Accesses the record that register 0 selects.
+fn load() -> Operation {
+  :access(Sum { constant: 4096, terms: [Term { register: 0, scale: 8 }] }, 8)
+}
+
+test "a loop's accesses all arrive, wherever the batches end" {
+  count = each(0, 1, batch_size - 1, batch_size, batch_size + 1, 20_000)
+  expected = List.filled_by(count, i => Int(i))
+  expect indexes_used([:begin_loop(0, number(count), 3), load(), :end_loop(0, 1)]) == expected
+  if count > 0 {
+    expect indexes_used([:access(number(4096), 8 * count)]) == expected
+  }
+}
+
+test "setting a loop's register doesn't change how often it runs" {
+  expect indexes_used([:begin_loop(0, number(3), 4), load(), :set(0, number(0)), :end_loop(0, 1)])
+    == [0, 1, 2]
+}
+
+test "a seed always gives the same trace" {
+  code: List<Operation> = [
+    :begin_loop(0, number(50), 4),
+    :draw(0, number(20_000)),
+    load(),
+    :end_loop(0, 1),
+  ]
+  expect indexes_used(code, seed: 7) == indexes_used(code, seed: 7)
+  expect indexes_used(code, seed: 7) != indexes_used(code, seed: 8)
+}
+
+fn times_taken(times: Int, out_of: Int) -> Int {
+  indexes_used([
+    :begin_loop(0, number(1000), 4),
+    :chance(times, out_of, 3),
+    load(),
+    :end_loop(0, 1),
+  ]).size
+}
+
+expect times_taken(0, 4) == 0 and times_taken(4, 4) == 1000
+expect 200 < times_taken(1, 4) < 300
+
+test "a fault names its line" {
+  expect indexes_used([:set(0, number(20_000)), load()]) fails Fault {
+    line: 2,
+    reason: :unmapped(164_096),
+  }
+
+  expect indexes_used([:set(0, number(1 << 61)), load()]) fails Fault { line: 2, reason: :overflow }
+  expect indexes_used([:set(0, number((1 << 60) - 1)), load()]) fails Fault {
+    line: 2,
+    reason: :overflow,
+  }
+
+  expect indexes_used([:draw(0, number(0))]) fails Fault { line: 1, reason: :empty_range(0) }
+  expect indexes_used([:begin_loop(0, number(-1), 2), :end_loop(0, 1)]) fails Fault {
+    line: 1,
+    reason: :negative_count(-1),
+  }
+}
