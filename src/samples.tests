@@ -1,5 +1,6 @@
-// Small records and memories for the other tests to generate.
-import ./memory { Memory }
+// Small records, memories and profiles for the other tests.
+import ./affinity { Profile, Profiler }
+import ./memory { Memory, Use }
 import ./records { Alignment, Record, Shape }
 
 pub type Length = Int where 1 <= it <= 5
@@ -31,4 +32,20 @@ pub fn memory_of(record: Record, counts: [Int]) -> Memory {
   made.add_record(record)
   for i, count in counts { made.add_array("a{i}", 0, count) }
   made
+}
+
+// Some records that each have these fields used, in this order.
+pub data Visits { records: Int, fields: List<Int> }
+
+pub fn profile_of(record: Record, all_visits: [Visits]) -> Profile {
+  var profiler = Profiler(memory_of(record, [all_visits.sum(visits => visits.records)]), 8)
+  var index = 0
+  for visits in all_visits {
+    for _ in 0..visits.records {
+      profiler.observe(visits.fields.map(field => Use { array: 0, index, field, skip: 0, size: 1 }))
+      index += 1
+    }
+  }
+
+  profiler.profiles[0]
 }
