@@ -1,0 +1,193 @@
+// Layouts of a record. The rules for a proposal are claims on `Layout`, which only this module can
+// make, so the code that chooses where fields go can't break them.
+import ./records { Alignment, Field, Record, Shape }
+
+const pointer_shape = Shape { size: 8, alignment: 8 }
+
+// A split record's rarely used fields are in a cold record, which the main one points to.
+pub type Part = main | cold
+
+pub data Slot { part: Part, offset: Size, shape: Shape }
+
+pub fn Slot.end(self) -> Int { @offset + @shape.size }
+
+spec fn is_aligned(slot: Slot) -> Bool { slot.offset % slot.shape.alignment == 0 }
+
+spec fn are_apart(a: Slot, b: Slot) -> Bool {
+  a.part != b.part or a.offset + a.shape.size <= b.offset or b.offset + b.shape.size <= a.offset
+}
+
+// Whether the slot is inside a record of this size, and stays aligned in an array of them.
+spec fn fits(slot: Slot, size: Int) -> Bool {
+  slot.offset + slot.shape.size <= size and size % slot.shape.alignment == 0
+}
+
+spec fn can_hold(slot: Slot, field: Field) -> Bool {
+  slot.shape == field.shape
+    and if field.is_fixed { slot.part == :main and slot.offset == field.offset }
+}
+
+pub type Layout {
+  pub readonly fields: List<Field>,  // as they were declared
+  pub readonly slots: List<Slot>,    // where each of them is now
+  pub readonly pointer: Slot?,
+  pub readonly main_size: Size,
+  pub readonly cold_size: Size,
+}
+  // Every field has one slot, and a fixed field's is where it was declared.
+  claim @slots.size == @fields.size
+  claim every i, slot in @slots { can_hold(slot, @fields[i]) }
+
+  // The slots are aligned, inside their records, and don't overlap.
+  claim every slot in @slots {
+    is_aligned(slot) and fits(slot, if slot.part == :main { @main_size } else { @cold_size })
+  }
+  claim every i, a in @slots {
+    every j, b in @slots { i == j or are_apart(a, b) }
+  }
+
+  // Exactly the split layouts have a pointer, and it has eight bytes to itself in the main record.
+  claim (@pointer is none) == every slot in @slots { slot.part == :main }
+  claim if @pointer is some(pointer) {
+    pointer.part == :main
+      and pointer.shape == Shape { size: 8, alignment: 8 }
+      and is_aligned(pointer)
+      and fits(pointer, @main_size)
+      and every slot in @slots { are_apart(slot, pointer) }
+  }
+
+pub fn declared(record: Record) -> Layout {
+  claim result.fields == record.fields and not result.is_split()
+
+  slots = record.fields.map(field => declared_slot(field))
+  Layout { fields: record.fields, slots, pointer: none, main_size: record.size, cold_size: 0 }
+}
+
+fn declared_slot(field: Field) -> Slot {
+  Slot { part: :main, offset: field.offset, shape: field.shape }
+}
+
+pub fn Layout.is_split(self) -> Bool { @pointer is not none }
+
+// Adds padding to the end of the main record.
+pub fn Layout.pad_to(edit self, size: Size) {
+  require size >= @main_size and size % 8 == 0
+
+  @main_size = size
+}
+
+// A layout in which some fields have no slot yet.
+pub type Draft {
+  pub readonly fields: [Field],
+  pub readonly slots: List<Slot?>,
+  taken: List<Slot>,  // the same slots, in order of offset
+}
+  claim @slots.size == @fields.size
+  claim is_in_order(@taken)
+  claim every i, placed in @slots {
+    if placed is some(slot) {
+      can_hold(slot, @fields[i]) and is_aligned(slot) and @taken.has(slot)
+    } else {
+      not @fields[i].is_fixed
+    }
+  }
+  claim every i, one in @slots {
+    every j, other in @slots {
+      if i != j and one is some(a) and other is some(b) { are_apart(a, b) }
+    }
+  }
+
+spec fn is_in_order(slots: [Slot]) -> Bool {
+  every i in 0..slots.size {
+    every j in 0..i { slots[j].offset <= slots[i].offset }
+  }
+}
+
+// Starts with just the fixed fields.
+pub fn Draft.new(record: Record) -> Draft {
+  claim result.fields == record.fields
+
+  slots = record.fields.map(field => if field.is_fixed { some(declared_slot(field)) } else { none })
+  Draft {
+    fields: record.fields,
+    slots,
+    taken: slots.filter_map(slot => slot).sorted_by(slot => slot.offset),
+  }
+}
+
+// Puts a field in the first gap at or after `from` that can hold it, unless it has a slot already.
+pub fn Draft.place(edit self, field: Size, part: Part, from: Size) -> Slot {
+  claim @fields == old @fields and @slots[field] == result
+  claim every i, slot in old @slots { i == field or @slots[i] == slot }
+
+  if @slots[field] is some(placed) { return placed }
+
+  slot = first_fit(@taken, @fields[field].shape, part, from)
+  @taken.insert(@taken.partition_point(each => each.offset <= slot.offset), slot)
+  @slots[field] = slot
+  slot
+}
+
+fn first_fit(taken: [Slot], shape: Shape, part: Part, from: Size) -> Slot {
+  proved require is_in_order(taken)
+  claim result.shape == shape and result.part == part and is_aligned(result)
+  claim every slot in taken { are_apart(slot, result) }
+
+  var offset = from.round_up(shape.alignment)
+  for slot in taken {
+    if offset + shape.size <= slot.offset { break }
+    if slot.part == part and offset < slot.end() { offset = slot.end().round_up(shape.alignment) }
+  }
+
+  Slot { part, offset, shape }
+}
+
+// The size that a part needs for the fields that have been placed so far.
+pub fn Draft.size(self, part: Part) -> Size { size_needed(@taken, part) }
+
+fn size_needed(slots: [Slot], part: Part) -> Size {
+  claim every slot in slots { slot.part != part or fits(slot, result) }
+
+  var end = 0, alignment: Alignment = 1
+  for at, slot in slots {
+    invariant every done in slots[..at] {
+      done.part != part
+        or (done.offset + done.shape.size <= end and done.shape.alignment <= alignment)
+    }
+
+    if slot.part != part { continue }
+    end = max(end, slot.end())
+    alignment = max(alignment, slot.shape.alignment)
+  }
+
+  end.round_up(alignment)
+}
+
+// Puts the fields that are left in `rest`, the most aligned first so that they need less padding,
+// and adds the pointer if any field is cold.
+pub fn Draft.finish(take self, rest: Part) -> Layout {
+  claim result.fields == old @fields
+
+  order = List.filled_by(@fields.size, i => i).sorted_by(i => -@fields[i].shape.alignment)
+  for at, field in order {
+    invariant @fields == old @fields and every done in order[..at] { @slots[done] is not none }
+
+    _ = @place(field, rest, 0)
+  }
+
+  slots = @slots.map(slot => slot else never)
+  var pointer: Slot? = none, occupied = copy slots
+  if slots.any(slot => slot.part == :cold) {
+    slot = first_fit(@taken, pointer_shape, :main, 0)
+    pointer = slot
+    occupied.push(slot)
+  }
+
+  Layout {
+    fields: @fields,
+    slots,
+    pointer,
+    main_size: size_needed(occupied, :main),
+    cold_size: size_needed(occupied, :cold),
+  }
+}
