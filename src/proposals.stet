@@ -1,0 +1,104 @@
+// Chooses the layouts that are worth measuring. These are only guesses: the replay decides.
+import ./cache { LineSize }
+import ./clusters { Cluster }
+import ./layout { Draft, Layout, Part }
+import ./records { Record }
+
+// `packed` keeps a record small. `line_aligned` spends padding to keep clusters within lines.
+pub type Style = packed | line_aligned
+pub type Strategy = declared | reordered(Style)
+pub data Proposal { strategy: Strategy, layout: Layout }
+
+// Returns the declared layout, and then each different one, from the least change to the most.
+pub fn propose(record: Record, found: [Cluster], line_size: LineSize) -> List<Proposal> {
+  claim result.size > 0 and result[0].layout == layout.declared(record)
+  claim every proposal in result { proposal.layout.fields == record.fields }
+
+  var proposals: List<Proposal> = [
+    Proposal { strategy: :declared, layout: layout.declared(record) },
+  ]
+  if found.is_empty() { return proposals }
+
+  for style in Style.all {
+    arranged = Planner { style, line_size }.arrange(record, found)
+    if not proposals.any(earlier => earlier.layout == arranged) {
+      proposals.push(Proposal { strategy: :reordered(style), layout: arranged })
+    }
+  }
+
+  proposals
+}
+
+data Planner { style: Style, line_size: LineSize }
+
+fn Planner.arrange(self, record: Record, in_order: [Cluster]) -> Layout {
+  claim result.fields == record.fields
+
+  var draft = Draft(record)
+  for cluster in in_order { @place_cluster(edit draft, cluster, :main) }
+
+  var arranged = draft.finish(:main)
+  if @style is :line_aligned and arranged.main_size > 8 {
+    arranged.pad_to(@aligned_size(arranged.main_size))
+  }
+
+  arranged
+}
+
+// The next size at which a record is a whole number of lines, or a line a whole number of records.
+fn Planner.aligned_size(self, size: Size) -> Size {
+  var step = 8
+  while step < min(size, @line_size) { step *= 2 }
+  size.round_up(step)
+}
+
+// Tries the cluster at each promising offset, and keeps the best.
+fn Planner.place_cluster(self, edit draft: Draft, cluster: Cluster, part: Part) {
+  claim draft.fields == old draft.fields
+
+  fields = cluster.fields.sorted_by(field => -draft.fields[field].shape.alignment)
+  best = @starts(draft, fields, part).min_by(start => @score(copy draft, fields, part, start))
+    else panic("0 is always a start")
+  for field in fields { _ = draft.place(field, part, best) }
+}
+
+// A cluster may fill the first gaps, follow all that's placed, or sit beside its own fixed field.
+fn Planner.starts(self, draft: Draft, fields: [Size], part: Part) -> List<Size> {
+  var starts: List<Size> = [0]
+  starts.push_unique(draft.size(part))
+  if @style is :line_aligned { starts.push_unique(draft.size(part).round_up(@line_size)) }
+
+  members = fields.map(field => draft.fields[field])
+  if members.first_where(field => field.is_fixed) is some(anchor) {
+    movable_size = members.sum(field => if field.is_fixed { 0 } else { field.shape.size })
+    starts.push_unique(anchor.offset)
+    starts.push_unique(anchor.offset - anchor.offset % @line_size)
+    if anchor.offset >= movable_size {
+      before = anchor.offset - movable_size
+      starts.push_unique(before - before % members[0].shape.alignment)
+    }
+  }
+
+  starts
+}
+
+// Lower is better: the lines that the cluster would span, then the record's size, then the bytes
+// that the cluster would span.
+fn Planner.score(
+  self,
+  take trial: Draft,
+  fields: [Size],
+  part: Part,
+  start: Size,
+) -> (Int, Int, Int) {
+  var low = Int.max_value(), high = 0
+  for field in fields {
+    slot = trial.place(field, part, start)
+    low = min(low, slot.offset)
+    high = max(high, slot.end())
+  }
+
+  // A packed record can begin anywhere in a line, so only the cluster's length matters there.
+  into_line = if @style is :line_aligned { low % @line_size } else { 0 }
+  ((into_line + high - low).ceil_div(@line_size), trial.size(part), high - low)
+}
