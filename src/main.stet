@@ -2,32 +2,30 @@
 import cli
 import io
 import system
-import ./affinity { Profiler, Window }
+import ./advice
+import ./affinity { Window }
+import ./cache { Capacity, LineSize }
 import ./machine
 import ./parser
+import ./replay { Geometry }
 import ./report
 
 // Runs a simulated program, learns which record fields it uses together, and proposes layouts that
 // touch fewer cache lines.
 data Options {
-  file: cli.FileOrDash?,  // the program to run, or else standard input
-  window: Window = 8,     // how many uses apart two fields can be and count as used together
-  seed: Int = 1,          // the seed for the program's random choices
+  file: cli.FileOrDash?,        // the program to run, or else standard input
+  window: Window = 8,           // how many uses apart two fields can be and count as used together
+  line_size: LineSize = 64,     // the bytes in a memory line
+  cache_lines: Capacity = 512,  // the lines that the cache holds
+  seed: Int = 1,                // the seed for the program's random choices
 }
 
 Options is cli.Cli { file as "FILE" }
 
 fn analyze(source: [u8], options: Options) -> Text {
-  program = parser.parse(source)
-  var profiler = Profiler(program.memory, options.window)
-  program.trace(options.seed, batch => profiler.observe(batch))
-
-  var reports = List<Text>()
-  for i, record in program.memory.records {
-    reports.push(report.usage(record, profiler.profiles[i]))
-  }
-
-  reports.join("\n")
+  Options { window, line_size, cache_lines, seed, .. } = options
+  settings = advice.Settings { window, geometry: Geometry { line_size, cache_lines }, seed }
+  report.render(advice.advise(parser.parse(source), settings))
 }
 
 fn report_error(exit_code: u8, message: Str) -> u8 {

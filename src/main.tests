@@ -38,6 +38,22 @@ test "a whole report, worked out by hand" with scenarios {
     Used together
       a  b  16
 
+    Clusters
+      a b
+
+    Proposal: packed
+      part  offset  size  field
+      main       0     4  a (fixed)
+      main       4     4  b
+      main       8   120  unused
+
+    Lines touched by the whole trace
+      layout    size  lines
+      declared   128     32
+      packed     128     16
+
+    Recommended: packed, which saves 16 of 32 lines (50.0%)
+
     """
   with_tool(() => {
     expect run_command("", input: pair_scan) == CommandResult { stdout: expected }
@@ -45,14 +61,23 @@ test "a whole report, worked out by hand" with scenarios {
   })
 }
 
-test "the window and the seed can be chosen" with scenarios {
+test "each option changes the report" with scenarios {
   with_tool(() => {
     usual = run_command("particles.sim")
     expect usual.exit_code == 0 and run_command("particles.sim --seed 1 --window 8") == usual
-    for option in ["--seed 2", "--window 1"] {
+    for option in ["--seed 2", "--window 1", "--line-size 128", "--cache-lines 1"] {
       changed = run_command("particles.sim {option}")
       expect changed.exit_code == 0 and changed != usual
     }
+  })
+}
+
+test "a program that uses nothing gets no proposals" with scenarios {
+  with_tool(() => {
+    expect run_command("", input: "")
+      == CommandResult { stdout: "The program declares no records.\n" }
+    expect run_command("", input: "record R\nu8 a\nend")
+      == CommandResult { stdout: "record R: 1 byte, never used\n" }
   })
 }
 
@@ -71,6 +96,8 @@ test "a wrong option or a missing file exits with 2" with scenarios {
   with_tool(() => {
     expect run_command("x")
       == CommandResult { exit_code: 2, stderr: "affinity: \"x\": no such file or folder\n" }
-    expect run_command("particles.sim --window 0").exit_code == 2
+    for option in ["--window 0", "--line-size 48", "--line-size 8192", "--cache-lines 0"] {
+      expect run_command("particles.sim {option}").exit_code == 2
+    }
   })
 }

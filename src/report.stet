@@ -1,14 +1,32 @@
 // The text that the command prints.
 import unicode { Align }
+import ./advice { Advice, Comparison }
 import ./affinity { Profile }
+import ./clusters { Cluster }
+import ./layout { Layout }
+import ./proposals { Proposal, Strategy }
 import ./records { Field, Record }
 
 const pairs_shown = 10
 
-pub fn usage(record: Record, profile: Profile) -> Text {
-  "record {record.name}: {bytes(record.size)}\n"
-    + fields_section(record, profile)
-    + pairs_section(record, profile)
+pub fn render(all_advice: [Advice]) -> Text {
+  if all_advice.is_empty() { return "The program declares no records.\n" }
+  all_advice.map(each => record_report(each)).join("\n")
+}
+
+fn record_report(about: Advice) -> Text {
+  Advice { record, profile, .. } = about
+  var report = "record {record.name}: {bytes(record.size)}"
+  comparison = about.comparison else return "{report}, never used\n"
+
+  report.add("\n")
+  report.add(fields_section(record, profile))
+  report.add(pairs_section(record, profile))
+  report.add(clusters_section(record, about.clusters))
+  for proposal in comparison.proposals[1..] { report.add(layout_section(proposal)) }
+  report.add(costs_section(comparison))
+  report.add("\nRecommended: {verdict(comparison)}\n")
+  report
 }
 
 fn fields_section(record: Record, profile: Profile) -> Text {
@@ -39,6 +57,61 @@ fn pairs_section(record: Record, profile: Profile) -> Text {
   }
 
   section(title, rows, [:left, :left, :right])
+}
+
+fn clusters_section(record: Record, found: [Cluster]) -> Text {
+  var rows = List<List<Text>>()
+  for cluster in found {
+    rows.push([cluster.fields.map(field => record.fields[field].name).join(" ")])
+  }
+
+  section("Clusters", rows, [])
+}
+
+fn layout_section(proposal: Proposal) -> Text {
+  Layout { fields, slots, pointer, .. } = proposal.layout
+  var entries = List.filled_by(slots.size, i => (slots[i], label(fields[i])))
+  if pointer is some(slot) { entries.push((slot, "(pointer to cold)")) }
+  entries.sort_by(((slot, _)) => (slot.part is :cold, slot.offset))
+
+  var rows: List<List<Text>> = [["part", "offset", "size", "field"]]
+  for (slot, name) in entries {
+    rows.push([slot.part.name, "{slot.offset}", "{slot.shape.size}", name])
+  }
+
+  section("Proposal: {strategy_name(proposal.strategy)}", rows, [:left, :right, :right])
+}
+
+fn costs_section(comparison: Comparison) -> Text {
+  var rows: List<List<Text>> = [["layout", "size", "lines"]]
+  for i, proposal in comparison.proposals {
+    cost = comparison.costs[i]
+    rows.push([
+      strategy_name(proposal.strategy),
+      "{proposal.layout.main_size}",
+      cost.lines.with_commas(),
+    ])
+  }
+
+  section("Lines touched by the whole trace", rows, [:left, :right, :right])
+}
+
+fn verdict(comparison: Comparison) -> Text {
+  if comparison.recommended == 0 { return "keep the declared layout" }
+
+  before = comparison.costs[0].lines
+  saved = before - comparison.costs[comparison.recommended].lines
+  percent = (100.0 * F64(saved) / F64(before)).to_fixed(1)
+  name = strategy_name(comparison.proposals[comparison.recommended].strategy)
+  "{name}, which saves {saved.with_commas()} of {before.with_commas()} lines ({percent}%)"
+}
+
+fn strategy_name(strategy: Strategy) -> Text {
+  match strategy {
+    :declared => "declared"
+    :reordered(:packed) => "packed"
+    :reordered(:line_aligned) => "line-aligned"
+  }
 }
 
 fn label(field: Field) -> Text {
