@@ -9,11 +9,11 @@ fn Comparison.winner(self) -> proposals.Strategy { @proposals[@recommended].stra
 fn Comparison.lines(self) -> List<Int> { @costs.map(cost => cost.lines) }
 
 // A record with a word at each end, and a scan that reads both words of 100 of them.
-fn scan_of(name: Str, gap: Int) -> Text {
+fn scan_of(name: Str) -> Text {
   """
     record {name}
       u64 first
-      u8[{gap}] gap
+      u8[112] gap
       u64 last
     end
     array all_{name} {name} 100
@@ -25,9 +25,9 @@ fn scan_of(name: Str, gap: Int) -> Text {
     """
 }
 
-test "a reordering that halves the lines is recommended" {
-  compared = comparisons(scan_of("R", 112))[0]
-  expect compared.lines() == [200, 100] and compared.winner() == :reordered(:packed)
+test "reordering halves the lines, and a split does better still" {
+  compared = comparisons(scan_of("R"))[0]
+  expect compared.lines() == [200, 100, 38] and compared.winner() == :split(0)
 }
 
 test "a tie keeps the declared layout" {
@@ -37,7 +37,46 @@ test "a tie keeps the declared layout" {
 }
 
 test "a later record is measured with the earlier one's advice followed" {
-  [first, second] = comparisons(scan_of("A", 112) + scan_of("B", 112)) else panic("both are used")
+  [first, second] = comparisons(scan_of("A") + scan_of("B")) else panic("both are used")
   expect first.lines()[0] == 400 and first.recommended != 0
   expect second.costs[0] == first.costs[first.recommended]
+}
+
+// Reads `hot` in each of 640 records, and then `rare` in every fourth.
+fn two_passes(rare_type: Str, rare_reads: Int) -> Comparison {
+  source = """
+    record R
+      u64 hot
+      {rare_type} rare
+    end
+    array rs R 640
+    for i 640
+      load u64 rs + i * sizeof(R)
+    end
+    for i {rare_reads}
+      load u64 rs + 4 * i * sizeof(R) + R.rare
+    end
+    """
+  comparisons(source)[0]
+}
+
+fn Comparison.split_lines(self) -> Int? {
+  @costs[try @proposals.find_where(proposal => proposal.layout.is_split())].lines
+}
+
+test "a split that only trades a field for a pointer isn't recommended" {
+  compared = two_passes("u64", rare_reads: 0)
+  expect compared.lines() == [160, 160] and compared.split_lines() == 160
+  expect compared.winner() == :declared
+}
+
+test "a split that wins only if its pointer loads are free isn't recommended" {
+  compared = two_passes("u64[2]", rare_reads: 160)
+  (hot_scan, pointers, cold_records) = (160, 160, 160)
+  expect compared.split_lines() == hot_scan + pointers + cold_records
+  expect compared.lines()[0] == 240 + 160 and compared.winner() == :declared
+
+  // With more to move out of the scan's way, the same split is worth its pointer.
+  larger = two_passes("u64[7]", rare_reads: 160)
+  expect larger.lines() == [640 + 160, 480] and larger.winner() == :split(50)
 }

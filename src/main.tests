@@ -41,18 +41,26 @@ test "a whole report, worked out by hand" with scenarios {
     Clusters
       a b
 
-    Proposal: packed
+    Proposal: packed, size 128
       part  offset  size  field
       main       0     4  a (fixed)
       main       4     4  b
       main       8   120  unused
 
-    Lines touched by the whole trace
-      layout    size  lines
-      declared   128     32
-      packed     128     16
+    Proposal: split off unused, size 16 + 120
+      part  offset  size  field
+      main       0     4  a (fixed)
+      main       4     4  b
+      main       8     8  (pointer to cold)
+      cold       0   120  unused
 
-    Recommended: packed, which saves 16 of 32 lines (50.0%)
+    Lines touched by the whole trace
+      layout                size  lines  pointer loads
+      declared               128     32              0
+      packed                 128     16              0
+      split off unused  16 + 120      4              0
+
+    Recommended: split off unused, which saves 28 of 32 lines (87.5%)
 
     """
   with_tool(() => {

@@ -4,9 +4,14 @@ import ./clusters { Cluster }
 import ./layout { Draft, Layout, Part }
 import ./records { Record }
 
+const cold_percents = [0, 1, 10, 50]
+
 // `packed` keeps a record small. `line_aligned` spends padding to keep clusters within lines.
 pub type Style = packed | line_aligned
-pub type Strategy = declared | reordered(Style)
+
+// A split moves each cluster whose heat is at most `cold_percent` of the hottest one's.
+pub type Strategy = declared | reordered(Style) | split(cold_percent: Int)
+
 pub data Proposal { strategy: Strategy, layout: Layout }
 
 // Returns the declared layout, and then each different one, from the least change to the most.
@@ -17,27 +22,41 @@ pub fn propose(record: Record, found: [Cluster], line_size: LineSize) -> List<Pr
   var proposals: List<Proposal> = [
     Proposal { strategy: :declared, layout: layout.declared(record) },
   ]
-  if found.is_empty() { return proposals }
+  hottest = found.map(cluster => cluster.heat).max() else return proposals
 
   for style in Style.all {
-    arranged = Planner { style, line_size }.arrange(record, found)
-    if not proposals.any(earlier => earlier.layout == arranged) {
-      proposals.push(Proposal { strategy: :reordered(style), layout: arranged })
+    arranged = Planner { style, line_size }.arrange(record, found, cold_heat: none)
+    add_if_new(edit proposals, Proposal { strategy: :reordered(style), layout: arranged })
+  }
+
+  for percent in cold_percents {
+    cold_heat = hottest * percent / 100
+    arranged = Planner { style: :packed, line_size }.arrange(record, found, cold_heat)
+    if arranged.is_split() {
+      add_if_new(edit proposals, Proposal { strategy: :split(percent), layout: arranged })
     }
   }
 
   proposals
 }
 
+fn add_if_new(edit proposals: List<Proposal>, take proposal: Proposal) {
+  if not proposals.any(earlier => earlier.layout == proposal.layout) { proposals.push(proposal) }
+}
+
 data Planner { style: Style, line_size: LineSize }
 
-fn Planner.arrange(self, record: Record, in_order: [Cluster]) -> Layout {
+// With a `cold_heat`, unused fields and the clusters that are no hotter go in a cold record.
+fn Planner.arrange(self, record: Record, in_order: [Cluster], cold_heat: Int?) -> Layout {
   claim result.fields == record.fields
 
   var draft = Draft(record)
-  for cluster in in_order { @place_cluster(edit draft, cluster, :main) }
+  for cluster in in_order {
+    is_cold = cold_heat is some(limit) and cluster.heat <= limit
+    @place_cluster(edit draft, cluster, if is_cold { :cold } else { :main })
+  }
 
-  var arranged = draft.finish(:main)
+  var arranged = draft.finish(rest: if cold_heat is none { :main } else { :cold })
   if @style is :line_aligned and arranged.main_size > 8 {
     arranged.pad_to(@aligned_size(arranged.main_size))
   }
@@ -56,7 +75,9 @@ fn Planner.aligned_size(self, size: Size) -> Size {
 fn Planner.place_cluster(self, edit draft: Draft, cluster: Cluster, part: Part) {
   claim draft.fields == old draft.fields
 
-  fields = cluster.fields.sorted_by(field => -draft.fields[field].shape.alignment)
+  // A cold cluster leaves its fixed fields behind.
+  var fields = cluster.fields.filter(field => part is :main or not draft.fields[field].is_fixed)
+  fields.sort_by(field => -draft.fields[field].shape.alignment)
   best = @starts(draft, fields, part).min_by(start => @score(copy draft, fields, part, start))
     else panic("0 is always a start")
   for field in fields { _ = draft.place(field, part, best) }

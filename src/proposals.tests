@@ -41,3 +41,12 @@ test "there's nothing to propose for a record that's unused, or that's already i
   expect propose(record, clusters.find(profile), 64).map(proposal => proposal.strategy)
     == [:declared]
 }
+
+test "each split moves the clusters that are rare enough, apart from fixed fields" {
+  record = scalars([8; 6], fixed: [5])
+  passes = [visits(100, [0]), visits(50, [1]), visits(10, [2]), visits(1, [3, 5])]
+  (percent, first_cold) = each((0, 4), (1, 3), (10, 2), (50, 1))
+  for field, slot in proposed(record, passes, :split(percent)).slots {
+    expect (slot.part is :cold) == (first_cold <= field < 5)
+  }
+}

@@ -79,21 +79,27 @@ fn layout_section(proposal: Proposal) -> Text {
     rows.push([slot.part.name, "{slot.offset}", "{slot.shape.size}", name])
   }
 
-  section("Proposal: {strategy_name(proposal.strategy)}", rows, [:left, :right, :right])
+  title = "Proposal: {strategy_name(proposal.strategy)}, size {size_text(proposal.layout)}"
+  section(title, rows, [:left, :right, :right])
 }
 
 fn costs_section(comparison: Comparison) -> Text {
-  var rows: List<List<Text>> = [["layout", "size", "lines"]]
+  var rows: List<List<Text>> = [["layout", "size", "lines", "pointer loads"]]
   for i, proposal in comparison.proposals {
     cost = comparison.costs[i]
     rows.push([
       strategy_name(proposal.strategy),
-      "{proposal.layout.main_size}",
+      size_text(proposal.layout),
       cost.lines.with_commas(),
+      cost.pointer_loads.with_commas(),
     ])
   }
 
-  section("Lines touched by the whole trace", rows, [:left, :right, :right])
+  section("Lines touched by the whole trace", rows, [:left, :right, :right, :right])
+}
+
+fn size_text(layout: Layout) -> Text {
+  if layout.is_split() { "{layout.main_size} + {layout.cold_size}" } else { "{layout.main_size}" }
 }
 
 fn verdict(comparison: Comparison) -> Text {
@@ -111,6 +117,8 @@ fn strategy_name(strategy: Strategy) -> Text {
     :declared => "declared"
     :reordered(:packed) => "packed"
     :reordered(:line_aligned) => "line-aligned"
+    :split(0) => "split off unused"
+    :split(percent) => "split at {percent}%"
   }
 }
 
