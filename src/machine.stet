@@ -1,11 +1,12 @@
 // The invented machine. Its memory holds no data: a program only computes addresses and accesses
 // them. Every loop has a count, so every program ends.
+import parallel
 import random
-import ./memory { Memory, Unmapped, Use }
+import ./memory { Access, Guess, Memory, Use }
 import ./records { ByteCount }
 
-// A trace is passed on in batches of this many uses, and is never kept whole.
-const batch_size = 8192
+// A trace is passed on in batches of about this many uses, and is never kept whole.
+const batch_size = 32_768
 
 pub type Register = Size
 
@@ -52,47 +53,96 @@ inline fn Sum.value(self, registers: [Int], line: Int) -> Int {
 }
 
 // Runs the program, and passes each use of a field to `consume`, in order. It reads nothing but its
-// arguments, so running it again with the same seed replays the same trace.
-pub fn Program.trace(self, seed: Int, consume: fn([Use])) uses nothing {
-  var registers = List.filled(@register_count, 0), loops = List<Loop>()
-  var rng = random.new(seed), batch = List<Use>(), next = 0
-  while next < @code.size {
-    Instruction { operation, line } = @code[next]
-    next += 1
-    match operation {
-      :set(register, sum) => registers[register] = sum.value(registers, line)
-      :draw(register, sum) => {
-        bound = sum.value(registers, line)
-        if bound < 1 { fail Fault { line, reason: :empty_range(bound) } }
-        registers[register] = rng.below(bound)
+// arguments, so running it again with the same seed replays the same trace. The next batch is made
+// on another core while this one is consumed.
+pub fn Program.trace(self, seed: Int, consume: nonblocking fn([Use])) uses nothing {
+  var run = Run(self, seed), ready = List<Use>(), upcoming = List<Use>()
+  run.fill(self, edit ready)
+  while not ready.is_empty() {
+    _ = parallel.both_complete(() => consume(ready), () => run.fill(self, edit upcoming))
+    swap(edit ready, edit upcoming)
+  }
+}
+
+// A run of a program, which pauses whenever it has filled a batch.
+type Run {
+  registers: List<Int>,
+  guesses: List<Guess?>,  // where each instruction's last access fell
+  rng: random.Rng,
+  loops: List<Loop> = [],
+  next: Size = 0,
+  unfinished: Access? = none,  // One access may span more records than a batch can hold.
+}
+
+fn Run.new(program: Program, seed: Int) -> Run {
+  Run {
+    registers: List.filled(program.register_count, 0),
+    guesses: List<Guess?>.filled(program.code.size, none),
+    rng: random.new(seed),
+  }
+}
+
+// Replaces the batch with the trace's next uses. It's left empty only if the program has ended.
+fn Run.fill(edit self, program: Program, edit batch: List<Use>) {
+  batch.clear()
+  while batch.size < batch_size {
+    if @unfinished is some(rest) {
+      @unfinished = program.memory.add_uses(rest, edit batch) catch _ {
+        panic("the whole access was checked when it began")
       }
-      :access(sum, size) => {
-        address = sum.value(registers, line)
-        @memory.each_use(address, size, use => {
-          batch.push(use)
-          if batch.size == batch_size {
-            consume(batch)
-            batch.clear()
-          }
-        }) catch Unmapped(_) {
-          fail Fault { line, reason: :unmapped(address) }
-        }
-      }
-      :begin_loop(register, sum, exit) => {
-        count = sum.value(registers, line)
-        if count < 0 { fail Fault { line, reason: :negative_count(count) } }
-        registers[register] = 0
-        if count == 0 { next = exit } else { loops.push(Loop { index: 0, count }) }
-      }
-      :end_loop(register, body) => {
-        edit running = loops[loops.size - 1]
-        running.index += 1
-        registers[register] = running.index
-        if running.index < running.count { next = body } else { _ = loops.pop() }
-      }
-      :chance(times, out_of, exit) => if rng.below(out_of) >= times { next = exit }
+    } else if @next < program.code.size {
+      @step(program, edit batch)
+    } else {
+      break
     }
   }
+}
 
-  consume(batch)
+inline fn Run.step(edit self, program: Program, edit batch: List<Use>) {
+  at = @next
+  Instruction { operation, line } = program.code[at]
+  @next += 1
+  match operation {
+    :set(register, sum) => @registers[register] = sum.value(@registers, line)
+    :draw(register, sum) => {
+      bound = sum.value(@registers, line)
+      if bound < 1 { fail Fault { line, reason: :empty_range(bound) } }
+      @registers[register] = @rng.below(bound)
+    }
+    :access(sum, size) => {
+      address = sum.value(@registers, line)
+      @begin_access(program.memory, at, Access { address, size }, edit batch) catch _ {
+        fail Fault { line, reason: :unmapped(address) }
+      }
+    }
+    :begin_loop(register, sum, exit) => {
+      count = sum.value(@registers, line)
+      if count < 0 { fail Fault { line, reason: :negative_count(count) } }
+      @registers[register] = 0
+      if count == 0 { @next = exit } else { @loops.push(Loop { index: 0, count }) }
+    }
+    :end_loop(register, body) => {
+      edit running = @loops[@loops.size - 1]
+      running.index += 1
+      @registers[register] = running.index
+      if running.index < running.count { @next = body } else { _ = @loops.pop() }
+    }
+    :chance(times, out_of, exit) => if @rng.below(out_of) >= times { @next = exit }
+  }
+}
+
+// An instruction nearly always touches the same field as it did last time, so that's tried first.
+inline fn Run.begin_access(
+  edit self,
+  memory: Memory,
+  at: Size,
+  access: Access,
+  edit batch: List<Use>,
+) {
+  if @guesses[at] is some(guess) and memory.try_guess(guess, access) is some(use) {
+    return batch.push(use)
+  }
+
+  @unfinished = memory.add_uses(access, edit batch)
+  @guesses[at] = batch.last().map(use => Guess { array: use.array, field: use.field })
 }

@@ -1,9 +1,9 @@
 import ./samples { memory_of, scalars }
 
-// Returns the index of each record that's used, in an array of 20,000 words at address 4096.
+// Returns the index of each record that's used, in an array of 70,000 words at address 4096.
 fn indexes_used(operations: [Operation], seed: Int = 1) -> List<Int> {
   code = List.filled_by(operations.size, i => Instruction { operation: operations[i], line: i + 1 })
-  program = Program { memory: memory_of(scalars([8]), [20_000]), code, register_count: 1 }
+  program = Program { memory: memory_of(scalars([8]), [70_000]), code, register_count: 1 }
   var indexes = List<Int>()
   program.trace(seed, batch => indexes.append(batch.map(use => Int(use.index))))
   indexes
@@ -17,7 +17,7 @@ fn load() -> Operation {
 }
 
 test "a loop's accesses all arrive, wherever the batches end" {
-  count = each(0, 1, batch_size - 1, batch_size, batch_size + 1, 20_000)
+  count = each(0, 1, batch_size - 1, batch_size, batch_size + 1, 70_000)
   expected = List.filled_by(count, i => Int(i))
   expect indexes_used([:begin_loop(0, number(count), 3), load(), :end_loop(0, 1)]) == expected
   if count > 0 {
@@ -33,7 +33,7 @@ test "setting a loop's register doesn't change how often it runs" {
 test "a seed always gives the same trace" {
   code: List<Operation> = [
     :begin_loop(0, number(50), 4),
-    :draw(0, number(20_000)),
+    :draw(0, number(70_000)),
     load(),
     :end_loop(0, 1),
   ]
@@ -54,9 +54,9 @@ expect times_taken(0, 4) == 0 and times_taken(4, 4) == 1000
 expect 200 < times_taken(1, 4) < 300
 
 test "a fault names its line" {
-  expect indexes_used([:set(0, number(20_000)), load()]) fails Fault {
+  expect indexes_used([:set(0, number(70_000)), load()]) fails Fault {
     line: 2,
-    reason: :unmapped(164_096),
+    reason: :unmapped(564_096),
   }
 
   expect indexes_used([:set(0, number(1 << 61)), load()]) fails Fault { line: 2, reason: :overflow }

@@ -7,6 +7,11 @@ pub const page_size = 4096
 // `record` is a position in `Memory.records`.
 pub data Array { name: Text, record: Size, count: Size, base: Size, end: Size }
 
+pub data Access { address: Int, size: ByteCount }
+
+// Where an access is expected to fall.
+pub data Guess { array: Size, field: Size }
+
 // The part of an access that fell in one field of one record.
 pub data Use {
   array: Size,
@@ -42,28 +47,43 @@ pub fn Memory.add_array(edit self, name: Str, record: Size, count: Int) {
   @arrays.push(Array { name, record, count, base, end: base + size })
 }
 
-// Visits each field that an access touches, in order of address. Padding belongs to no field.
-pub inline fn Memory.each_use<E>(self, address: Int, size: ByteCount, visit: fn(Use) fails E) {
+// Adds a use for each field that an access touches in the record where it begins, and returns the
+// part of the access that runs past that record. Padding belongs to no field.
+pub fn Memory.add_uses(self, access: Access, edit found: List<Use>) -> Access? {
+  Access { address, size } = access
   array = @arrays.partition_point(each => each.end <= address)
   Array { record, base, end, .. } = @arrays.get(array) else fail Unmapped {}
   if address < base or size > end - address { fail Unmapped {} }
 
   fields = @records[record].fields
   stride = @records[record].size
+  (index, start) = ((address - base) / stride, (address - base) % stride)
+  for field in fields.partition_point(each => each.end() <= start)..fields.size {
+    offset = fields[field].offset
+    if offset >= start + size { break }
+    from = max(start, offset)
+    to = min(start + size, fields[field].end())
+    found.push(Use { array, index, field, skip: from - offset, size: to - from })
+  }
 
-  // `start` is where the access begins, measured from the record at `index`. It's negative once
-  // the access has run on into a later record.
-  var index = (address - base) / stride, start = (address - base) % stride
-  while start + size > 0 {
-    for field in fields.partition_point(each => each.end() <= start)..fields.size {
-      offset = fields[field].offset
-      if offset >= start + size { break }
-      from = max(start, offset)
-      to = min(start + size, fields[field].end())
-      visit(Use { array, index, field, skip: from - offset, size: to - from })
-    }
+  room = stride - start
+  if size > room { Access { address: address + room, size: size - room } } else { none }
+}
 
-    index += 1
-    start -= stride
+// Returns the access's only use if it lies wholly in the guessed field. This needs no search.
+pub inline fn Memory.try_guess(self, guess: Guess, access: Access) -> Use? {
+  Array { record, base, end, .. } = @arrays[guess.array]
+  if not base <= access.address < end { return none }
+
+  stride = @records[record].size
+  field = @records[record].fields[guess.field]
+  (index, start) = ((access.address - base) / stride, (access.address - base) % stride)
+  if start < field.offset or start + access.size > field.end() { return none }
+  Use {
+    array: guess.array,
+    index,
+    field: guess.field,
+    skip: start - field.offset,
+    size: access.size,
   }
 }

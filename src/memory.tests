@@ -1,8 +1,8 @@
 import ./samples { RecordSample, memory_of, record_of, scalars }
 
 fn Memory.uses_at(self, address: Int, size: Int) -> List<Use> {
-  var found = List<Use>()
-  @each_use(address, size, use => found.push(use))
+  var found = List<Use>(), left: Access? = Access { address, size }
+  while left is some(access) { left = @add_uses(access, edit found) }
   found
 }
 
@@ -45,4 +45,23 @@ test "the map agrees with looking up each byte" (sample: RecordSample, a: u16, b
   }
 
   expect mapped.uses_at(mapped.arrays[1].base + start, size) == expected
+}
+
+test "a guess is accepted exactly when it's right" (sample: RecordSample, start: u16, extra: u8) {
+  record = record_of(sample)
+  mapped = memory_of(record, [2, 3])
+  access = Access {
+    address: mapped.arrays[1].base - 2 + Int(start) % (3 * record.size + 4),
+    size: 1 + Int(extra) % 9,
+  }
+
+  searched = mapped.uses_at(access.address, access.size) catch _ { [] }
+  for array in 0..2 {
+    for field in 0..record.fields.size {
+      expected = searched.first_where(
+        use => use.array == array and use.field == field and use.size == access.size
+      )
+      expect mapped.try_guess(Guess { array, field }, access) == expected
+    }
+  }
 }
