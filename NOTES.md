@@ -13,3 +13,15 @@
 5. Following the advice never makes my program touch more lines.
 6. An access is credited to the fields whose bytes it touched, and two fields count as used together only on the same record.
 7. Every layout is measured on the same trace.
+
+## Other rules
+- Loads and stores count alike. An access needn't be aligned.
+- An access that spans several fields or records is one use of each field, in order of address. Padding is ignored, in every layout.
+- There's one window for the whole trace, so uses of other records take up room in it.
+- Two fields join a cluster if their pair's count is more than half of the busier one's uses. A cluster is as hot as its busiest field.
+- Cold records form a second array, in the same order. Every use of a cold field loads the pointer again.
+- A proposal that's the same as an earlier one isn't shown. Among layouts that tie, the first one listed is recommended.
+- Types of record share the cache, and are advised on in the order declared. Each one's counts are for the whole trace, with the earlier types laid out as recommended.
+- A record that's never used gets no proposals.
+- A name has to be defined above its use, and is then known to the end of the program. A register is 0 until it's set, and a finished loop leaves its count in its register.
+- After a fault, no report is printed.
