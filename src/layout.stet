@@ -58,6 +58,8 @@ pub type Layout {
 
 pub fn declared(record: Record) -> Layout {
   claim result.fields == record.fields and not result.is_split()
+  claim result.main_size == record.size
+  claim every i, field in record.fields { result.slots[i].offset == field.offset }
 
   slots = record.fields.map(field => declared_slot(field))
   Layout { fields: record.fields, slots, pointer: none, main_size: record.size, cold_size: 0 }
@@ -67,7 +69,11 @@ fn declared_slot(field: Field) -> Slot {
   Slot { part: :main, offset: field.offset, shape: field.shape }
 }
 
-pub fn Layout.is_split(self) -> Bool { @pointer is not none }
+pub fn Layout.is_split(self) -> Bool {
+  claim result == any slot in @slots { slot.part == :cold }
+
+  @pointer is not none
+}
 
 // Adds padding to the end of the main record.
 pub fn Layout.pad_to(edit self, size: Size) {
