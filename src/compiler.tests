@@ -1,0 +1,75 @@
+import ./parser
+import ./programs { any_program }
+import ./runner { Runner, Visitor }
+
+type Recorder { sites: List<Site>, found: List<Use> = [] }
+
+Recorder is Visitor {
+  fn visit(edit self, site: Size, index: Size) {
+    for use in @sites[site].uses { @found.push(Use { ..use, index }) }
+  }
+}
+
+// Returns whether the program compiles. If so, it checks that the machine makes the same uses.
+fn compiles(source: Str, seed: Int = 1) -> Bool {
+  program = parser.parse(source)
+  compiled = compile(program) else return false
+
+  var expected = List<Use>(), recorder = Recorder { sites: compiled.sites }
+  program.trace(seed, batch => expected.extend(batch))
+  var running = Runner(compiled, seed)
+  running.run(compiled.steps, edit recorder)
+  expect recorder.found == expected
+  true
+}
+
+test "a plan makes the same uses as the machine" (seed: Int) {
+  source = any_program(60)
+  trace(source)
+  _ = compiles(source, seed)
+}
+
+// The statements are separated by semicolons.
+fn compiles_code(code: Str) -> Bool {
+  compiles("record R\nu8 a\nu32 b\nend\narray rs R 60\n{code.replace(";", "\n")}")
+}
+
+test "registers are followed through loops" {
+  expect compiles_code(
+    each(
+      "set p rs; for i 5; for j 11; load u8 p; set p p + 8; end; end; load u64 p",
+      "for i 59; set i i + 1; load u8 rs + 8 * i; end; load u8 rs + 8 * i",
+      "random n 60; set p rs; for i n; set p p + 8; end; load u8 p; load u8 rs + 8 * i",
+      "set p rs; for i 0; set p 0; load u8 p; end; load u8 p + i",
+      "for i 60; random j i + 1; load u16 rs + 472 - 8 * j + 1; load u8 rs + 8 * j; end",
+      "chance 3/3; set p rs; end; random i 58; load u8[20] p + 8 * i + 3",
+    )
+  )
+}
+
+test "a program that might fault isn't compiled" {
+  expect not compiles_code(
+    each(
+      "for i 61; load u8 rs + 8 * i; end",
+      "for i 60; load u8[9] rs + 8 * i; end",
+      "for i 2; load u8 rs - 8 * i; end",
+      "for i 2; random j i; end",
+      "for i 2; for j i - 1; end; end",
+      "for i 3; set unused 4611686018427387904 * i; end",
+      "set x 4611686018427387904; set y x + x - x",
+      "set x 0; for i 3; set x x + 4611686018427387904; end",
+    )
+  )
+}
+
+test "a program whose fields vary as it runs isn't compiled" {
+  expect not compiles_code(
+    each(
+      "for i 9; load u8 rs + i; end",
+      "set p rs; chance 1/2; set p p + 4; end; load u8 p",
+      "set x 1; for i 3; set x 2 * x; load u8 rs + x; end",
+    )
+  )
+}
+
+expect not compiles_code("for i 1;".repeat(500) + "end;".repeat(500))
