@@ -1,8 +1,8 @@
 // Turns a program into a plan, by running its code once with sums in place of numbers.
-import ./draws { Odds }
+import ./draws { Odds, Range }
 import ./machine { Program, Register, Sum, Term }
 import ./memory { Access, Use }
-import ./plan { Branch, Irregular, Loop, Plan, Site, Step, Target }
+import ./plan { Body, Branch, Irregular, Loop, Plan, Site, Step, Target }
 import ./records { ByteCount }
 import ./variables { Variables }
 
@@ -16,7 +16,8 @@ type Compiler {
   program: read Program,
   registers: List<Sum?>,  // none if the value isn't a sum of variables
   variables: Variables = Variables(),
-  sites: Map<Site, Size> = Map(),
+  sites: List<Site> = [],
+  site_numbers: Map<Site, Size> = Map(),
   work_left: Int = max_work,
 }
 
@@ -24,7 +25,7 @@ type Compiler {
 pub fn compile(program: Program) -> Plan? {
   var compiler = Compiler { program, registers: List<Sum?>.filled(program.register_count, Sum {}) }
   steps = compiler.block(0, program.code.size, runs: 1) catch _ { return none }
-  Plan { sites: compiler.sites.keys(), steps, variable_count: compiler.variables.count() }
+  Plan { sites: compiler.sites, steps, variable_count: compiler.variables.count() }
 }
 
 // A visit that the next access may add to.
@@ -111,13 +112,18 @@ fn Compiler.access(self, address: Sum, size: ByteCount, edit visits: List<OpenVi
 
 fn Compiler.close(edit self, edit visits: List<OpenVisit>, edit steps: List<Step>) {
   for visit in visits {
-    steps.push(:visit(Target { site: @number_of(visit.site), index: visit.index }))
+    target = Target { site: @number_of(visit.site), index: visit.index }
+    steps.push(if visit.site.is_scattered { :pick(target) } else { :visit(target) })
   }
 
   visits.clear()
 }
 
-fn Compiler.number_of(edit self, site: Site) -> Size { @sites.get_or_insert(site, @sites.size) }
+fn Compiler.number_of(edit self, site: Site) -> Size {
+  number = @site_numbers.get_or_insert(site, @sites.size)
+  if number == @sites.size { @sites.push(site) }
+  number
+}
 
 fn Compiler.draw(edit self, register: Register, bound: Sum) -> Step {
   (low, high) = @variables.bounds(bound)
@@ -173,7 +179,31 @@ fn Compiler.repeat(
   @registers[counter] = index
   body = @block(start, end, @spend(runs, high))
   for register, value in afterward { @registers[register] = value }
-  [:repeat(Loop { variable, count, body })]
+  [:repeat(Loop { variable, count, body: @fused(variable, body) else :steps(body) })]
+}
+
+// Returns a special form for the body of the loop whose index is `variable`, if one fits.
+fn Compiler.fused(edit self, variable: Size, body: [Step]) -> Body? {
+  match body {
+    [:visit(target)] => :scan(try @as_scan(target, variable))
+    [:visit(target), :branch(branch)] => :trials(try @as_scan(target, variable), branch)
+    [:branch(branch)] => :trials(none, branch)
+    [:draw(choice, bound), :pick(target)] => {
+      if not bound.terms.is_empty() or target.index.scale_of(variable) != 0 { return none }
+      Target { site, index, .. } = target
+      first = Target { site, index: index.without(choice), step: index.scale_of(choice) }
+      :sample(first, Range(bound.constant))
+    }
+    else => none
+  }
+}
+
+fn Compiler.as_scan(edit self, target: Target, variable: Size) -> Target? {
+  step = target.index.scale_of(variable)
+  if step <= 0 { return none }
+
+  site = @number_of(Site { ..@sites[target.site], step })
+  Target { site, index: target.index.without(variable), step }
 }
 
 fn Compiler.advanced(self, register: Register, change: Int?, passes: Sum) -> Sum? {

@@ -5,8 +5,14 @@ import ./runner { Runner, Visitor }
 type Recorder { sites: List<Site>, found: List<Use> = [] }
 
 Recorder is Visitor {
-  fn visit(edit self, site: Size, index: Size) {
-    for use in @sites[site].uses { @found.push(Use { ..use, index }) }
+  fn visit(edit self, site: Size, first: Size, count: Size) {
+    @scatter(site, List.filled_by(count, k => first + k * @sites[site].step))
+  }
+
+  fn scatter(edit self, site: Size, indexes: [Int]) {
+    for index in indexes {
+      for use in @sites[site].uses { @found.push(Use { ..use, index }) }
+    }
   }
 }
 
@@ -43,6 +49,17 @@ test "registers are followed through loops" {
       "set p rs; for i 0; set p 0; load u8 p; end; load u8 p + i",
       "for i 60; random j i + 1; load u16 rs + 472 - 8 * j + 1; load u8 rs + 8 * j; end",
       "chance 3/3; set p rs; end; random i 58; load u8[20] p + 8 * i + 3",
+    )
+  )
+}
+
+test "each special form of loop makes the same uses" {
+  expect compiles_code(
+    each(
+      "for i 20; load u8 rs + 24 * i; end",
+      "for i 60; load u8 rs + 8 * i; chance 1/3; load u32 rs + 8 * i + 4; end; end",
+      "for i 60; chance 1/3; load u8 rs + 8 * i; end; end",
+      "for i 3; for j 150; random k 20; load u8 rs + 400 + 8 * i - 16 * k; end; end",
     )
   )
 }

@@ -14,6 +14,14 @@ pub type Register = Size
 pub data Sum { constant: Int = 0, terms: List<Term> = [] }
 pub data Term { register: Register, scale: Int }
 
+pub fn Sum.scale_of(self, register: Register) -> Int {
+  @terms.sum(term => if term.register == register { term.scale } else { 0 })
+}
+
+pub fn Sum.without(self, register: Register) -> Sum {
+  Sum { constant: @constant, terms: @terms.filter(term => term.register != register) }
+}
+
 // `exit` and `body` are positions in the program's code.
 pub type Operation =
   | set(Register, Sum)

@@ -1,11 +1,19 @@
 // Runs a plan, and tells a visitor which records it visits.
 import ./draws { Draws, Range }
 import ./machine { Sum }
-import ./plan { Loop, Plan, Step }
+import ./plan { Branch, Loop, Plan, Step, Target }
 
-pub trait Visitor { visit(edit self, site: Size, index: Size) }
+const max_picks = 64
 
-pub type Runner { draws: Draws, variables: List<Int> }
+pub trait Visitor {
+  // Visits one or more records that are the site's step apart.
+  visit(edit self, site: Size, first: Size, count: Size)
+
+  // Visits records that were chosen at random.
+  scatter(edit self, site: Size, indexes: [Int])
+}
+
+pub type Runner { draws: Draws, variables: List<Int>, picks: [Int; max_picks] = [0; max_picks] }
 
 pub fn Runner.new(plan: Plan, seed: Int) -> Runner {
   Runner { draws: Draws(seed), variables: List.filled(plan.variable_count, 0) }
@@ -20,7 +28,8 @@ pub inline fn Runner.value(self, sum: Sum) -> Int {
 pub fn Runner.run<V: Visitor>(edit self, steps: [Step], edit visitor: V) {
   for step in steps {
     match step {
-      :visit(target) => visitor.visit(target.site, @value(target.index))
+      :visit(target) => visitor.visit(target.site, @value(target.index), 1)
+      :pick(target) => visitor.scatter(target.site, [@value(target.index)])
       :draw(variable, bound) => @variables[variable] = @draws.choose(Range(@value(bound)))
       :branch(branch) => if @draws.try_once(branch.odds) { @run(branch.body, edit visitor) }
       :repeat(repeated) => @run_passes(repeated, 0, @value(repeated.count), edit visitor)
@@ -36,8 +45,47 @@ pub inline fn Runner.run_passes<V: Visitor>(
   end: Size,
   edit visitor: V,
 ) {
-  for pass in start..end {
-    @variables[repeated.variable] = pass
-    @run(repeated.body, edit visitor)
+  match repeated.body {
+    :steps(steps) => for pass in start..end {
+      @variables[repeated.variable] = pass
+      @run(steps, edit visitor)
+    }
+    :scan(first) => if start < end {
+      visitor.visit(first.site, @value(first.index) + start * first.step, end - start)
+    }
+    :trials(first, branch) =>
+      @run_trials(repeated.variable, first, branch, start, end, edit visitor)
+    :sample(first, range) => {
+      base = @value(first.index)
+      for pass in start..end by max_picks {
+        edit picks = @picks[..min(end - pass, max_picks)]
+        for edit pick in picks { pick = base + first.step * @draws.choose(range) }
+        visitor.scatter(first.site, picks)
+      }
+    }
+  }
+}
+
+inline fn Runner.run_trials<V: Visitor>(
+  edit self,
+  variable: Size,
+  scanned: Target?,
+  branch: Branch,
+  start: Size,
+  end: Size,
+  edit visitor: V,
+) {
+  base = if scanned is some(first) { @value(first.index) } else { 0 }
+  var pass = start
+  while pass < end {
+    success = pass + @draws.count_failures(branch.odds, end - pass)
+    if scanned is some(first) {
+      visitor.visit(first.site, base + pass * first.step, min(success + 1, end) - pass)
+    }
+
+    if success == end { break }
+    @variables[variable] = success
+    @run(branch.body, edit visitor)
+    pass = success + 1
   }
 }
