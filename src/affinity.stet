@@ -17,6 +17,16 @@ pub fn Profile.new(field_count: Size) -> Profile {
   Profile { uses: List.filled(field_count, 0), follows: List.filled(field_count, List<Int>()) }
 }
 
+pub inline fn Profile.add_uses(edit self, field: Size, times: Int) {
+  if @uses[field] == 0 { @follows[field] = List.filled(@uses.size, 0) }
+  @uses[field] += times
+}
+
+// Counts uses of a field, which have been added, as having had these in their window.
+pub fn Profile.add_pairs(edit self, field: Size, earlier: [Use], times: Int) {
+  for use in earlier { @follows[field][use.field] += times }
+}
+
 // How often two different fields of the same record were used close together, in either order.
 pub fn Profile.affinity(self, a: Size, b: Size) -> Int {
   if a == b or @uses[a] == 0 or @uses[b] == 0 { 0 } else { @follows[a][b] + @follows[b][a] }
@@ -60,8 +70,7 @@ pub fn Profiler.observe(edit self, batch: [Use]) {
   for use in batch {
     Use { array, index, field, .. } = use
     edit profile = @profiles[@record_of_array[array]]
-    if profile.uses[field] == 0 { profile.follows[field] = List.filled(profile.uses.size, 0) }
-    profile.uses[field] += 1
+    profile.add_uses(field, 1)
 
     edit row = profile.follows[field]
     for earlier in @recent {

@@ -41,6 +41,15 @@ pub inline fn Cache.touch(edit self, line: Int) {
   if @entries[@newest].line != line { @touch_other(line) }
 }
 
+// This takes time only for the lines that the cache holds.
+pub fn Cache.clear(edit self) {
+  while @entries[@newest].line != no_line {
+    @buckets[@bucket_of(@entries[@newest].line)] = no_entry
+    @entries[@newest].line = no_line
+    @newest = @entries[@newest].older
+  }
+}
+
 fn Cache.touch_other(edit self, line: Int) {
   bucket = @bucket_of(line)
   var at = @buckets[bucket]

@@ -30,3 +30,15 @@ test "a long run of scattered lines agrees with a plain list" {
 
   expect_plain_misses(lines, capacity)
 }
+
+test "a cleared cache acts like a new one" (before: List<Small>, after: List<Small>, extra: Small) {
+  var cleared = Cache(1 + extra), fresh = Cache(1 + extra)
+  for line in before { cleared.touch(line) }
+  cleared.clear()
+  earlier_misses = cleared.misses
+  for line in after {
+    cleared.touch(line)
+    fresh.touch(line)
+    expect cleared.misses == earlier_misses + fresh.misses
+  }
+}

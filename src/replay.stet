@@ -38,20 +38,31 @@ pub fn Replay.new(memory: Memory, take layouts: List<Layout>, geometry: Geometry
 }
 
 pub fn Replay.observe(edit self, batch: [Use]) {
-  for use in batch {
-    array = @arrays[use.array]
-    layout = @layouts[array.record]
-    slot = layout.slots[use.field]
-    var record_address = array.main_base + use.index * layout.main_size
-    if slot.part is :cold {
-      pointer = layout.pointer else panic("a layout with a cold field has a pointer")
-      @pointer_loads += 1
-      touch_bytes(edit @cache, @line_bits, record_address + pointer.offset, pointer.shape.size)
-      record_address = array.cold_base + use.index * layout.cold_size
-    }
+  for use in batch { @touch(use, use.index) }
+}
 
-    touch_bytes(edit @cache, @line_bits, record_address + slot.offset + use.skip, use.size)
+// Makes these uses of the record at `index`, and returns how many lines weren't in the cache.
+pub fn Replay.visit(edit self, fields: [Use], index: Size) -> Int {
+  before = @cache.misses
+  for use in fields { @touch(use, index) }
+  @cache.misses - before
+}
+
+pub fn Replay.empty_cache(edit self) { @cache.clear() }
+
+inline fn Replay.touch(edit self, use: Use, index: Size) {
+  array = @arrays[use.array]
+  layout = @layouts[array.record]
+  slot = layout.slots[use.field]
+  var record_address = array.main_base + index * layout.main_size
+  if slot.part is :cold {
+    pointer = layout.pointer else panic("a layout with a cold field has a pointer")
+    @pointer_loads += 1
+    touch_bytes(edit @cache, @line_bits, record_address + pointer.offset, pointer.shape.size)
+    record_address = array.cold_base + index * layout.cold_size
   }
+
+  touch_bytes(edit @cache, @line_bits, record_address + slot.offset + use.skip, use.size)
 }
 
 inline fn touch_bytes(edit lines: Cache, line_bits: Int, address: Int, size: Int) {

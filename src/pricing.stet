@@ -1,0 +1,79 @@
+// Works out from a summary how many lines its trace touches.
+import ./cache { LineSize }
+import ./layout { Layout }
+import ./memory { Memory }
+import ./plan { Site }
+import ./replay { Geometry, Replay }
+import ./summary { Excerpt, Pattern, Summary, Visit }
+
+type Pricer { sites: [Site], replay: Replay }
+
+// `layouts` has one for each of the memory's types of record.
+pub fn count_lines(
+  counts: Summary,
+  sites: [Site],
+  memory: Memory,
+  layouts: [Layout],
+  geometry: Geometry,
+) -> Int {
+  var pricer = Pricer { sites, replay: Replay(memory, layouts, geometry) }, lines = 0
+  for pattern, by_phase in counts.patterns {
+    record = memory.arrays[sites[pattern.counted[0].site].array].record
+    lines += pricer.pattern_lines(pattern, by_phase, period_of(layouts[record], geometry.line_size))
+  }
+
+  for excerpt in counts.excerpts { lines += pricer.excerpt_lines(excerpt) }
+  lines
+}
+
+// Records that are this far apart begin at the same place in a line.
+fn period_of(layout: Layout, line_size: LineSize) -> Size {
+  line_size / line_size.gcd(layout.main_size).gcd(layout.cold_size)
+}
+
+fn Pricer.pattern_lines(edit self, pattern: Pattern, by_phase: [Int], period: Size) -> Int {
+  // The first index that has a phase is inside the array if any occurrence was.
+  lowest = -(pattern.earlier.map(visit => visit.index).min() else 0)
+  var lines = 0
+  for origin in lowest..lowest + period {
+    var times = 0
+    for phase in origin % period..by_phase.size by period { times += by_phase[phase] }
+    if times > 0 {
+      lines += times * @misses(pattern.earlier, pattern.counted, origin)
+    }
+  }
+
+  lines
+}
+
+fn Pricer.excerpt_lines(edit self, excerpt: Excerpt) -> Int {
+  // Neighboring records seldom turn out to share a line, and then what's between doesn't matter.
+  if excerpt.lone_doubt is some(doubt) {
+    alone = @misses([], doubt.counted, 0)
+    if @misses(doubt.earlier, doubt.counted, 0) == alone { return alone }
+  }
+
+  @replay.empty_cache()
+  var lines = 0
+  excerpt.each_visit((visit, is_counted) => {
+    missed = @replay.visit(@sites[visit.site].uses, visit.index)
+    if is_counted { lines += missed }
+  })
+
+  lines
+}
+
+fn Pricer.misses(edit self, earlier: [Visit], counted: [Visit], origin: Int) -> Int {
+  @replay.empty_cache()
+  _ = @visit_all(earlier, origin)
+  @visit_all(counted, origin)
+}
+
+fn Pricer.visit_all(edit self, visits: [Visit], origin: Int) -> Int {
+  var missed = 0
+  for visit in visits {
+    missed += @replay.visit(@sites[visit.site].uses, origin + visit.index)
+  }
+
+  missed
+}

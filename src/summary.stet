@@ -1,0 +1,99 @@
+// A trace, boiled down to what its counts depend on. It doesn't depend on any layout.
+import leb128
+import ./affinity { Profile, Window }
+import ./memory { Memory }
+import ./plan { Site }
+
+pub data Visit { site: Size, index: Int }
+
+// Some visits to one array, and the earlier ones that may have brought their lines into the cache.
+pub data Pattern { earlier: List<Visit>, counted: List<Visit> }
+
+// Two sites visited the same record, with `gap` other uses between them.
+pub data Meeting { earlier: Size, later: Size, gap: Size }
+
+// Every visit in the trace is counted in just one pattern or excerpt.
+pub data Summary {
+  // A pattern's indexes are relative to its first counted visit's. Where its lines begin depends on
+  // that index modulo the line size, which is its *phase*, so it has a count for each phase.
+  patterns: Map<Pattern, List<Int>> = Map(),
+  excerpts: List<Excerpt> = [],
+  visits: Map<Size, Int> = Map(),  // by site
+  meetings: Map<Meeting, Int> = Map(),
+}
+
+pub fn Summary.add_pattern(edit self, pattern: Pattern, counts: [Int]) {
+  if counts.all(count => count == 0) { return }
+
+  edit totals = @patterns.get_or_insert_by(pattern, () => List.filled(counts.size, 0))
+  for phase, count in counts { totals[phase] += count }
+  occurrences = counts.sum()
+  for visit in pattern.counted { @visits.get_or_insert(visit.site, 0) += occurrences }
+}
+
+// Returns one for each type of record.
+pub fn Summary.profiles(self, memory: Memory, sites: [Site], window: Window) -> List<Profile> {
+  var profiles = memory.records.map(record => Profile(record.fields.size))
+  for number, times in @visits {
+    site = sites[number]
+    edit profile = profiles[memory.arrays[site.array].record]
+    for at, use in site.uses {
+      profile.add_uses(use.field, times)
+      profile.add_pairs(use.field, site.uses[..at].last_items(min(window, at)), times)
+    }
+  }
+
+  for meeting, times in @meetings {
+    (earlier, later) = (sites[meeting.earlier], sites[meeting.later])
+    edit profile = profiles[memory.arrays[later.array].record]
+    for at, use in later.uses.first_items(window - meeting.gap) {
+      profile.add_pairs(use.field, earlier.uses.last_items(window - meeting.gap - at), times)
+    }
+  }
+
+  profiles
+}
+
+// A stretch of the trace that has to be replayed. Its counted visits reuse lines so long after the
+// last time that whether they're still in the cache depends on the layouts.
+pub type Excerpt {
+  packed: List<u8> = [],
+  pub lone_doubt: Pattern? = none,  // If only one visit is counted, this has it and its neighbors.
+}
+
+pub fn Excerpt.new() -> Excerpt { Excerpt {} }
+pub fn Excerpt.size_in_bytes(self) -> Size { @packed.size }
+
+// Adds `count` visits, `step` records apart, from each of the `firsts`.
+pub fn Excerpt.add(
+  edit self,
+  site: Size,
+  firsts: [Int],
+  count: Size,
+  step: Size,
+  is_counted: Bool,
+) {
+  for number in [2 * site + Int(is_counted), count, step, firsts.size] {
+    leb128.put(edit @packed, u64(number))
+  }
+
+  for first in firsts { leb128.put(edit @packed, u64(first)) }
+}
+
+// Passes on each visit in order, and whether it's counted.
+pub fn Excerpt.each_visit(self, consume: fn(Visit, Bool)) {
+  var at = 0
+  while at < @packed.size {
+    (tag, count, step) = (@unpack(edit at), @unpack(edit at), @unpack(edit at))
+    for _ in 0..@unpack(edit at) {
+      first = @unpack(edit at)
+      for k in 0..count {
+        consume(Visit { site: tag / 2, index: first + k * step }, tag % 2 == 1)
+      }
+    }
+  }
+}
+
+fn Excerpt.unpack(self, edit at: Int) -> Int {
+  Int(leb128.read(@packed, edit at) else panic("an excerpt ends after a whole group of visits"))
+}
