@@ -1,13 +1,12 @@
 // Profiles a program, measures each proposal on its trace, and recommends one.
-import ./affinity { Profile, Profiler, Window }
+import ./affinity { Profile }
 import ./clusters { Cluster }
 import ./layout { Layout }
 import ./machine { Program }
+import ./meter { Meter, Settings }
 import ./proposals { Proposal }
 import ./records { Record }
-import ./replay { Cost, Geometry, Replay }
-
-pub data Settings { window: Window, geometry: Geometry, seed: Int }
+import ./replay { Cost }
 
 // A record that's never used has no comparison.
 pub data Advice {
@@ -52,18 +51,17 @@ pub fn advise(program: Program, settings: Settings) -> List<Advice> {
     every advice in result { is_about_its_record(advice) }
   }
 
-  var profiler = Profiler(program.memory, settings.window)
-  program.trace(settings.seed, batch => profiler.observe(batch))
-
+  var measurements = Meter(program, settings)
   var chosen = program.memory.records.map(record => layout.declared(record))
   var all_advice = List<Advice>()
   for at, record in program.memory.records {
-    profile = profiler.profiles[at]
+    profile = measurements.profiles[at]
     found = clusters.find(profile)
     var comparison: Comparison? = none
     if not found.is_empty() {
       candidates = proposals.propose(record, found, settings.geometry.line_size)
-      compared = Comparison(candidates, measure(program, settings, chosen, at, candidates))
+      costs = measurements.measure(with_each_candidate(chosen, at, candidates))
+      compared = Comparison(candidates, costs)
       chosen[at] = compared.proposals[compared.recommended].layout
       comparison = compared
     }
@@ -80,23 +78,14 @@ spec fn is_about_its_record(advice: Advice) -> Bool {
     and every proposal in comparison.proposals { proposal.layout.fields == advice.record.fields }
 }
 
-// One run of the program feeds every candidate, so they all see the same trace.
-fn measure(
-  program: Program,
-  settings: Settings,
+fn with_each_candidate(
   others: [Layout],
   record: Size,
   candidates: [Proposal],
-) -> List<Cost> {
-  var replays = candidates.map(candidate => {
+) -> List<List<Layout>> {
+  candidates.map(candidate => {
     var layouts = copy others
     layouts[record] = candidate.layout
-    Replay(program.memory, layouts, settings.geometry)
+    layouts
   })
-
-  program.trace(
-    settings.seed,
-    batch => replays.parallel_each((_, edit each) => each.observe(batch)),
-  )
-  replays.map(each => each.cost())
 }

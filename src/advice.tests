@@ -1,4 +1,5 @@
 import ./parser
+import ./replay { Geometry }
 
 fn comparisons(source: Str, cache_lines: Int = 16) -> List<Comparison> {
   settings = Settings { window: 8, geometry: Geometry { line_size: 64, cache_lines }, seed: 1 }

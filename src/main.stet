@@ -6,6 +6,7 @@ import ./advice
 import ./affinity { Window }
 import ./cache { Capacity, LineSize }
 import ./machine
+import ./meter { Settings }
 import ./parser
 import ./replay { Geometry }
 import ./report
@@ -24,7 +25,7 @@ Options is cli.Cli { file as "FILE" }
 
 fn analyze(source: [u8], options: Options) -> Text {
   Options { window, line_size, cache_lines, seed, .. } = options
-  settings = advice.Settings { window, geometry: Geometry { line_size, cache_lines }, seed }
+  settings = Settings { window, geometry: Geometry { line_size, cache_lines }, seed }
   report.render(advice.advise(parser.parse(source), settings))
 }
 

@@ -1,16 +1,16 @@
 // Runs a plan, and tells a visitor which records it visits.
 import ./draws { Draws, Range }
 import ./machine { Sum }
-import ./plan { Branch, Loop, Plan, Step, Target }
+import ./plan { Branch, Irregular, Loop, Plan, Step, Target }
 
 const max_picks = 64
 
 pub trait Visitor {
   // Visits one or more records that are the site's step apart.
-  visit(edit self, site: Size, first: Size, count: Size)
+  visit(edit self, site: Size, first: Int, count: Int) fails Irregular
 
   // Visits records that were chosen at random.
-  scatter(edit self, site: Size, indexes: [Int])
+  scatter(edit self, site: Size, indexes: [Int]) fails Irregular
 }
 
 pub type Runner { draws: Draws, variables: List<Int>, picks: [Int; max_picks] = [0; max_picks] }

@@ -1,0 +1,118 @@
+// Takes the measurements that advice rests on. It works from a summary of the trace if it can make
+// one, and otherwise runs the program again for each measurement. The answers are the same.
+import parallel
+import ./affinity { Profile, Profiler, Window }
+import ./cache { LineSize }
+import ./compiler
+import ./history { Footprint }
+import ./layout { Layout }
+import ./machine { Program }
+import ./plan { Site }
+import ./pricing
+import ./records { Record }
+import ./replay { Cost, Geometry, Replay }
+import ./runner { Runner }
+import ./summary { Summary }
+import ./survey { Survey }
+
+pub data Settings { window: Window, geometry: Geometry, seed: Int }
+
+// It holds for any layouts in which each type of record has no more than its reach.
+data Shortcut { sites: List<Site>, reaches: List<Int>, counts: Summary }
+
+pub type Meter {
+  program: read Program,
+  settings: Settings,
+  pub readonly profiles: List<Profile>,  // one for each type of record
+  shortcut: Shortcut?,
+}
+
+pub fn Meter.new(program: Program, settings: Settings) -> Meter {
+  reaches = program.memory.records.map(record => likely_reach(record, settings.geometry.line_size))
+  shortcut = summarize(program, settings, reaches)
+  profiles = if shortcut is some(found) {
+    found.counts.profiles(program.memory, found.sites, settings.window)
+  } else {
+    traced_profiles(program, settings)
+  }
+
+  Meter { program, settings, profiles, shortcut }
+}
+
+// Returns the cost of the whole trace for each choice of a layout for every type of record.
+pub fn Meter.measure(edit self, choices: [List<Layout>]) -> List<Cost> {
+  if @shortcut is some(found) {
+    reaches = List.filled_by(found.reaches.size, at => max(found.reaches[at], @reach(choices, at)))
+    if reaches != found.reaches { @shortcut = summarize(@program, @settings, reaches) }
+  }
+
+  some(Shortcut { sites, counts, .. }) =
+    @shortcut else return traced_costs(@program, @settings, choices)
+  parallel.map(choices, layouts => Cost {
+    lines: pricing.count_lines(counts, sites, @program.memory, layouts, @settings.geometry),
+    pointer_loads: @count_cold_uses(layouts),
+  })
+}
+
+fn summarize(program: Program, settings: Settings, reaches: [Int]) -> Shortcut? {
+  compiled = try compiler.compile(program)
+  footprints = compiled.sites.map(site => {
+    reach = reaches[program.memory.arrays[site.array].record]
+    Footprint(site, program.memory, reach, settings.geometry.line_size)
+  })
+
+  var surveyed = Survey(footprints, settings.window, settings.geometry) catch _ { return none }
+  var running = Runner(compiled, settings.seed)
+  running.run(compiled.steps, edit surveyed) catch _ { return none }
+  Shortcut { sites: compiled.sites, reaches, counts: surveyed.take_summary() }
+}
+
+// How far apart two records of this size can be, and still share a line.
+fn reach_of(size: Int, line_size: LineSize) -> Int { (line_size - 2) / size + 1 }
+
+// A main record with a pointer and a field has 16 bytes, so only a tiny cold one reaches farther.
+fn likely_reach(record: Record, line_size: LineSize) -> Int {
+  reach_of(min(record.fields.sum(field => field.shape.size), 16), line_size)
+}
+
+// The farthest reach of any part of a record that's used.
+fn Meter.reach(self, choices: [List<Layout>], record: Size) -> Int {
+  var farthest = 0
+  for layouts in choices {
+    Layout { slots, main_size, cold_size, .. } = layouts[record]
+    for field, slot in slots {
+      if @profiles[record].uses[field] == 0 { continue }
+      size = if slot.part is :cold { cold_size } else { main_size }
+      farthest = max(farthest, reach_of(size, @settings.geometry.line_size))
+    }
+  }
+
+  farthest
+}
+
+fn Meter.count_cold_uses(self, layouts: [Layout]) -> Int {
+  var count = 0
+  for record, chosen in layouts {
+    for field, slot in chosen.slots {
+      if slot.part is :cold { count += @profiles[record].uses[field] }
+    }
+  }
+
+  count
+}
+
+fn traced_profiles(program: Program, settings: Settings) -> List<Profile> {
+  var profiler = Profiler(program.memory, settings.window)
+  program.trace(settings.seed, batch => profiler.observe(batch))
+  profiler.profiles
+}
+
+// One run of the program feeds every choice, so they all see the same trace.
+fn traced_costs(program: Program, settings: Settings, choices: [List<Layout>]) -> List<Cost> {
+  var replays = choices.map(layouts => Replay(program.memory, layouts, settings.geometry))
+  program.trace(
+    settings.seed,
+    batch => replays.parallel_each((_, edit each) => each.observe(batch)),
+  )
+  replays.map(each => each.cost())
+}

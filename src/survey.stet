@@ -1,0 +1,137 @@
+// Summarizes a trace, without knowing how its records will be laid out.
+//
+// A line is in the cache only if a *neighbor* touched it: a visit since the horizon to a record
+// within reach. With no neighbors, or only very recent ones, a visit's cost depends on nothing
+// else, and it's counted as a pattern. Otherwise it's *in doubt*, and goes in an excerpt.
+import ./affinity { Window }
+import ./history { Footprint, History, PastVisit }
+import ./plan { Irregular }
+import ./replay { Geometry }
+import ./runner { Visitor }
+import ./summary { Excerpt, Meeting, Pattern, Summary, Visit }
+
+// A search of the history costs a unit of effort for each item. A survey gives up once that's more
+// than it would cost to replay the whole trace.
+const effort_per_search = 100
+const free_effort = 1 << 20
+const effort_per_time = 8
+
+pub const max_excerpt_bytes = 32 << 20
+
+// A survey's tables grow with these.
+const max_window = 1024
+const max_site_phases = 1 << 18
+
+// What's kept for each site.
+data SiteCounts {
+  isolated: List<Int>,  // its visits that had no neighbors, by phase
+}
+
+pub type Survey {
+  sites: List<Footprint>,
+  window: Window,
+  geometry: Geometry,
+  history: History,
+  effort: Int = 0,
+
+  counts: List<SiteCounts>,
+  found: Summary = Summary {},
+  excerpt_start: Int = 0,  // the times that the last excerpt covers
+  excerpt_end: Int = 0,
+  excerpt_bytes: Int = 0,
+}
+
+pub fn Survey.new(take sites: List<Footprint>, window: Window, geometry: Geometry) -> Survey {
+  if window > max_window or sites.size > max_site_phases / geometry.line_size { fail Irregular {} }
+
+  zeros = List.filled(geometry.line_size, 0)
+  Survey {
+    window,
+    geometry,
+    history: History(geometry.cache_lines, window),
+    counts: List.filled(sites.size, SiteCounts { isolated: zeros }),
+    sites,
+  }
+}
+
+pub Survey is Visitor {
+  fn visit(edit self, site: Size, first: Int, count: Int) {
+    for k in 0..count { @search_and_add(site, first + k * @sites[site].step) }
+  }
+
+  fn scatter(edit self, site: Size, indexes: [Int]) {
+    for index in indexes { @search_and_add(site, index) }
+  }
+}
+
+inline fn Survey.phase(self, index: Int) -> Int { index & (@geometry.line_size - 1) }
+
+fn Survey.search_and_add(edit self, site: Size, index: Int) {
+  @begin_search()
+  is_isolated = not @add_if_in_doubt(Visit { site, index })
+  if is_isolated { @counts[site].isolated[@phase(index)] += 1 }
+
+  about = @sites[site]
+  if about.is_scattered {
+    @history.add_picks(site, about, [index], is_isolated)
+  } else {
+    @history.add_run(site, about, index, 1, if is_isolated { about.reach + 1 } else { 0 })
+  }
+}
+
+fn Survey.begin_search(edit self) {
+  @history.update_horizon()
+  @effort += effort_per_search + @history.size()
+  if @effort > free_effort + effort_per_time * @history.time { fail Irregular {} }
+}
+
+// Counts a visit in an excerpt if it has any neighbors, and returns whether it did.
+fn Survey.add_if_in_doubt(edit self, visit: Visit) -> Bool {
+  neighbors = @history.neighbors(@sites, visit)
+  if neighbors.is_empty() { return false }
+
+  @found.visits.increment(visit.site)
+  for past in neighbors {
+    if past.visit.index == visit.index and past.gap < @window {
+      @found.meetings.increment(Meeting {
+        earlier: past.visit.site,
+        later: visit.site,
+        gap: past.gap,
+      })
+    }
+  }
+
+  @add_to_excerpt(visit, neighbors)
+  true
+}
+
+fn Survey.add_to_excerpt(edit self, visit: Visit, neighbors: [PastVisit]) {
+  since = neighbors[0].time
+  var lone_doubt: Pattern? = none
+  if @found.excerpts.is_empty() or not @excerpt_start <= since <= @excerpt_end {
+    @found.excerpts.push(Excerpt())
+    (@excerpt_start, @excerpt_end) = (since, since)
+    lone_doubt = Pattern { earlier: neighbors.map(past => past.visit), counted: [visit] }
+  }
+
+  edit excerpt = @found.excerpts[@found.excerpts.size - 1]
+  size_before = excerpt.size_in_bytes()
+  excerpt.lone_doubt = lone_doubt
+  @history.copy_since(@sites, @excerpt_end, edit excerpt)
+  excerpt.add(visit.site, [visit.index], count: 1, step: 0, is_counted: true)
+  @excerpt_end = @history.time + @sites[visit.site].time
+  @excerpt_bytes += excerpt.size_in_bytes() - size_before
+  if @excerpt_bytes > max_excerpt_bytes { fail Irregular {} }
+}
+
+// Returns a summary of the visits since the last call.
+pub fn Survey.take_summary(edit self) -> Summary {
+  var taken = replace(edit @found, Summary {})
+  @excerpt_bytes = 0
+  for site, edit counts in @counts {
+    taken.add_pattern(Pattern { earlier: [], counted: [Visit { site, index: 0 }] }, counts.isolated)
+    counts.isolated.fill(0)
+  }
+
+  taken
+}
