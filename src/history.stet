@@ -209,6 +209,28 @@ fn Entry.past_visit(
   }
 }
 
+// Returns an array's lowest index, from `low` up, that was visited between the horizon and a time.
+pub fn History.lowest_index(self, sites: [Footprint], array: Size, low: Int, until: Int) -> Int? {
+  var lowest: Int? = none
+  for entry in @entries[@horizon..] {
+    if entry.time >= until { break }
+    about = sites[entry.site]
+    if about.array != array { continue }
+
+    if about.is_scattered {
+      for index in @picks_of(entry) {
+        if index >= low { lowest = min(lowest else index, index) }
+      }
+    } else {
+      below = entry.count_below(low, about.step)
+      index = entry.first + below * about.step
+      if below < entry.count { lowest = min(lowest else index, index) }
+    }
+  }
+
+  lowest
+}
+
 // How many of an ascending entry's visits are to lower indexes than this.
 fn Entry.count_below(self, index: Int, step: Int) -> Int {
   if index <= @first { 0 } else { min((index - @first).ceil_div(max(step, 1)), @count) }

@@ -49,3 +49,33 @@ test "measurements agree with the plain ones, for any program, machine and layou
     List.filled_by(3, _ => program.memory.records.map(record => any_layout(record))),
   )
 }
+
+// The statements are separated by semicolons.
+fn is_summarized(code: Str, window: Int = 8) -> Bool {
+  declarations =
+    "record R; u32 a; u8[18] b; u16 c; end; array rs R 9_000_000; array others R 9_000_000"
+  program = parser.parse("{declarations}; {code}".replace(";", "\n"))
+  record = program.memory.records[0]
+  var draft = Draft(record)
+  _ = draft.place(0, :main, 0)
+  settings = Settings { window, geometry: Geometry { line_size: 64, cache_lines: 64 }, seed: 1 }
+  agrees(program, settings, [[layout.declared(record)], [draft.finish(:cold)]])
+}
+
+// These are too long for a survey that searches at every visit.
+test "long scans are summarized" {
+  expect is_summarized(
+    each(
+      "for i 30_000; load u32 rs + 24 * i; chance 1/9; load u16 rs + 24 * i + R.c; end; end",
+      "for pass 3; for i 10_001; load u8[9] rs + 72 * i; end; end",
+      "for i 20_000; load u32 rs + 24 * i; load u32 others; store u32 rs + 24 * i + R.b; end",
+      "for i 30; load u32 others + 24 * i; for j 999; load u32 rs + 24000 * i + 24 * j; end; end",
+    )
+  )
+}
+
+test "a trace that a survey gives up on is replayed" {
+  expect not is_summarized("for i 20_000; load u32 rs + 480_000 - 24 * i; end")
+  expect not is_summarized("for i 70_000; load u32 rs; end")
+  expect not is_summarized("load u32 rs", window: 5000)
+}

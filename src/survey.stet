@@ -3,11 +3,13 @@
 // A line is in the cache only if a *neighbor* touched it: a visit since the horizon to a record
 // within reach. With no neighbors, or only very recent ones, a visit's cost depends on nothing
 // else, and it's counted as a pattern. Otherwise it's *in doubt*, and goes in an excerpt.
+import hint
 import ./affinity { Window }
 import ./history { Footprint, History, PastVisit }
 import ./plan { Irregular }
 import ./replay { Geometry }
 import ./runner { Visitor }
+import ./streaks { Streaks }
 import ./summary { Excerpt, Meeting, Pattern, Summary, Visit }
 
 // A search of the history costs a unit of effort for each item. A survey gives up once that's more
@@ -32,6 +34,7 @@ pub type Survey {
   window: Window,
   geometry: Geometry,
   history: History,
+  streaks: Streaks,
   effort: Int = 0,
 
   counts: List<SiteCounts>,
@@ -49,6 +52,7 @@ pub fn Survey.new(take sites: List<Footprint>, window: Window, geometry: Geometr
     window,
     geometry,
     history: History(geometry.cache_lines, window),
+    streaks: Streaks(sites, window, geometry),
     counts: List.filled(sites.size, SiteCounts { isolated: zeros }),
     sites,
   }
@@ -56,27 +60,45 @@ pub fn Survey.new(take sites: List<Footprint>, window: Window, geometry: Geometr
 
 pub Survey is Visitor {
   fn visit(edit self, site: Size, first: Int, count: Int) {
-    for k in 0..count { @search_and_add(site, first + k * @sites[site].step) }
+    if not @streaks.try_add(@sites, site, first, count, edit @history) {
+      @visit_with_care(site, first, count)
+    }
   }
 
   fn scatter(edit self, site: Size, indexes: [Int]) {
-    for index in indexes { @search_and_add(site, index) }
+    for index in indexes { @pick_with_care(Visit { site, index }) }
   }
 }
 
 inline fn Survey.phase(self, index: Int) -> Int { index & (@geometry.line_size - 1) }
 
-fn Survey.search_and_add(edit self, site: Size, index: Int) {
-  @begin_search()
-  is_isolated = not @add_if_in_doubt(Visit { site, index })
-  if is_isolated { @counts[site].isolated[@phase(index)] += 1 }
+fn Survey.visit_with_care(edit self, site: Size, first: Int, count: Int) {
+  hint.no_inline()
 
-  about = @sites[site]
-  if about.is_scattered {
-    @history.add_picks(site, about, [index], is_isolated)
-  } else {
-    @history.add_run(site, about, index, 1, if is_isolated { about.reach + 1 } else { 0 })
+  var done = 0
+  while done < count {
+    @begin_search()
+    done += @add_some(Visit { site, index: first + done * @sites[site].step }, count - done)
   }
+}
+
+// Adds as much of the start of a run as can be added at once, and returns how many visits that is.
+fn Survey.add_some(edit self, first: Visit, count: Int) -> Int {
+  below_ceiling = min(count, @streaks.prepare(@sites, first, @history))
+  for size in [max(below_ceiling, 1), 1] {
+    if @streaks.try_add(@sites, first.site, first.index, size, edit @history) { return size }
+  }
+
+  _ = @count_by_search(first)
+  @streaks.add_uncounted(@sites, first, edit @history)
+  1
+}
+
+fn Survey.pick_with_care(edit self, visit: Visit) {
+  about = @sites[visit.site]
+  @begin_search()
+  @streaks.interrupt(about.array)
+  @history.add_picks(visit.site, about, [visit.index], are_isolated: @count_by_search(visit))
 }
 
 fn Survey.begin_search(edit self) {
@@ -85,10 +107,13 @@ fn Survey.begin_search(edit self) {
   if @effort > free_effort + effort_per_time * @history.time { fail Irregular {} }
 }
 
-// Counts a visit in an excerpt if it has any neighbors, and returns whether it did.
-fn Survey.add_if_in_doubt(edit self, visit: Visit) -> Bool {
+// Counts a visit, in an excerpt if it has any neighbors. Returns true if it has none.
+fn Survey.count_by_search(edit self, visit: Visit) -> Bool {
   neighbors = @history.neighbors(@sites, visit)
-  if neighbors.is_empty() { return false }
+  if neighbors.is_empty() {
+    @counts[visit.site].isolated[@phase(visit.index)] += 1
+    return true
+  }
 
   @found.visits.increment(visit.site)
   for past in neighbors {
@@ -102,7 +127,7 @@ fn Survey.add_if_in_doubt(edit self, visit: Visit) -> Bool {
   }
 
   @add_to_excerpt(visit, neighbors)
-  true
+  false
 }
 
 fn Survey.add_to_excerpt(edit self, visit: Visit, neighbors: [PastVisit]) {
@@ -128,6 +153,7 @@ fn Survey.add_to_excerpt(edit self, visit: Visit, neighbors: [PastVisit]) {
 pub fn Survey.take_summary(edit self) -> Summary {
   var taken = replace(edit @found, Summary {})
   @excerpt_bytes = 0
+  @streaks.move_counts(@sites, edit taken)
   for site, edit counts in @counts {
     taken.add_pattern(Pattern { earlier: [], counted: [Visit { site, index: 0 }] }, counts.isolated)
     counts.isolated.fill(0)
