@@ -11,13 +11,14 @@ const full_line = 1 << 14
 
 // Far more than these are left only if the trace keeps to a few records, or the cache is huge.
 const max_entries = 1 << 16
-pub const max_picks = 60_000
+const max_picks = 1 << 16
 
 const entries_per_update = 64
 
 // What the visits of one site do to the clocks.
 pub data Footprint {
   array: Size,
+  record_count: Size,
   is_scattered: Bool,
   step: Size,
   reach: Size,  // Records of the array that are farther apart than this never share a line.
@@ -40,6 +41,7 @@ pub fn Footprint.new(site: Site, memory: Memory, reach: Size, line_size: Size) -
   progress_per_record = full_line / (2 * reach + 1)
   Footprint {
     array: site.array,
+    record_count: memory.arrays[site.array].count,
     is_scattered: site.is_scattered,
     step: site.step,
     reach,
@@ -67,7 +69,7 @@ pub type History {
 
   picks: List<Int> = [],
   picks_dropped: Int = 0,
-  pub readonly horizon_pick_count: Int = 0,
+  horizon_pick_count: Int = 0,
 }
 
 // A visit's progress is at most one line, so the same measure covers the window.
@@ -114,6 +116,8 @@ pub inline fn History.add_picks(
   are_isolated: Bool,
 ) {
   count = indexes.size
+  if count == 0 { return }
+
   @entries.push(Entry {
     site,
     first: 0,
@@ -146,7 +150,7 @@ pub fn History.update_horizon(edit self) {
   @horizon_pick_count = @entries[@horizon].pick_count
 
   left = @entries.size - @horizon
-  if left > max_entries or @pick_count() - @horizon_pick_count > max_picks { fail Irregular {} }
+  if left > max_entries or @recent_picks().size > max_picks { fail Irregular {} }
   if @horizon > left {
     @entries.remove_range(0, @horizon)
     @picks.remove_range(0, @horizon_pick_count - @picks_dropped)
@@ -157,9 +161,10 @@ pub fn History.update_horizon(edit self) {
 }
 
 // How many entries and picks a search looks at.
-pub fn History.size(self) -> Int {
-  @entries.size - @horizon + @pick_count() - @horizon_pick_count
-}
+pub fn History.size(self) -> Int { @entries.size - @horizon + @recent_picks().size }
+
+// The indexes of the scattered visits since the horizon, to any array.
+pub fn History.recent_picks(self) -> [Int] { @picks[@horizon_pick_count - @picks_dropped..] }
 
 fn History.picks_of(self, entry: Entry) -> [Int] {
   @picks[entry.pick_count - @picks_dropped..][..entry.count]

@@ -74,6 +74,12 @@ test "long scans are summarized" {
   )
 }
 
+test "long runs of random visits are summarized, even beside scans of the same array" {
+  sample = "for i 20_000; random j 300_000; load u32 rs + 24 * j; end"
+  scan = "for i 20_000; load u32 rs + 360 * i; end"
+  expect is_summarized(each(sample, "{scan}; {sample}; {scan}"))
+}
+
 test "a trace that a survey gives up on is replayed" {
   expect not is_summarized("for i 20_000; load u32 rs + 480_000 - 24 * i; end")
   expect not is_summarized("for i 70_000; load u32 rs; end")

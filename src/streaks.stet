@@ -9,6 +9,7 @@ const beyond_all = 1 << 56
 
 data Streak {
   start_time: Int = 0,
+  end_time: Int = 0,
   state: Int = empty_state,
   last_index: Int = 0,
   use_count: Int = 0,         // the trace's, after the last visit
@@ -120,6 +121,7 @@ inline fn Streaks.advance(
   streak.state = transition.next_state
   streak.last_index = first + (count - 1) * about.step
   streak.use_count = past.use_count
+  streak.end_time = past.time
 
   before_run = @times[transition.previous]
   @times[previous_visit_by(move.site)] = if count > 1 {
@@ -139,7 +141,12 @@ inline fn Streaks.count_tail(edit self, site: Size, start: Int, end: Int, count:
   tails.visits[start & mask] += count
 }
 
-pub inline fn Streaks.interrupt(edit self, array: Size) { @by_array[array].last_index = beyond_all }
+// Ends an array's streak. Returns whether all of its streaks are past the horizon.
+pub inline fn Streaks.interrupt(edit self, array: Size, past: History) -> Bool {
+  edit streak = @by_array[array]
+  streak.last_index = beyond_all
+  streak.end_time <= past.horizon_time
+}
 
 // Brings an array's streak up to date with the horizon, or starts a new one. Returns how many of
 // the site's visits from this one on are below the ceiling.

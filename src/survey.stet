@@ -9,6 +9,7 @@ import ./history { Footprint, History, PastVisit }
 import ./plan { Irregular }
 import ./replay { Geometry }
 import ./runner { Visitor }
+import ./sieve { Sieve, has_near }
 import ./streaks { Streaks }
 import ./summary { Excerpt, Meeting, Pattern, Summary, Visit }
 
@@ -24,20 +25,16 @@ pub const max_excerpt_bytes = 32 << 20
 const max_window = 1024
 const max_site_phases = 1 << 18
 
-// What's kept for each site.
-data SiteCounts {
-  isolated: List<Int>,  // its visits that had no neighbors, by phase
-}
-
 pub type Survey {
   sites: List<Footprint>,
   window: Window,
   geometry: Geometry,
   history: History,
   streaks: Streaks,
+  sieves: List<Sieve>,  // by array
   effort: Int = 0,
 
-  counts: List<SiteCounts>,
+  isolated: List<List<Int>>,  // the visits that had no neighbors, by site and phase
   found: Summary = Summary {},
   excerpt_start: Int = 0,  // the times that the last excerpt covers
   excerpt_end: Int = 0,
@@ -47,13 +44,19 @@ pub type Survey {
 pub fn Survey.new(take sites: List<Footprint>, window: Window, geometry: Geometry) -> Survey {
   if window > max_window or sites.size > max_site_phases / geometry.line_size { fail Irregular {} }
 
-  zeros = List.filled(geometry.line_size, 0)
+  var sieves = List<Sieve>()
+  for array, about in Map.of(sites.filter(each => each.is_scattered), each => (each.array, each)) {
+    sieves.grow_to(array + 1, Sieve(0, 0))
+    sieves[array] = Sieve(about.record_count, about.reach)
+  }
+
   Survey {
     window,
     geometry,
     history: History(geometry.cache_lines, window),
     streaks: Streaks(sites, window, geometry),
-    counts: List.filled(sites.size, SiteCounts { isolated: zeros }),
+    sieves,
+    isolated: List.filled(sites.size, List.filled(geometry.line_size, 0)),
     sites,
   }
 }
@@ -66,11 +69,16 @@ pub Survey is Visitor {
   }
 
   fn scatter(edit self, site: Size, indexes: [Int]) {
-    for index in indexes { @pick_with_care(Visit { site, index }) }
+    about = @sites[site]
+    var done = 0
+    while done < indexes.size {
+      count = @count_isolated(site, indexes[done..])
+      @history.add_picks(site, about, indexes[done..done + count], are_isolated: true)
+      if indexes.get(done + count) is some(index) { @pick_with_care(Visit { site, index }) }
+      done += count + 1
+    }
   }
 }
-
-inline fn Survey.phase(self, index: Int) -> Int { index & (@geometry.line_size - 1) }
 
 fn Survey.visit_with_care(edit self, site: Size, first: Int, count: Int) {
   hint.no_inline()
@@ -94,10 +102,37 @@ fn Survey.add_some(edit self, first: Visit, count: Int) -> Int {
   1
 }
 
+// Counts picks up to the first that may have a neighbor, and returns how many it counted. That one
+// goes in the sieve too.
+inline fn Survey.count_isolated(edit self, site: Size, indexes: [Int]) -> Size {
+  Footprint { array, reach, .. } = @sites[site]
+  edit cells = @sieves[array]
+  stamp = u16.wrap(@history.pick_count() + indexes.size)
+  if not @streaks.interrupt(array, @history) {
+    _ = cells.add(indexes[0], stamp)
+    return 0
+  }
+
+  recent = @history.recent_picks()
+  mask = @geometry.line_size - 1
+  edit counts = @isolated[site][..]
+  for at, index in indexes {
+    if cells.add(index, stamp) < recent.size + indexes.size {
+      hint.cold_path()
+      if has_near(recent, index, reach) or has_near(indexes[..at], index, reach) { return at }
+    }
+
+    counts[index & mask] += 1
+  }
+
+  indexes.size
+}
+
 fn Survey.pick_with_care(edit self, visit: Visit) {
+  hint.no_inline()
+
   about = @sites[visit.site]
   @begin_search()
-  @streaks.interrupt(about.array)
   @history.add_picks(visit.site, about, [visit.index], are_isolated: @count_by_search(visit))
 }
 
@@ -111,7 +146,7 @@ fn Survey.begin_search(edit self) {
 fn Survey.count_by_search(edit self, visit: Visit) -> Bool {
   neighbors = @history.neighbors(@sites, visit)
   if neighbors.is_empty() {
-    @counts[visit.site].isolated[@phase(visit.index)] += 1
+    @isolated[visit.site][visit.index % @geometry.line_size] += 1
     return true
   }
 
@@ -154,9 +189,9 @@ pub fn Survey.take_summary(edit self) -> Summary {
   var taken = replace(edit @found, Summary {})
   @excerpt_bytes = 0
   @streaks.move_counts(@sites, edit taken)
-  for site, edit counts in @counts {
-    taken.add_pattern(Pattern { earlier: [], counted: [Visit { site, index: 0 }] }, counts.isolated)
-    counts.isolated.fill(0)
+  for site, edit counts in @isolated {
+    taken.add_pattern(Pattern { earlier: [], counted: [Visit { site, index: 0 }] }, counts)
+    counts.fill(0)
   }
 
   taken
