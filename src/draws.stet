@@ -95,6 +95,15 @@ pub inline fn Draws.count_failures(edit self, odds: Odds, limit: Size) -> Size {
   failures
 }
 
+// Makes trials, and skips `extra` draws after each one that succeeds.
+pub fn Draws.skip_trials(edit self, odds: Odds, count: Size, extra: Size) {
+  var left: Int = count
+  while left > 0 {
+    left -= @count_failures(odds, left) + 1
+    if left >= 0 { @skip(extra) }
+  }
+}
+
 // Works out the block that holds the next draw.
 fn Draws.load(edit self, odds: Odds, needs_values: Bool) {
   hint.no_inline()

@@ -11,11 +11,16 @@ import ./plan { Site }
 import ./pricing
 import ./records { Record }
 import ./replay { Cost, Geometry, Replay }
-import ./runner { Runner }
+import ./segments
 import ./summary { Summary }
 import ./survey { Survey }
 
-pub data Settings { window: Window, geometry: Geometry, seed: Int }
+pub data Settings {
+  window: Window,
+  geometry: Geometry,
+  seed: Int,
+  min_segment_time: Int = 1 << 20,  // about the fewest uses that are worth giving to another core
+}
 
 // It holds for any layouts in which each type of record has no more than its reach.
 data Shortcut { sites: List<Site>, reaches: List<Int>, counts: Summary }
@@ -61,10 +66,16 @@ fn summarize(program: Program, settings: Settings, reaches: [Int]) -> Shortcut? 
     Footprint(site, program.memory, reach, settings.geometry.line_size)
   })
 
-  var surveyed = Survey(footprints, settings.window, settings.geometry) catch _ { return none }
-  var running = Runner(compiled, settings.seed)
-  running.run(compiled.steps, edit surveyed) catch _ { return none }
-  Shortcut { sites: compiled.sites, reaches, counts: surveyed.take_summary() }
+  counts = segments.summarize(
+    compiled,
+    settings.seed,
+    Survey(footprints, settings.window, settings.geometry),
+    settings.min_segment_time,
+  ) catch _ {
+    return none
+  }
+
+  Shortcut { sites: compiled.sites, reaches, counts }
 }
 
 // How far apart two records of this size can be, and still share a line.

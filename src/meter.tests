@@ -32,13 +32,19 @@ fn agrees(program: Program, settings: Settings, choices: [List<Layout>]) -> Bool
 }
 
 test "measurements agree with the plain ones, for any program, machine and layouts" (seed: Int) {
-  source = any_program(sim.one_of([30, 300]))
+  source = any_program(sim.one_of([30, 300, 2000]))
   geometry = Geometry {
     line_size: sim.one_of([8, 16, 64, 64, 64, 256]),
     cache_lines: sim.one_of([1, 5, 12, 20, 32, 64, 512]),
   }
 
-  settings = Settings { window: sim.one_of([1, 2, 3, 8, 8, 40]), geometry, seed }
+  settings = Settings {
+    window: sim.one_of([1, 2, 3, 8, 8, 40]),
+    geometry,
+    seed,
+    min_segment_time: 1,
+  }
+
   trace(source)
   trace(settings)
 
@@ -58,7 +64,13 @@ fn is_summarized(code: Str, window: Int = 8) -> Bool {
   record = program.memory.records[0]
   var draft = Draft(record)
   _ = draft.place(0, :main, 0)
-  settings = Settings { window, geometry: Geometry { line_size: 64, cache_lines: 64 }, seed: 1 }
+  settings = Settings {
+    window,
+    geometry: Geometry { line_size: 64, cache_lines: 64 },
+    seed: 1,
+    min_segment_time: 1,
+  }
+
   agrees(program, settings, [[layout.declared(record)], [draft.finish(:cold)]])
 }
 
@@ -78,6 +90,21 @@ test "long runs of random visits are summarized, even beside scans of the same a
   sample = "for i 20_000; random j 300_000; load u32 rs + 24 * j; end"
   scan = "for i 20_000; load u32 rs + 360 * i; end"
   expect is_summarized(each(sample, "{scan}; {sample}; {scan}"))
+}
+
+test "a loop is cut into segments, whether or not the scout guesses their draws" {
+  draws = each(
+    "chance 1/9; for k 3; random j 9_000_000; load u32 others + 24 * j; end; end",
+    "random n 3; for k n; random j 9_000_000; load u32 others + 24 * j; end",
+    "random rejected_at_times 4503599627370497; chance 1/2; load u16 rs + 240 * i + R.c; end",
+  )
+  expect is_summarized("for i 15_000; load u32 rs + 240 * i; {draws}; end")
+}
+
+test "a segment whose overlap is too short is run again" {
+  expect is_summarized(
+    "for i 200; for j 200 - i; load u32 rs + 48_000 * i + 240 * j; end; load u32 others; end"
+  )
 }
 
 test "a trace that a survey gives up on is replayed" {

@@ -13,11 +13,16 @@ pub trait Visitor {
   scatter(edit self, site: Size, indexes: [Int]) fails Irregular
 }
 
-pub type Runner { draws: Draws, variables: List<Int>, picks: [Int; max_picks] = [0; max_picks] }
+pub type Runner { pub draws: Draws, variables: List<Int>, picks: [Int; max_picks] = [0; max_picks] }
 
 pub fn Runner.new(plan: Plan, seed: Int) -> Runner {
   Runner { draws: Draws(seed), variables: List.filled(plan.variable_count, 0) }
 }
+
+// Returns a copy that takes little memory until it's run.
+pub fn Runner.fork(self) -> Runner { Runner { draws: @draws.fork(), variables: @variables } }
+
+pub fn Runner.set(edit self, variable: Size, value: Int) { @variables[variable] = value }
 
 pub inline fn Runner.value(self, sum: Sum) -> Int {
   var total = sum.constant

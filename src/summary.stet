@@ -18,15 +18,28 @@ pub data Summary {
   // that index modulo the line size, which is its *phase*, so it has a count for each phase.
   patterns: Map<Pattern, List<Int>> = Map(),
   excerpts: List<Excerpt> = [],
+  excerpt_bytes: Int = 0,
   visits: Map<Size, Int> = Map(),  // by site
   meetings: Map<Meeting, Int> = Map(),
+}
+
+pub fn Summary.add(edit self, take other: Summary) {
+  for pattern, counts in other.patterns { @add_by_phase(pattern, counts) }
+  for site, times in other.visits { @visits.get_or_insert(site, 0) += times }
+  for meeting, times in other.meetings { @meetings.get_or_insert(meeting, 0) += times }
+  @excerpt_bytes += other.excerpt_bytes
+  @excerpts.append(take other.excerpts)
+}
+
+fn Summary.add_by_phase(edit self, pattern: Pattern, counts: [Int]) {
+  edit totals = @patterns.get_or_insert_by(pattern, () => List.filled(counts.size, 0))
+  for phase, count in counts { totals[phase] += count }
 }
 
 pub fn Summary.add_pattern(edit self, pattern: Pattern, counts: [Int]) {
   if counts.all(count => count == 0) { return }
 
-  edit totals = @patterns.get_or_insert_by(pattern, () => List.filled(counts.size, 0))
-  for phase, count in counts { totals[phase] += count }
+  @add_by_phase(pattern, counts)
   occurrences = counts.sum()
   for visit in pattern.counted { @visits.get_or_insert(visit.site, 0) += occurrences }
 }

@@ -38,7 +38,6 @@ pub type Survey {
   found: Summary = Summary {},
   excerpt_start: Int = 0,  // the times that the last excerpt covers
   excerpt_end: Int = 0,
-  excerpt_bytes: Int = 0,
 }
 
 pub fn Survey.new(take sites: List<Footprint>, window: Window, geometry: Geometry) -> Survey {
@@ -59,6 +58,14 @@ pub fn Survey.new(take sites: List<Footprint>, window: Window, geometry: Geometr
     isolated: List.filled(sites.size, List.filled(geometry.line_size, 0)),
     sites,
   }
+}
+
+pub fn Survey.time(self) -> Int { @history.time }
+
+// Whether nothing from before a time can matter again.
+pub fn Survey.has_forgotten(edit self, time: Int) -> Bool {
+  @history.update_horizon()
+  @history.horizon_time > time
 }
 
 pub Survey is Visitor {
@@ -180,14 +187,13 @@ fn Survey.add_to_excerpt(edit self, visit: Visit, neighbors: [PastVisit]) {
   @history.copy_since(@sites, @excerpt_end, edit excerpt)
   excerpt.add(visit.site, [visit.index], count: 1, step: 0, is_counted: true)
   @excerpt_end = @history.time + @sites[visit.site].time
-  @excerpt_bytes += excerpt.size_in_bytes() - size_before
-  if @excerpt_bytes > max_excerpt_bytes { fail Irregular {} }
+  @found.excerpt_bytes += excerpt.size_in_bytes() - size_before
+  if @found.excerpt_bytes > max_excerpt_bytes { fail Irregular {} }
 }
 
 // Returns a summary of the visits since the last call.
 pub fn Survey.take_summary(edit self) -> Summary {
   var taken = replace(edit @found, Summary {})
-  @excerpt_bytes = 0
   @streaks.move_counts(@sites, edit taken)
   for site, edit counts in @isolated {
     taken.add_pattern(Pattern { earlier: [], counted: [Visit { site, index: 0 }] }, counts)

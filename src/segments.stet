@@ -1,0 +1,197 @@
+// Surveys a long loop on all cores, by cutting its passes into segments.
+//
+// Each segment has a survey of its own, which starts some passes early and knows nothing of the
+// trace before that. Once its horizon has passed its start, that makes no difference.
+import parallel
+import ./plan { Irregular, Loop, Plan, Step }
+import ./runner { Runner }
+import ./scout
+import ./summary { Summary }
+import ./survey { Survey, max_excerpt_bytes }
+
+// A shorter loop isn't cut up, but the loops inside it may be.
+const min_passes = 128
+
+const segments_per_loop = 48
+const min_overlaps_per_segment = 8
+const jobs_at_once = 8
+
+// A run, and the survey that has followed it.
+type Worker { running: Runner, surveyed: Survey }
+
+fn Worker.run(edit self, repeated: Loop, start: Size, end: Size) {
+  @running.run_passes(repeated, start, end, edit @surveyed)
+}
+
+// `current` has reached the end of what's been surveyed so far. It holds the counts that `total`
+// doesn't have yet.
+type Driver { blank: Survey, min_segment_time: Int, current: Worker, total: Summary = Summary {} }
+
+pub fn summarize(compiled: Plan, seed: Int, take blank: Survey, min_segment_time: Int) -> Summary {
+  current = Worker { running: Runner(compiled, seed), surveyed: blank }
+  var driver = Driver { blank, min_segment_time, current }
+  driver.run(compiled.steps)
+  driver.collect()
+  driver.total
+}
+
+fn Driver.collect(edit self) { @total.add(@current.surveyed.take_summary()) }
+
+fn Driver.run(edit self, steps: [Step]) {
+  for at, step in steps {
+    :repeat(repeated) = step else {
+      @current.running.run(steps[at..=at], edit @current.surveyed)
+      continue
+    }
+
+    count = @current.running.value(repeated.count)
+    if count >= min_passes and repeated.body is not :scan(_) {
+      @run_long_loop(repeated, count)
+    } else if repeated.body is :steps(inner) {
+      for pass in 0..count {
+        @current.running.set(repeated.variable, pass)
+        @run(inner)
+      }
+    } else {
+      @current.run(repeated, 0, count)
+    }
+  }
+}
+
+fn Driver.run_long_loop(edit self, repeated: Loop, count: Size) {
+  // The first passes show how many it takes to forget the past.
+  start_time = @current.surveyed.time()
+  var done = 0
+  while done < count and not @current.surveyed.has_forgotten(start_time) {
+    @current.run(repeated, done, min(2 * done + 1, count))
+    done = min(2 * done + 1, count)
+  }
+
+  overlap = 2 * done
+  time_per_overlap = max(2 * (@current.surveyed.time() - start_time), 1)
+  size = max(
+    count / segments_per_loop,
+    overlap * max(min_overlaps_per_segment, @min_segment_time / time_per_overlap),
+  )
+  while count - done >= 2 * size {
+    done = @run_segments(repeated, Cuts { count, size, overlap }, done)
+
+    // Any segment that wasn't accepted is run again from the right state.
+    @current.run(repeated, done, min(done + size, count))
+    done = min(done + size, count)
+  }
+
+  @current.run(repeated, done, count)
+}
+
+// How a loop's passes are divided. A segment is named by the pass at which its overlap starts.
+data Cuts { count: Size, size: Size, overlap: Size }
+
+fn Cuts.after(self, start: Size) -> Size { min(start + @size, @count - @overlap) }
+fn Cuts.is_past_last(self, start: Size) -> Bool { start + @overlap == @count }
+
+data Checkpoint { pass: Size, running: Runner }
+
+// The positions are those of the random draws, where its overlap and the next segment's start.
+data Segment { position: Int, next_position: Int, worker: Worker }
+
+type Job = scout(Checkpoint) | survey(Checkpoint)
+type Report = scouted(Checkpoint) | surveyed(pass: Size, Segment?)
+
+type Agenda {
+  cuts: Cuts,
+  jobs: Deque<Job> = Deque(),
+  waiting: Map<Size, Segment?> = Map(),  // segments that finished before their turn
+
+  // The segments before this pass have been accepted.
+  pass: Size,
+  position: Int,
+  total: Summary = Summary {},
+  last_worker: Worker? = none,
+  has_stopped: Bool = false,
+}
+
+// Returns the pass that it got to.
+fn Driver.run_segments(edit self, repeated: Loop, cuts: Cuts, start: Size) -> Size {
+  var agenda = Agenda { cuts, pass: start, position: @current.running.draws.position() }
+  agenda.add(:scouted(Checkpoint { pass: start, running: @current.running.fork() }))
+  @current.run(repeated, start, start + cuts.overlap)
+  @collect()
+  swap(edit agenda.total, edit @total)
+
+  blank = @blank
+  Agenda { pass, total, last_worker, .. } = take parallel.work_through(
+    agenda,
+    at_once: jobs_at_once,
+    next: (edit left) => left.next_job(),
+    run: job => job.run(repeated, cuts, blank),
+    finish: (edit left, take report) => left.add(report),
+  )
+
+  @total = total
+  if @total.excerpt_bytes > max_excerpt_bytes { fail Irregular {} }
+  if take last_worker is some(worker) { @current = worker }
+  pass + cuts.overlap
+}
+
+fn Job.run(take self, repeated: Loop, cuts: Cuts, blank: Survey) -> Report {
+  match take self {
+    :scout(Checkpoint { pass, running }) => {
+      var ahead = running
+      scout.skip_passes(edit ahead, repeated, pass, cuts.after(pass))
+      :scouted(Checkpoint { pass: cuts.after(pass), running: ahead.fork() })
+    }
+    :survey(Checkpoint { pass, running }) => {
+      worker = Worker { running, surveyed: blank }
+      :surveyed(pass, worker.survey_segment(repeated, cuts, pass) catch _ { none })
+    }
+  }
+}
+
+// Returns none if the overlap turns out to be too short.
+fn Worker.survey_segment(take self, repeated: Loop, cuts: Cuts, start: Size) -> Segment? {
+  (first, next) = (start + cuts.overlap, cuts.after(start))
+  position = @running.draws.position()
+  @run(repeated, start, first)
+  if not @surveyed.has_forgotten(0) { return none }
+  _ = @surveyed.take_summary()
+
+  @run(repeated, first, max(first, next))
+  next_position = @running.draws.position()
+  @run(repeated, max(first, next), next + cuts.overlap)
+  Segment { position, next_position, worker: self }
+}
+
+fn Agenda.next_job(edit self) -> Job? {
+  if @has_stopped { none } else { @jobs.pop_front() }
+}
+
+fn Agenda.add(edit self, take report: Report) {
+  match take report {
+    :scouted(checkpoint) => {
+      // Scouting can't be done in parallel, so it goes first.
+      if not @cuts.is_past_last(@cuts.after(checkpoint.pass)) {
+        @jobs.push_front(:scout(checkpoint))
+      }
+
+      @jobs.push_back(:survey(checkpoint))
+    }
+    :surveyed(pass, segment) => {
+      @waiting[pass] = segment
+      while not @has_stopped and @waiting.swap_remove(@pass) is some(next) { @accept(next) }
+    }
+  }
+}
+
+// A segment counts only if the one before it confirms the scout's guess.
+fn Agenda.accept(edit self, take finished: Segment?) {
+  if take finished is some(segment) and segment.position == @position {
+    (@pass, @position) = (@cuts.after(@pass), segment.next_position)
+    var worker = segment.worker
+    @total.add(worker.surveyed.take_summary())
+    @last_worker = worker
+    @has_stopped = @total.excerpt_bytes > max_excerpt_bytes
+  } else {
+    @has_stopped = true
+  }
+}
