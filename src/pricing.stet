@@ -6,7 +6,7 @@ import ./plan { Site }
 import ./replay { Geometry, Replay }
 import ./summary { Excerpt, Pattern, Summary, Visit }
 
-type Pricer { sites: [Site], replay: Replay }
+type Pricer { sites: [Site], replay: Replay, cache_lines: Int }
 
 // `layouts` has one for each of the memory's types of record.
 pub fn count_lines(
@@ -16,7 +16,8 @@ pub fn count_lines(
   layouts: [Layout],
   geometry: Geometry,
 ) -> Int {
-  var pricer = Pricer { sites, replay: Replay(memory, layouts, geometry) }, lines = 0
+  replay = Replay(memory, layouts, geometry)
+  var pricer = Pricer { sites, replay, cache_lines: geometry.cache_lines }, lines = 0
   for pattern, by_phase in counts.patterns {
     record = memory.arrays[sites[pattern.counted[0].site].array].record
     lines += pricer.pattern_lines(pattern, by_phase, period_of(layouts[record], geometry.line_size))
@@ -47,17 +48,37 @@ fn Pricer.pattern_lines(edit self, pattern: Pattern, by_phase: [Int], period: Si
 }
 
 fn Pricer.excerpt_lines(edit self, excerpt: Excerpt) -> Int {
-  // Neighboring records seldom turn out to share a line, and then what's between doesn't matter.
-  if excerpt.lone_doubt is some(doubt) {
-    alone = @misses([], doubt.counted, 0)
-    if @misses(doubt.earlier, doubt.counted, 0) == alone { return alone }
-  }
+  if excerpt.lone_doubt is some(doubt) { return @lone_doubt_lines(excerpt, doubt) }
 
   @replay.empty_cache()
   var lines = 0
-  excerpt.each_visit((visit, is_counted) => {
-    missed = @replay.visit(@sites[visit.site].uses, visit.index)
+  excerpt.each_visit_while((visit, is_counted) => {
+    missed = @visit_all([visit], 0)
     if is_counted { lines += missed }
+    true
+  })
+
+  lines
+}
+
+fn Pricer.lone_doubt_lines(edit self, excerpt: Excerpt, doubt: Pattern) -> Int {
+  // Neighboring records seldom turn out to share a line, and then what's between doesn't matter.
+  var lines = @misses([], doubt.counted, 0)
+  if @misses(doubt.earlier, doubt.counted, 0) == lines { return lines }
+
+  // Nor does the rest, once a cacheful of lines has come in since the last neighbor.
+  @replay.empty_cache()
+  var neighbors = doubt.earlier[..], lines_since = 0
+  excerpt.each_visit_while((visit, is_counted) => {
+    missed = @visit_all([visit], 0)
+    if is_counted { lines = missed }
+    if neighbors.is_empty() {
+      lines_since += missed
+    } else if neighbors[0] == visit {
+      neighbors = neighbors[1..]
+    }
+
+    lines_since < @cache_lines
   })
 
   lines

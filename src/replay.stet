@@ -1,6 +1,6 @@
 // Counts the lines that a trace would touch if its records had other layouts.
 import ./cache { Cache, Capacity, LineSize }
-import ./layout { Layout }
+import ./layout { Layout, Slot }
 import ./memory { Memory, Use, page_size }
 
 pub data Geometry { line_size: LineSize, cache_lines: Capacity }
@@ -8,32 +8,49 @@ pub data Geometry { line_size: LineSize, cache_lines: Capacity }
 // `lines` includes the lines that the pointer loads touch.
 pub data Cost { lines: Int, pointer_loads: Int }
 
-// Where an array would be. Its cold records, if it has any, form a second array in the same order.
-data MovedArray { record: Size, main_base: Int, cold_base: Int }
+// Where a field or a pointer would be, in each record of an array.
+data Column { base: Int, stride: Int }
+
+// A cold field is reached through a pointer.
+data Placement { field: Column, pointer: Column? }
 
 pub type Replay {
-  layouts: List<Layout>,
-  arrays: List<MovedArray>,
-  line_bits: Int,
+  placements: List<List<Placement>>,  // by array and field
+  line_bits: Int where 0 <= it < 64,
   cache: Cache,
   pointer_loads: Int = 0,
 }
 
 // `layouts` has one for each of the memory's types of record.
-pub fn Replay.new(memory: Memory, take layouts: List<Layout>, geometry: Geometry) -> Replay {
-  var arrays = List<MovedArray>(), main_base = 0
+pub fn Replay.new(memory: Memory, layouts: [Layout], geometry: Geometry) -> Replay {
+  var placements = List<List<Placement>>(), main_base = 0
   for array in memory.arrays {
+    // An array's cold records, if it has any, form a second array in the same order.
     layout = layouts[array.record]
     cold_base = main_base + (array.count * layout.main_size).round_up(page_size)
-    arrays.push(MovedArray { record: array.record, main_base, cold_base })
+    placements.push(layout.slots.map(slot => place(slot, layout, main_base, cold_base)))
     main_base = cold_base + (array.count * layout.cold_size).round_up(page_size)
   }
 
   Replay {
-    layouts,
-    arrays,
+    placements,
     line_bits: u64(geometry.line_size).trailing_zeros(),
     cache: Cache(geometry.cache_lines),
+  }
+}
+
+fn place(slot: Slot, layout: Layout, main_base: Int, cold_base: Int) -> Placement {
+  if slot.part is :main {
+    return Placement {
+      field: Column { base: main_base + slot.offset, stride: layout.main_size },
+      pointer: none,
+    }
+  }
+
+  pointer = layout.pointer else panic("a layout with a cold field has a pointer")
+  Placement {
+    field: Column { base: cold_base + slot.offset, stride: layout.cold_size },
+    pointer: Column { base: main_base + pointer.offset, stride: layout.main_size },
   }
 }
 
@@ -51,22 +68,17 @@ pub fn Replay.visit(edit self, fields: [Use], index: Size) -> Int {
 pub fn Replay.empty_cache(edit self) { @cache.clear() }
 
 inline fn Replay.touch(edit self, use: Use, index: Size) {
-  array = @arrays[use.array]
-  layout = @layouts[array.record]
-  slot = layout.slots[use.field]
-  var record_address = array.main_base + index * layout.main_size
-  if slot.part is :cold {
-    pointer = layout.pointer else panic("a layout with a cold field has a pointer")
+  Placement { field, pointer } = @placements[use.array][use.field]
+  if pointer is some(column) {
+    // It's aligned, so it's on one line.
     @pointer_loads += 1
-    touch_bytes(edit @cache, @line_bits, record_address + pointer.offset, pointer.shape.size)
-    record_address = array.cold_base + index * layout.cold_size
+    @cache.touch((column.base + index * column.stride) >> @line_bits)
   }
 
-  touch_bytes(edit @cache, @line_bits, record_address + slot.offset + use.skip, use.size)
-}
-
-inline fn touch_bytes(edit lines: Cache, line_bits: Int, address: Int, size: Int) {
-  for line in (address >> line_bits)..=((address + size - 1) >> line_bits) { lines.touch(line) }
+  address = field.base + index * field.stride + use.skip
+  for line in (address >> @line_bits)..=((address + use.size - 1) >> @line_bits) {
+    @cache.touch(line)
+  }
 }
 
 pub fn Replay.cost(self) -> Cost { Cost { lines: @cache.misses, pointer_loads: @pointer_loads } }

@@ -93,15 +93,15 @@ pub fn Excerpt.add(
   for first in firsts { leb128.put(edit @packed, u64(first)) }
 }
 
-// Passes on each visit in order, and whether it's counted.
-pub fn Excerpt.each_visit(self, consume: fn(Visit, Bool)) {
+// Passes on each visit in order, and whether it's counted, until `consume` returns false.
+pub inline fn Excerpt.each_visit_while(self, consume: fn(Visit, Bool) -> Bool) {
   var at = 0
   while at < @packed.size {
     (tag, count, step) = (@unpack(edit at), @unpack(edit at), @unpack(edit at))
     for _ in 0..@unpack(edit at) {
       first = @unpack(edit at)
       for k in 0..count {
-        consume(Visit { site: tag / 2, index: first + k * step }, tag % 2 == 1)
+        if not consume(Visit { site: tag / 2, index: first + k * step }, tag % 2 == 1) { return }
       }
     }
   }
