@@ -5,7 +5,9 @@ import ./runner { Runner, Visitor }
 type Recorder { sites: List<Site>, found: List<Use> = [] }
 
 Recorder is Visitor {
-  fn visit(edit self, site: Size, first: Int, count: Int) {
+  fn visit(edit self, site: Size, index: Int) { @scatter(site, [index]) }
+
+  fn scan(edit self, site: Size, first: Int, count: Int) {
     @scatter(site, List.filled_by(count, k => first + k * @sites[site].step))
   }
 

@@ -1,14 +1,16 @@
 // A state machine for visits that go up through an array, which is built as it's needed. A state is
 // all of the past that can affect the next visit, so counting its transitions summarizes them.
 import hint
-import ./history { Footprint }
+import ./footprint { Clocks, Footprint }
 import ./plan { Irregular }
+import ./replay { Geometry }
 import ./summary { Meeting, Pattern, Summary, Visit }
 
-// The machine is given up once its transitions hold this many counts and visits.
+// The machine is given up once it takes about this many words. That keeps its ids within 16 bits.
 const max_size = 1 << 20
+const words_per_item = 20
 
-const recent_bits = 10
+const bucket_bits = 11
 
 // A visit to the current record that's still in the window, with `gap` uses since it.
 data Partner { site: Size, gap: Int }
@@ -16,110 +18,162 @@ data Partner { site: Size, gap: Int }
 // The neighbors are in order of time, and their indexes are relative to the current record's.
 data State { neighbors: List<Visit> = [], partners: List<Partner> = [] }
 
-pub const empty_state = 0
+pub const empty_state: u16 = 0
 
-// `count` visits by a site, from `ahead` records past the current one. If it's the same record,
-// `gap` is the number of uses since its last visit. Neither is larger than can make a difference.
-pub data Move { state: Int, site: Int, ahead: Int, gap: Int, count: Int }
+// A run of `count` visits by a site, from `ahead` records past the current one. If it's the same
+// record, `gap` is the number of uses since its last visit, and otherwise 0. Neither is larger than
+// can make a difference.
+pub data Move { state: u16, site: u16, ahead: u16, gap: u16, count: Int }
 
-pub data Transition {
-  key: Int,
-  next_state: u32,
-  counts_at: u32,
-  oldest: u32,    // the earliest visit that its pattern relies on
-  previous: u32,  // the site's last visit to a lower record than the move begins at
+inline fn Move.key(self) -> u64 {
+  (u64(@state) << 48) | (u64(@site) << 32) | (u64(@ahead) << 16) | u64(@gap)
 }
 
-// Those two are positions in a list of times, which has two visits for each site.
-pub const no_visit = 0
+inline fn Move.bucket(self) -> Int {
+  Int(((@key() +% (u64.wrap(@count) <<% 10)) *% 0x9e37_79b9_7f4a_7c15) >> (64 - bucket_bits))
+}
+
+// Its patterns hold if the `oldest` visit began no more than `max_age` ago.
+pub data Transition {
+  key: u64 = 0,
+  count: Int = 0,
+  next_in_bucket: u16 = 0,
+  next_state: u16 = 0,
+  oldest: u16 = 0,
+  previous: u16 = 0,  // the site's last visit to a lower record than the move begins at
+  max_age: Int = 0,
+  span: Size = 0,  // from the first index to the last
+  elapsed: Clocks = Clocks {},
+}
+
+// `oldest` and `previous` are positions in a list of times, which has two visits for each site.
+const no_visit = 0
 pub inline fn last_visit_by(site: Size) -> Int { 2 * site + 1 }
 
 // Its last visit to a lower record than that.
 pub inline fn previous_visit_by(site: Size) -> Int { 2 * site + 2 }
 
-data Outcome { pattern: Pattern, meetings: List<Meeting> }
+pub inline fn Transition.holds(self, times: [Int], now: Int) -> Bool {
+  max(now - times[@oldest], 0) <= @max_age
+}
+
+// What a transition stands for: one visit, or two shorter runs that start `offset` records apart.
+type Meaning =
+  | unused
+  | single(Pattern, List<Meeting>)
+  | joined(first: u16, second: u16, offset: Int)
+
+const no_transition: u16 = 0
 
 pub type Contexts {
   window: Size,
-  phase_count: Size,
+  geometry: Geometry,
   states: List<State> = [State {}],
-  state_numbers: Map<State, Int> = Map.of_pairs([(State {}, empty_state)]),
-  transitions: Map<Int, Transition> = Map(),
-  recent: List<Transition>,  // a small cache of those, which is quicker to look in
-  outcomes: List<Outcome> = [],
-  counts: List<Int> = [],  // for each outcome and phase
+  state_numbers: Map<State, u16> = Map.of_pairs([(State {}, empty_state)]),
+  buckets: [u16; 1 << bucket_bits] = [no_transition; 1 << bucket_bits],
+  pub readonly transitions: List<Transition> = [Transition {}],
+  meanings: List<Meaning> = [:unused],
+  counts: List<Int>,  // for each transition and phase
   size: Int = 0,
 }
 
-pub fn Contexts.new(window: Size, phase_count: Size) -> Contexts {
-  unused = Transition { key: -1, next_state: 0, counts_at: 0, oldest: 0, previous: 0 }
-  Contexts { window, phase_count, recent: List.filled(1 << recent_bits, unused) }
+pub fn Contexts.new(window: Size, geometry: Geometry) -> Contexts {
+  Contexts { window, geometry, counts: List.filled(geometry.line_size, 0) }
 }
 
-// The parts fit because a survey limits its sites and its window, and a reach is less than a line.
-inline fn Move.key(self) -> Int {
-  (@state <<% 43)
-    | (@site <<% 27)
-    | (@count <<% 14)
-    | (if @ahead == 0 { @gap } else { @ahead | 0x2000 })
+// Returns the id of a move's transition.
+pub inline fn Contexts.find(edit self, sites: [Footprint], move: Move) -> u16 {
+  var id = @buckets[move.bucket()]
+  while @transitions[id].key != move.key() or @transitions[id].count != move.count {
+    if id == no_transition { return @add(sites, move) }
+    id = @transitions[id].next_in_bucket
+  }
+
+  id
 }
 
-pub inline fn Contexts.find(edit self, sites: [Footprint], move: Move) -> Transition {
-  key = move.key()
-  slot = Int((u64.wrap(key) *% 0x9e37_79b9_7f4a_7c15) >> (64 - recent_bits))
-  if @recent[slot].key != key { @recent[slot] = @find_or_add(sites, move) }
-  @recent[slot]
+pub inline fn Contexts.count(edit self, id: u16, index: Int, times: Int = 1) {
+  @counts[Int(id) * @geometry.line_size + (index & (@geometry.line_size - 1))] += times
 }
 
-pub inline fn Contexts.count(edit self, transition: Transition, index: Int) {
-  @counts[transition.counts_at + (index & (@phase_count - 1))] += 1
-}
-
-fn Contexts.find_or_add(edit self, sites: [Footprint], move: Move) -> Transition {
+fn Contexts.add(edit self, sites: [Footprint], move: Move) -> u16 {
   hint.no_inline()
 
-  if @transitions.get(move.key()) is some(known) { return known }
-
-  Move { site, ahead, gap, count, .. } = move
-  about = sites[site]
-  start = @states[move.state].moved(ahead, about.reach).delayed(gap, @window)
-  var state = start.visited(site, about, @window)
-  for _ in 1..count {
-    state = state.moved(about.step, about.reach).visited(site, about, @window)
+  (transition, meaning) = if move.count == 1 {
+    @single(sites[move.site], move)
+  } else {
+    @joined(sites, move)
   }
 
-  @size += @phase_count + 4 * (start.neighbors.size + start.partners.size + count)
-  if @size > max_size { fail Irregular {} }
-
-  is_return = start.neighbors.has(Visit { site, index: 0 })
-  transition = Transition {
-    key: move.key(),
-    next_state: u32(@number_of(state)),
-    counts_at: u32(@counts.size),
-    oldest: u32(if start.neighbors.is_empty() { no_visit } else { start.which_visit(0) }),
-    previous: u32(if is_return { previous_visit_by(site) } else { last_visit_by(site) }),
-  }
-
-  @transitions[transition.key] = transition
-  @counts.grow_by(@phase_count, 0)
-  @outcomes.push(Outcome {
-    pattern: Pattern {
-      earlier: start.neighbors,
-      counted: List.filled_by(count, k => Visit { site, index: k * about.step }),
-    },
-    meetings: start.partners.map(each => Meeting {
-      earlier: each.site,
-      later: site,
-      gap: each.gap,
-    }),
-  })
-
-  transition
+  @grow(words_per_item + @geometry.line_size)
+  id = u16(@transitions.size)
+  next_in_bucket = replace(edit @buckets[move.bucket()], id)
+  @transitions.push(Transition { ..transition, key: move.key(), count: move.count, next_in_bucket })
+  @meanings.push(meaning)
+  @counts.grow_by(@geometry.line_size, 0)
+  id
 }
 
-fn Contexts.number_of(edit self, state: State) -> Int {
-  number = @state_numbers.get_or_insert(state, @states.size)
-  if number == @states.size { @states.push(state) }
+fn Contexts.grow(edit self, words: Int) {
+  @size += words
+  if @size > max_size { fail Irregular {} }
+}
+
+fn Contexts.single(edit self, about: Footprint, move: Move) -> (Transition, Meaning) {
+  visit = Visit { site: move.site, index: 0 }
+  start = @states[move.state].moved(move.ahead, about.reach).delayed(move.gap, @window)
+  is_return = start.neighbors.has(visit)
+  transition = Transition {
+    next_state: @number_of(start.visited(visit.site, about, @window)),
+    oldest: u16(if start.neighbors.is_empty() { no_visit } else { start.which_visit(0) }),
+    previous: u16(
+      if is_return { previous_visit_by(visit.site) } else { last_visit_by(visit.site) }
+    ),
+    max_age: @geometry.cache_lines - about.time,
+    elapsed: about.ascent(move.ahead),
+  }
+
+  meetings =
+    start.partners.map(each => Meeting { earlier: each.site, later: visit.site, gap: each.gap })
+  (transition, :single(Pattern { earlier: start.neighbors, counted: visit }, meetings))
+}
+
+fn Contexts.joined(edit self, sites: [Footprint], move: Move) -> (Transition, Meaning) {
+  about = sites[move.site]
+  half = move.count / 2
+  first_id = @find(sites, Move { ..move, count: half })
+  first = @transitions[first_id]
+  ahead = u16(min(about.step, about.reach + 1))
+  second_id = @find(sites, Move {
+    state: first.next_state,
+    site: move.site,
+    ahead,
+    gap: 0,
+    count: move.count - half,
+  })
+
+  second = @transitions[second_id]
+
+  // Beyond these, a visit has no neighbor but the one before it.
+  in_reach = min(move.count, about.reach / about.step + 1)
+  transition = Transition {
+    ..first,
+    next_state: second.next_state,
+    max_age: @geometry.cache_lines - in_reach * about.time,
+    span: (move.count - 1) * about.step,
+    elapsed: first.elapsed.plus(second.elapsed),
+  }
+
+  (transition, :joined(first_id, second_id, half * about.step))
+}
+
+fn Contexts.number_of(edit self, state: State) -> u16 {
+  number = @state_numbers.get_or_insert(state, u16(@states.size))
+  if number == @states.size {
+    @grow(words_per_item + 4 * (state.neighbors.size + state.partners.size))
+    @states.push(state)
+  }
+
   number
 }
 
@@ -162,7 +216,7 @@ fn State.which_visit(self, neighbor: Size) -> Int {
 }
 
 // Returns a state without the neighbors that are past the horizon.
-pub fn Contexts.forget(edit self, number: Int, times: [Int], horizon_time: Int) -> Int {
+pub fn Contexts.forget(edit self, number: u16, times: [Int], horizon_time: Int) -> u16 {
   State { neighbors, partners } = @states[number]
   var gone = 0
   while gone < neighbors.size and times[@states[number].which_visit(gone)] < horizon_time {
@@ -175,12 +229,24 @@ pub fn Contexts.forget(edit self, number: Int, times: [Int], horizon_time: Int) 
 
 // Adds the counts to a summary, and starts them again from 0.
 pub fn Contexts.move_counts(edit self, edit total: Summary) {
-  for at, outcome in @outcomes {
-    counts = @counts.chunk(at, @phase_count)
-    times = counts.sum()
+  phase_count = @geometry.line_size
+
+  // A joined transition was added after its parts, so it passes its counts on before their turn.
+  for id in reverse 0..@meanings.size {
+    times = @counts.chunk(id, phase_count).sum()
     if times == 0 { continue }
-    total.add_pattern(outcome.pattern, counts)
-    for meeting in outcome.meetings { total.meetings.get_or_insert(meeting, 0) += times }
+
+    match @meanings[id] {
+      :unused => {}
+      :single(pattern, meetings) => {
+        total.add_pattern(pattern, @counts.chunk(id, phase_count))
+        for meeting in meetings { total.meetings.get_or_insert(meeting, 0) += times }
+      }
+      :joined(first, second, offset) => for phase in 0..phase_count {
+        @count(first, phase, @counts[id * phase_count + phase])
+        @count(second, phase + offset, @counts[id * phase_count + phase])
+      }
+    }
   }
 
   @counts.fill(0)

@@ -4,7 +4,7 @@ import parallel
 import ./affinity { Profile, Profiler, Window }
 import ./cache { LineSize }
 import ./compiler
-import ./history { Footprint }
+import ./footprint { Footprint }
 import ./layout { Layout }
 import ./machine { Program }
 import ./plan { Site }

@@ -19,7 +19,7 @@ pub fn count_lines(
   replay = Replay(memory, layouts, geometry)
   var pricer = Pricer { sites, replay, cache_lines: geometry.cache_lines }, lines = 0
   for pattern, by_phase in counts.patterns {
-    record = memory.arrays[sites[pattern.counted[0].site].array].record
+    record = memory.arrays[sites[pattern.counted.site].array].record
     lines += pricer.pattern_lines(pattern, by_phase, period_of(layouts[record], geometry.line_size))
   }
 
@@ -53,7 +53,7 @@ fn Pricer.excerpt_lines(edit self, excerpt: Excerpt) -> Int {
   @replay.empty_cache()
   var lines = 0
   excerpt.each_visit_while((visit, is_counted) => {
-    missed = @visit_all([visit], 0)
+    missed = @visit(visit, 0)
     if is_counted { lines += missed }
     true
   })
@@ -70,7 +70,7 @@ fn Pricer.lone_doubt_lines(edit self, excerpt: Excerpt, doubt: Pattern) -> Int {
   @replay.empty_cache()
   var neighbors = doubt.earlier[..], lines_since = 0
   excerpt.each_visit_while((visit, is_counted) => {
-    missed = @visit_all([visit], 0)
+    missed = @visit(visit, 0)
     if is_counted { lines = missed }
     if neighbors.is_empty() {
       lines_since += missed
@@ -84,17 +84,12 @@ fn Pricer.lone_doubt_lines(edit self, excerpt: Excerpt, doubt: Pattern) -> Int {
   lines
 }
 
-fn Pricer.misses(edit self, earlier: [Visit], counted: [Visit], origin: Int) -> Int {
+fn Pricer.misses(edit self, earlier: [Visit], counted: Visit, origin: Int) -> Int {
   @replay.empty_cache()
-  _ = @visit_all(earlier, origin)
-  @visit_all(counted, origin)
+  for visit in earlier { _ = @visit(visit, origin) }
+  @visit(counted, origin)
 }
 
-fn Pricer.visit_all(edit self, visits: [Visit], origin: Int) -> Int {
-  var missed = 0
-  for visit in visits {
-    missed += @replay.visit(@sites[visit.site].uses, origin + visit.index)
-  }
-
-  missed
+inline fn Pricer.visit(edit self, visit: Visit, origin: Int) -> Int {
+  @replay.visit(@sites[visit.site].uses, origin + visit.index)
 }

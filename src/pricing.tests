@@ -14,7 +14,7 @@ fn lines_of(counts: Summary, cache_lines: Int = 4) -> Int {
 fn pattern_of(earlier: Int, counted: Int) -> Pattern {
   Pattern {
     earlier: [Visit { site: 0, index: earlier }],
-    counted: [Visit { site: 0, index: counted }],
+    counted: Visit { site: 0, index: counted },
   }
 }
 

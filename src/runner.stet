@@ -6,8 +6,10 @@ import ./plan { Branch, Irregular, Loop, Plan, Step, Target }
 const max_picks = 64
 
 pub trait Visitor {
+  visit(edit self, site: Size, index: Int) fails Irregular
+
   // Visits one or more records that are the site's step apart.
-  visit(edit self, site: Size, first: Int, count: Int) fails Irregular
+  scan(edit self, site: Size, first: Int, count: Int) fails Irregular
 
   // Visits records that were chosen at random.
   scatter(edit self, site: Size, indexes: [Int]) fails Irregular
@@ -33,7 +35,7 @@ pub inline fn Runner.value(self, sum: Sum) -> Int {
 pub fn Runner.run<V: Visitor>(edit self, steps: [Step], edit visitor: V) {
   for step in steps {
     match step {
-      :visit(target) => visitor.visit(target.site, @value(target.index), 1)
+      :visit(target) => visitor.visit(target.site, @value(target.index))
       :pick(target) => visitor.scatter(target.site, [@value(target.index)])
       :draw(variable, bound) => @variables[variable] = @draws.choose(Range(@value(bound)))
       :branch(branch) => if @draws.try_once(branch.odds) { @run(branch.body, edit visitor) }
@@ -56,7 +58,7 @@ pub inline fn Runner.run_passes<V: Visitor>(
       @run(steps, edit visitor)
     }
     :scan(first) => if start < end {
-      visitor.visit(first.site, @value(first.index) + start * first.step, end - start)
+      visitor.scan(first.site, @value(first.index) + start * first.step, end - start)
     }
     :trials(first, branch) =>
       @run_trials(repeated.variable, first, branch, start, end, edit visitor)
@@ -85,7 +87,7 @@ inline fn Runner.run_trials<V: Visitor>(
   while pass < end {
     success = pass + @draws.count_failures(branch.odds, end - pass)
     if scanned is some(first) {
-      visitor.visit(first.site, base + pass * first.step, min(success + 1, end) - pass)
+      visitor.scan(first.site, base + pass * first.step, min(success + 1, end) - pass)
     }
 
     if success == end { break }

@@ -21,7 +21,8 @@ pub fn skip_passes(edit running: Runner, repeated: Loop, start: Size, end: Size)
 type Nobody {}
 
 Nobody is Visitor {
-  fn visit(edit self, _site: Size, _first: Int, _count: Int) {}
+  fn visit(edit self, _site: Size, _index: Int) {}
+  fn scan(edit self, _site: Size, _first: Int, _count: Int) {}
   fn scatter(edit self, _site: Size, _indexes: [Int]) {}
 }
 

@@ -1,144 +1,131 @@
 // Counts the visits that go up through each array, a whole run of them at a time. A *streak* lasts
 // until the array is visited at a lower index, or at random.
 import ./contexts { Contexts, Move, Transition, empty_state, last_visit_by, previous_visit_by }
-import ./history { Footprint, History }
+import ./footprint { Clocks, Footprint }
+import ./history { History }
 import ./replay { Geometry }
-import ./summary { Pattern, Summary, Visit }
+import ./summary { Summary, Visit }
+import ./tails { Tails }
 
 const beyond_all = 1 << 56
 
 data Streak {
   start_time: Int = 0,
   end_time: Int = 0,
-  state: Int = empty_state,
+  state: u16 = empty_state,
   last_index: Int = 0,
   use_count: Int = 0,         // the trace's, after the last visit
   ceiling: Int = beyond_all,  // No lower index has a neighbor from before the streak.
 }
 
-// A run's *head* ends with the first visit that's out of reach of its start. Each visit in the
-// rest, its *tail*, has the same pattern, so only the phases at the tail's ends are counted.
-data Tails {
-  head_size: Int,
-  starts_less_ends: List<Int>,
-  visits: List<Int>,  // by the phase that their tail starts at
-}
-
 pub type Streaks {
-  geometry: Geometry,
-  window: Size,
+  window: u16,
   by_array: List<Streak>,
-  machine: Contexts,
   times: List<Int>,  // when each site's last two visits began
-  tails: List<Tails>,
+  machine: Contexts,
+  tails: List<Tails>,  // by site
 }
 
-pub fn Streaks.new(sites: [Footprint], window: Size, geometry: Geometry) -> Streaks {
-  zeros = List.filled(geometry.line_size, 0)
+pub fn Streaks.new(sites: [Footprint], window: u16, geometry: Geometry) -> Streaks {
   Streaks {
-    geometry,
     window,
     by_array: List.filled(sites.map(about => about.array + 1).max() else 0, Streak {}),
-    machine: Contexts(window, geometry.line_size),
     times: List.filled(2 * sites.size + 1, beyond_all),
-    tails: sites.map(about => Tails {
-      head_size: about.reach / max(about.step, 1) + 2,
-      starts_less_ends: zeros,
-      visits: zeros,
-    }),
+    machine: Contexts(window, geometry),
+    tails: sites.map(about => Tails(about, geometry.line_size)),
   }
 }
 
-// Counts a run and adds it to the history, unless it leaves the streak or a neighbor's lines might
-// have left the cache. Returns whether it did.
-pub inline fn Streaks.try_add(
+// Counts a visit and adds it to the history, unless it leaves the streak or a neighbor's lines
+// might have left the cache. Returns whether it did.
+pub inline fn Streaks.try_visit(edit self, site: Size, index: Int, edit past: History) -> Bool {
+  edit streak = @by_array[past.sites[site].array]
+  if not streak.last_index <= index < streak.ceiling { return false }
+
+  id = @machine.find(past.sites, streak.move(site, index, 1, past, @window))
+  transition = @machine.transitions[id]
+  if not transition.holds(@times, past.now.time) { return false }
+
+  @machine.count(id, index)
+  streak.follow(
+    transition,
+    Run { site, first: index, last: index, count: 1, elapsed: transition.elapsed },
+    edit @times,
+    edit past,
+  )
+  true
+}
+
+// Does the same for a run, all or nothing.
+pub inline fn Streaks.try_scan(
   edit self,
-  sites: [Footprint],
   site: Size,
   first: Int,
   count: Int,
   edit past: History,
 ) -> Bool {
-  about = sites[site]
-  streak = @by_array[about.array]
-  if first < streak.last_index or first + (count - 1) * about.step >= streak.ceiling {
-    return false
-  }
+  Footprint { array, step, .. } = past.sites[site]
+  edit streak = @by_array[array]
+  last = first + (count - 1) * step
+  if first < streak.last_index or last >= streak.ceiling { return false }
 
-  head = min(count, @tails[site].head_size)
-  move = @move(site, about, first, head, past)
-  transition = @machine.find(sites, move)
-  age = max(past.time - @times[transition.oldest], 0)
-  if age + head * about.time > @geometry.cache_lines { return false }
+  edit tail = @tails[site]
+  head = min(count, tail.head_size)
+  id = @machine.find(past.sites, streak.move(site, first, head, past, @window))
+  transition = @machine.transitions[id]
+  if not transition.holds(@times, past.now.time) { return false }
 
-  @machine.count(transition, first)
-  if about.step > 0 {
-    @count_tail(site, first + head * about.step, first + count * about.step, count - head)
-  }
-
-  past.add_run(site, about, first, count, move.ahead)
-  @advance(about, move, transition, first, count, past)
+  @machine.count(id, first)
+  tail.add(first + head * step, last + step, count - head)
+  elapsed = transition.elapsed.plus(tail.per_visit.times(count - head))
+  streak.follow(transition, Run { site, first, last, count, elapsed }, edit @times, edit past)
   true
 }
 
-// Adds a visit that's been counted some other way, and has been prepared for.
-pub fn Streaks.add_uncounted(edit self, sites: [Footprint], visit: Visit, edit past: History) {
-  about = sites[visit.site]
-  move = @move(visit.site, about, visit.index, 1, past)
-  past.add_run(visit.site, about, visit.index, 1, records_ahead: 0)
-  @advance(about, move, @machine.find(sites, move), visit.index, 1, past)
+// Adds a visit that's been prepared for, and counted some other way. It makes no progress.
+pub fn Streaks.add_uncounted(edit self, visit: Visit, edit past: History) {
+  Visit { site, index } = visit
+  about = past.sites[site]
+  edit streak = @by_array[about.array]
+  id = @machine.find(past.sites, streak.move(site, index, 1, past, @window))
+  run = Run { site, first: index, last: index, count: 1, elapsed: about.ascent(0) }
+  streak.follow(@machine.transitions[id], run, edit @times, edit past)
 }
 
-inline fn Streaks.move(
+inline fn Streak.move(
   self,
   site: Size,
-  about: Footprint,
   first: Int,
   count: Int,
   past: History,
+  window: u16,
 ) -> Move {
-  streak = @by_array[about.array]
-  Move {
-    state: streak.state,
-    site,
-    ahead: min(first - streak.last_index, about.reach + 1),
-    gap: min(past.use_count - streak.use_count, @window),
-    count,
-  }
+  ahead = min(first - @last_index, past.sites[site].reach + 1)
+  gap = if ahead == 0 { min(past.now.use_count - @use_count, Int(window)) } else { 0 }
+  Move { state: @state, site: u16(site), ahead: u16(ahead), gap: u16(gap), count }
 }
 
-// The history already has the run.
-inline fn Streaks.advance(
+data Run { site: Size, first: Int, last: Int, count: Int, elapsed: Clocks }
+
+inline fn Streak.follow(
   edit self,
-  about: Footprint,
-  move: Move,
   transition: Transition,
-  first: Int,
-  count: Int,
-  past: History,
+  run: Run,
+  edit times: [Int],
+  edit past: History,
 ) {
-  edit streak = @by_array[about.array]
-  streak.state = transition.next_state
-  streak.last_index = first + (count - 1) * about.step
-  streak.use_count = past.use_count
-  streak.end_time = past.time
+  end = past.now.plus(run.elapsed)
+  (@state, @last_index) = (transition.next_state, run.last)
+  (@use_count, @end_time) = (end.use_count, end.time)
 
-  before_run = @times[transition.previous]
-  @times[previous_visit_by(move.site)] = if count > 1 {
-    past.time - 2 * about.time
-  } else {
-    before_run
-  }
-
-  @times[last_visit_by(move.site)] = past.time - about.time
-}
-
-inline fn Streaks.count_tail(edit self, site: Size, start: Int, end: Int, count: Int) {
-  mask = @geometry.line_size - 1
-  edit tails = @tails[site]
-  tails.starts_less_ends[start & mask] += 1
-  tails.starts_less_ends[end & mask] -= 1
-  tails.visits[start & mask] += count
+  // Whether a run has a second visit is hard to predict, so this is worked out without a branch.
+  visit_time = past.sites[run.site].time
+  last = end.time - visit_time
+  before_run = times[transition.previous]
+  times[previous_visit_by(run.site)] =
+    before_run + Int(run.count > 1) * (last - visit_time - before_run)
+  times[last_visit_by(run.site)] = last
+  past.add_run(run.site, run.first, run.count, run.elapsed)
 }
 
 // Ends an array's streak. Returns whether all of its streaks are past the horizon.
@@ -150,13 +137,13 @@ pub inline fn Streaks.interrupt(edit self, array: Size, past: History) -> Bool {
 
 // Brings an array's streak up to date with the horizon, or starts a new one. Returns how many of
 // the site's visits from this one on are below the ceiling.
-pub fn Streaks.prepare(edit self, sites: [Footprint], visit: Visit, past: History) -> Int {
-  about = sites[visit.site]
+pub fn Streaks.prepare(edit self, visit: Visit, past: History) -> Int {
+  about = past.sites[visit.site]
   edit streak = @by_array[about.array]
-  if visit.index < streak.last_index { streak = Streak { start_time: past.time } }
+  if visit.index < streak.last_index { streak = Streak { start_time: past.now.time } }
 
   streak.state = @machine.forget(streak.state, @times, past.horizon_time)
-  lowest = past.lowest_index(sites, about.array, visit.index - about.reach, streak.start_time)
+  lowest = past.lowest_index(about.array, visit.index - about.reach, streak.start_time)
   streak.ceiling = (lowest else beyond_all) - about.reach
   max(streak.ceiling - visit.index, 0).ceil_div(max(about.step, 1))
 }
@@ -164,37 +151,5 @@ pub fn Streaks.prepare(edit self, sites: [Footprint], visit: Visit, past: Histor
 // Adds the counts to a summary, and starts them again from 0.
 pub fn Streaks.move_counts(edit self, sites: [Footprint], edit total: Summary) {
   @machine.move_counts(edit total)
-  for site, edit tails in @tails {
-    Footprint { step, reach, .. } = sites[site]
-    if step == 0 { continue }
-
-    earlier: List<Visit> = if step <= reach { [Visit { site, index: -step }] } else { [] }
-    total.add_pattern(
-      Pattern { earlier, counted: [Visit { site, index: 0 }] },
-      tails.by_phase(step),
-    )
-    tails.starts_less_ends.fill(0)
-    tails.visits.fill(0)
-  }
-}
-
-// A step goes around a cycle of phases. The ends give the differences between the counts in a
-// cycle, and the number of visits gives their total.
-fn Tails.by_phase(self, step: Size) -> List<Int> {
-  phase_count = @visits.size
-  cycle_count = phase_count.gcd(step)
-  var counts = List.filled(phase_count, 0)
-  for start in 0..cycle_count {
-    cycle = List.filled_by(phase_count / cycle_count, k => (start + k * step) % phase_count)
-    var running = 0, uncounted = 0
-    for phase in cycle {
-      running += @starts_less_ends[phase]
-      counts[phase] = running
-      uncounted += @visits[phase] - running
-    }
-
-    for phase in cycle { counts[phase] += uncounted / cycle.size }
-  }
-
-  counts
+  for site, edit tail in @tails { tail.move_counts(site, sites[site], edit total) }
 }

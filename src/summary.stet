@@ -6,15 +6,15 @@ import ./plan { Site }
 
 pub data Visit { site: Size, index: Int }
 
-// Some visits to one array, and the earlier ones that may have brought their lines into the cache.
-pub data Pattern { earlier: List<Visit>, counted: List<Visit> }
+// A visit, and the earlier ones to its array that may have brought its lines into the cache.
+pub data Pattern { earlier: List<Visit>, counted: Visit }
 
 // Two sites visited the same record, with `gap` other uses between them.
 pub data Meeting { earlier: Size, later: Size, gap: Size }
 
 // Every visit in the trace is counted in just one pattern or excerpt.
 pub data Summary {
-  // A pattern's indexes are relative to its first counted visit's. Where its lines begin depends on
+  // A pattern's indexes are relative to its counted visit's. Where its lines begin depends on
   // that index modulo the line size, which is its *phase*, so it has a count for each phase.
   patterns: Map<Pattern, List<Int>> = Map(),
   excerpts: List<Excerpt> = [],
@@ -40,8 +40,7 @@ pub fn Summary.add_pattern(edit self, pattern: Pattern, counts: [Int]) {
   if counts.all(count => count == 0) { return }
 
   @add_by_phase(pattern, counts)
-  occurrences = counts.sum()
-  for visit in pattern.counted { @visits.get_or_insert(visit.site, 0) += occurrences }
+  @visits.get_or_insert(pattern.counted.site, 0) += counts.sum()
 }
 
 // Returns one for each type of record.

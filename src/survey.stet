@@ -5,7 +5,8 @@
 // else, and it's counted as a pattern. Otherwise it's *in doubt*, and goes in an excerpt.
 import hint
 import ./affinity { Window }
-import ./history { Footprint, History, PastVisit }
+import ./footprint { Footprint }
+import ./history { History, PastVisit }
 import ./plan { Irregular }
 import ./replay { Geometry }
 import ./runner { Visitor }
@@ -23,10 +24,9 @@ pub const max_excerpt_bytes = 32 << 20
 
 // A survey's tables grow with these.
 const max_window = 1024
-const max_site_phases = 1 << 18
+const max_site_phases = 1 << 17
 
 pub type Survey {
-  sites: List<Footprint>,
   window: Window,
   geometry: Geometry,
   history: History,
@@ -40,7 +40,7 @@ pub type Survey {
   excerpt_end: Int = 0,
 }
 
-pub fn Survey.new(take sites: List<Footprint>, window: Window, geometry: Geometry) -> Survey {
+pub fn Survey.new(sites: [Footprint], window: Window, geometry: Geometry) -> Survey {
   if window > max_window or sites.size > max_site_phases / geometry.line_size { fail Irregular {} }
 
   var sieves = List<Sieve>()
@@ -52,15 +52,14 @@ pub fn Survey.new(take sites: List<Footprint>, window: Window, geometry: Geometr
   Survey {
     window,
     geometry,
-    history: History(geometry.cache_lines, window),
-    streaks: Streaks(sites, window, geometry),
+    history: History(sites, geometry.cache_lines, window),
+    streaks: Streaks(sites, u16(window), geometry),
     sieves,
     isolated: List.filled(sites.size, List.filled(geometry.line_size, 0)),
-    sites,
   }
 }
 
-pub fn Survey.time(self) -> Int { @history.time }
+pub fn Survey.time(self) -> Int { @history.now.time }
 
 // Whether nothing from before a time can matter again.
 pub fn Survey.has_forgotten(edit self, time: Int) -> Bool {
@@ -69,50 +68,58 @@ pub fn Survey.has_forgotten(edit self, time: Int) -> Bool {
 }
 
 pub Survey is Visitor {
-  fn visit(edit self, site: Size, first: Int, count: Int) {
-    if not @streaks.try_add(@sites, site, first, count, edit @history) {
-      @visit_with_care(site, first, count)
+  fn visit(edit self, site: Size, index: Int) {
+    if not @streaks.try_visit(site, index, edit @history) { @scan_with_care(site, index, 1) }
+  }
+
+  fn scan(edit self, site: Size, first: Int, count: Int) {
+    if not @streaks.try_scan(site, first, count, edit @history) {
+      @scan_with_care(site, first, count)
     }
   }
 
   fn scatter(edit self, site: Size, indexes: [Int]) {
-    about = @sites[site]
+    about = @history.sites[site]
     var done = 0
     while done < indexes.size {
       count = @count_isolated(site, indexes[done..])
-      @history.add_picks(site, about, indexes[done..done + count], are_isolated: true)
+      if count > 0 {
+        @history.add_picks(site, indexes[done..done + count], about.isolated(count))
+      }
+
       if indexes.get(done + count) is some(index) { @pick_with_care(Visit { site, index }) }
       done += count + 1
     }
   }
 }
 
-fn Survey.visit_with_care(edit self, site: Size, first: Int, count: Int) {
+fn Survey.scan_with_care(edit self, site: Size, first: Int, count: Int) {
   hint.no_inline()
 
   var done = 0
   while done < count {
-    @begin_search()
-    done += @add_some(Visit { site, index: first + done * @sites[site].step }, count - done)
+    done += @add_some(Visit { site, index: first + done * @history.sites[site].step }, count - done)
   }
 }
 
 // Adds as much of the start of a run as can be added at once, and returns how many visits that is.
 fn Survey.add_some(edit self, first: Visit, count: Int) -> Int {
-  below_ceiling = min(count, @streaks.prepare(@sites, first, @history))
-  for size in [max(below_ceiling, 1), 1] {
-    if @streaks.try_add(@sites, first.site, first.index, size, edit @history) { return size }
+  @begin_search()
+  size = min(count, @streaks.prepare(first, @history))
+  if size > 1 and @streaks.try_scan(first.site, first.index, size, edit @history) { return size }
+
+  if not @streaks.try_visit(first.site, first.index, edit @history) {
+    _ = @count_by_search(first)
+    @streaks.add_uncounted(first, edit @history)
   }
 
-  _ = @count_by_search(first)
-  @streaks.add_uncounted(@sites, first, edit @history)
   1
 }
 
 // Counts picks up to the first that may have a neighbor, and returns how many it counted. That one
 // goes in the sieve too.
 inline fn Survey.count_isolated(edit self, site: Size, indexes: [Int]) -> Size {
-  Footprint { array, reach, .. } = @sites[site]
+  Footprint { array, reach, .. } = @history.sites[site]
   edit cells = @sieves[array]
   stamp = u16.wrap(@history.pick_count() + indexes.size)
   if not @streaks.interrupt(array, @history) {
@@ -138,20 +145,21 @@ inline fn Survey.count_isolated(edit self, site: Size, indexes: [Int]) -> Size {
 fn Survey.pick_with_care(edit self, visit: Visit) {
   hint.no_inline()
 
-  about = @sites[visit.site]
+  about = @history.sites[visit.site]
   @begin_search()
-  @history.add_picks(visit.site, about, [visit.index], are_isolated: @count_by_search(visit))
+  elapsed = if @count_by_search(visit) { about.isolated(1) } else { about.ascent(0) }
+  @history.add_picks(visit.site, [visit.index], elapsed)
 }
 
 fn Survey.begin_search(edit self) {
   @history.update_horizon()
   @effort += effort_per_search + @history.size()
-  if @effort > free_effort + effort_per_time * @history.time { fail Irregular {} }
+  if @effort > free_effort + effort_per_time * @history.now.time { fail Irregular {} }
 }
 
 // Counts a visit, in an excerpt if it has any neighbors. Returns true if it has none.
 fn Survey.count_by_search(edit self, visit: Visit) -> Bool {
-  neighbors = @history.neighbors(@sites, visit)
+  neighbors = @history.neighbors(visit)
   if neighbors.is_empty() {
     @isolated[visit.site][visit.index % @geometry.line_size] += 1
     return true
@@ -178,15 +186,15 @@ fn Survey.add_to_excerpt(edit self, visit: Visit, neighbors: [PastVisit]) {
   if @found.excerpts.is_empty() or not @excerpt_start <= since <= @excerpt_end {
     @found.excerpts.push(Excerpt())
     (@excerpt_start, @excerpt_end) = (since, since)
-    lone_doubt = Pattern { earlier: neighbors.map(past => past.visit), counted: [visit] }
+    lone_doubt = Pattern { earlier: neighbors.map(past => past.visit), counted: visit }
   }
 
   edit excerpt = @found.excerpts[@found.excerpts.size - 1]
   size_before = excerpt.size_in_bytes()
   excerpt.lone_doubt = lone_doubt
-  @history.copy_since(@sites, @excerpt_end, edit excerpt)
+  @history.copy_since(@excerpt_end, edit excerpt)
   excerpt.add(visit.site, [visit.index], count: 1, step: 0, is_counted: true)
-  @excerpt_end = @history.time + @sites[visit.site].time
+  @excerpt_end = @history.now.time + @history.sites[visit.site].time
   @found.excerpt_bytes += excerpt.size_in_bytes() - size_before
   if @found.excerpt_bytes > max_excerpt_bytes { fail Irregular {} }
 }
@@ -194,9 +202,9 @@ fn Survey.add_to_excerpt(edit self, visit: Visit, neighbors: [PastVisit]) {
 // Returns a summary of the visits since the last call.
 pub fn Survey.take_summary(edit self) -> Summary {
   var taken = replace(edit @found, Summary {})
-  @streaks.move_counts(@sites, edit taken)
+  @streaks.move_counts(@history.sites, edit taken)
   for site, edit counts in @isolated {
-    taken.add_pattern(Pattern { earlier: [], counted: [Visit { site, index: 0 }] }, counts)
+    taken.add_pattern(Pattern { earlier: [], counted: Visit { site, index: 0 } }, counts)
     counts.fill(0)
   }
 
