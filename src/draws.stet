@@ -26,13 +26,16 @@ pub fn Odds.new(times: Int, out_of: Int) -> Odds {
   Odds { range: Range(out_of), limit: quotient + u64(remainder > 0) }
 }
 
+// Which of 64 draws are successes, and where in the block the first success after them is.
+data Successes { bits: u64 = 0, next: u32 = 0 }
+
 pub type Draws {
   lanes: Lanes,  // as they are at the start of the block
   block_start: Size = 0,
   at: Size = 0,  // This counts from the block's start, and a skip may leave it past the end.
 
   // Most draws only decide a trial, so a block is always boiled down to a bit for each.
-  successes: List<u64> = List.filled(block_size / 64, u64(0)),
+  successes: List<Successes> = [],
   odds: Odds = Odds(0, 1),  // what those bits were worked out for
   marked: Size = 0,         // how many are valid: none if the odds reject any draw in the block
 
@@ -68,31 +71,76 @@ pub inline fn Draws.choose(edit self, range: Range) -> Int {
 
 pub inline fn Draws.try_once(edit self, odds: Odds) -> Bool { @next_fair(odds.range) < odds.limit }
 
+// Fills a slice with choices.
+pub inline fn Draws.choose_many(edit self, range: Range, edit choices: [Int]) {
+  @are_values_wanted = true
+  if @at + choices.size <= @stored and scale(@values[@at..][..choices.size], range, edit choices) {
+    @at += choices.size
+  } else {
+    @choose_each(range, edit choices)
+  }
+}
+
+// Returns false if any draw is rejected.
+simd fn scale(values: [u64], range: Range, edit choices: [Int]) -> Bool {
+  require values.size == choices.size
+
+  for k, value in values {
+    if value *% range.size < range.bias { return false }
+    choices[k] = Int(value.mul_high(range.size))
+  }
+
+  true
+}
+
+fn Draws.choose_each(edit self, range: Range, edit choices: [Int]) {
+  hint.no_inline()
+
+  for edit choice in choices { choice = @choose(range) }
+}
+
 // Makes trials until one succeeds or `limit` have failed, and returns how many failed.
 pub inline fn Draws.count_failures(edit self, odds: Odds, limit: Size) -> Size {
+  if @at < @marked and @odds == odds {
+    distance = @next_success(@at) - @at
+    if @at + distance < block_size {
+      @at += min(distance + 1, limit)
+      return min(distance, limit)
+    }
+  }
+
+  @count_failures_across_blocks(odds, limit)
+}
+
+fn Draws.count_failures_across_blocks(edit self, odds: Odds, limit: Size) -> Size {
+  hint.no_inline()
+
   var failures: Size = 0
   while failures < limit {
-    if @at >= @marked or @odds != odds {
-      if @at >= max(@marked, @stored) { @load(odds, needs_values: false) }
-      if @marked == 0 or @odds != odds {
-        if @try_once(odds) { break }
-        failures += 1
-        continue
-      }
+    if @at >= max(@marked, @stored) { @load(odds, needs_values: false) }
+    if @marked == 0 or @odds != odds {
+      if @try_once(odds) { break }
+      failures += 1
+      continue
     }
 
-    run = (@successes[@at / 64] >> (@at % 64)).trailing_zeros()
-    room = min(64 - @at % 64, limit - failures)
-    if run < room {
-      @at += run + 1
-      return failures + run
-    }
-
-    @at += room
-    failures += room
+    distance = min(@next_success(@at) - @at, limit - failures)
+    @at += max(distance, 1)
+    if distance == 0 { break }
+    failures += distance
   }
 
   failures
+}
+
+// Returns the block's size if there's none.
+inline fn Draws.next_success(self, from: Size) -> Size {
+  word = from / 64
+  bits = @successes[word].bits >> (from % 64)
+  later = Int(@successes[word].next)
+
+  // Which of the two it is can't be predicted, so there's no branch.
+  min(from + bits.trailing_zeros() + Int(bits == 0) * block_size, later)
 }
 
 // Makes trials, and skips `extra` draws after each one that succeeds.
@@ -115,6 +163,7 @@ fn Draws.load(edit self, odds: Odds, needs_values: Bool) {
 
   @stored = if needs_values or @are_values_wanted { block_size } else { 0 }
   @are_values_wanted = false
+  @successes.grow_to(block_size / 64, Successes {})
   @values.grow_to(@stored, 0)
 
   @odds = odds
@@ -123,7 +172,12 @@ fn Draws.load(edit self, odds: Odds, needs_values: Bool) {
 }
 
 // Fills `successes`, and `values` unless it's empty. Returns false if the odds reject any draw.
-simd fn generate(start: Lanes, odds: Odds, edit successes: [u64], edit values: [u64]) -> Bool {
+simd fn generate(
+  start: Lanes,
+  odds: Odds,
+  edit successes: [Successes],
+  edit values: [u64],
+) -> Bool {
   require successes.size == block_size / 64
 
   var lanes = start, lowest = [u64.max_value(); lane_count]
@@ -152,7 +206,14 @@ simd fn generate(start: Lanes, odds: Odds, edit successes: [u64], edit values: [
       }
     }
 
-    for lane in 0..lane_count { successes[lane * (lane_size / 64) + word] = bits[lane] }
+    for lane in 0..lane_count { successes[lane * (lane_size / 64) + word].bits = bits[lane] }
+  }
+
+  var next: Int = block_size
+  for word in reverse 0..block_size / 64 {
+    bits = successes[word].bits
+    successes[word].next = u32(next)
+    next = min(64 * word + bits.trailing_zeros() + Int(bits == 0) * block_size, next)
   }
 
   lowest.all(low => low >= odds.range.bias)

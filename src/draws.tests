@@ -10,7 +10,7 @@ test "any mix of calls makes the same choices as std's generator" (seed: Int) {
     size = sim.one_of(sizes)
     times = sim.one_of([0, size / 1000, size / 10, size / 2, size - 1])
     count = Sim.below(sim.one_of([3, 100, 9000]))
-    match Sim.below(5) {
+    match Sim.below(7) {
       0 => for _ in 0..count { expect draws.choose(Range(size)) == rng.below(size) }
       1 => expect draws.try_once(Odds(times, size)) == (rng.below(size) < times)
       2 => {
@@ -18,6 +18,11 @@ test "any mix of calls makes the same choices as std's generator" (seed: Int) {
         for _ in 0..count { _ = rng.next() }
       }
       3 => draws = draws.fork()
+      4 => {
+        var choices = List.filled(count % 70, 0)
+        draws.choose_many(Range(size), edit choices)
+        for choice in choices { expect choice == rng.below(size) }
+      }
       else => for _ in 0..5 {
         var failures = 0
         while failures < count and rng.below(size) >= times { failures += 1 }

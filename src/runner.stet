@@ -1,6 +1,7 @@
 // Runs a plan, and tells a visitor which records it visits.
+import hint
 import ./draws { Draws, Range }
-import ./machine { Sum }
+import ./machine { Sum, Term }
 import ./plan { Branch, Irregular, Loop, Plan, Step, Target }
 
 const max_picks = 64
@@ -11,7 +12,7 @@ pub trait Visitor {
   // Visits one or more records that are the site's step apart.
   scan(edit self, site: Size, first: Int, count: Int) fails Irregular
 
-  // Visits records that were chosen at random.
+  // Visits up to 64 records that were chosen at random.
   scatter(edit self, site: Size, indexes: [Int]) fails Irregular
 }
 
@@ -27,9 +28,21 @@ pub fn Runner.fork(self) -> Runner { Runner { draws: @draws.fork(), variables: @
 pub fn Runner.set(edit self, variable: Size, value: Int) { @variables[variable] = value }
 
 pub inline fn Runner.value(self, sum: Sum) -> Int {
-  var total = sum.constant
-  for term in sum.terms { total += term.scale * @variables[term.register] }
-  total
+  // Nearly every sum is this short, and a loop would take longer to start than to finish.
+  match sum.terms {
+    [] => sum.constant
+    [a] => sum.constant + @term(a)
+    [a, b] => sum.constant + @term(a) + @term(b)
+    else => @long_value(sum)
+  }
+}
+
+inline fn Runner.term(self, term: Term) -> Int { term.scale * @variables[term.register] }
+
+fn Runner.long_value(self, sum: Sum) -> Int {
+  hint.no_inline()
+
+  sum.constant + sum.terms.sum(term => @term(term))
 }
 
 pub fn Runner.run<V: Visitor>(edit self, steps: [Step], edit visitor: V) {
@@ -66,7 +79,11 @@ pub inline fn Runner.run_passes<V: Visitor>(
       base = @value(first.index)
       for pass in start..end by max_picks {
         edit picks = @picks[..min(end - pass, max_picks)]
-        for edit pick in picks { pick = base + first.step * @draws.choose(range) }
+        @draws.choose_many(range, edit picks)
+        if (base, first.step) != (0, 1) {
+          for edit pick in picks { pick = base + first.step * pick }
+        }
+
         visitor.scatter(first.site, picks)
       }
     }

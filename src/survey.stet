@@ -4,6 +4,7 @@
 // within reach. With no neighbors, or only very recent ones, a visit's cost depends on nothing
 // else, and it's counted as a pattern. Otherwise it's *in doubt*, and goes in an excerpt.
 import hint
+import masks
 import ./affinity { Window }
 import ./footprint { Footprint }
 import ./history { History, PastVisit }
@@ -80,15 +81,15 @@ pub Survey is Visitor {
 
   fn scatter(edit self, site: Size, indexes: [Int]) {
     about = @history.sites[site]
-    var done = 0
-    while done < indexes.size {
-      count = @count_isolated(site, indexes[done..])
-      if count > 0 {
-        @history.add_picks(site, indexes[done..done + count], about.isolated(count))
-      }
+    stamp = u16.wrap(@history.pick_count() + indexes.size)
+    max_age = @history.recent_picks().size + indexes.size
+    suspects = @sieves[about.array].add(indexes, stamp, max_age, edit @isolated[site])
 
-      if indexes.get(done + count) is some(index) { @pick_with_care(Visit { site, index }) }
-      done += count + 1
+    is_only_scattered = @streaks.interrupt(about.array, @history)
+    if is_only_scattered and (suspects == 0 or not @has_neighbors(indexes, suspects, about.reach)) {
+      @history.add_picks(site, indexes, about.isolated(indexes.size))
+    } else {
+      @scatter_with_care(site, indexes)
     }
   }
 }
@@ -116,39 +117,37 @@ fn Survey.add_some(edit self, first: Visit, count: Int) -> Int {
   1
 }
 
-// Counts picks up to the first that may have a neighbor, and returns how many it counted. That one
-// goes in the sieve too.
-inline fn Survey.count_isolated(edit self, site: Size, indexes: [Int]) -> Size {
-  Footprint { array, reach, .. } = @history.sites[site]
-  edit cells = @sieves[array]
-  stamp = u16.wrap(@history.pick_count() + indexes.size)
-  if not @streaks.interrupt(array, @history) {
-    _ = cells.add(indexes[0], stamp)
-    return 0
-  }
-
-  recent = @history.recent_picks()
-  mask = @geometry.line_size - 1
-  edit counts = @isolated[site][..]
-  for at, index in indexes {
-    if cells.add(index, stamp) < recent.size + indexes.size {
-      hint.cold_path()
-      if has_near(recent, index, reach) or has_near(indexes[..at], index, reach) { return at }
-    }
-
-    counts[index & mask] += 1
-  }
-
-  indexes.size
-}
-
-fn Survey.pick_with_care(edit self, visit: Visit) {
+fn Survey.has_neighbors(self, indexes: [Int], take suspects: u64, reach: Size) -> Bool {
   hint.no_inline()
 
-  about = @history.sites[visit.site]
-  @begin_search()
-  elapsed = if @count_by_search(visit) { about.isolated(1) } else { about.ascent(0) }
-  @history.add_picks(visit.site, [visit.index], elapsed)
+  while suspects != 0 {
+    at = masks.first_set_bit(suspects)
+    for earlier in [@history.recent_picks(), indexes[..at]] {
+      if has_near(earlier, indexes[at], reach) { return true }
+    }
+
+    suspects = masks.clear_first_set_bit(suspects)
+  }
+
+  false
+}
+
+// The picks have been counted as isolated, which some may not be.
+fn Survey.scatter_with_care(edit self, site: Size, indexes: [Int]) {
+  hint.no_inline()
+
+  about = @history.sites[site]
+  for index in indexes {
+    var elapsed = about.isolated(1)
+    if not @streaks.interrupt(about.array, @history)
+        or has_near(@history.recent_picks(), index, about.reach) {
+      @isolated[site][index % @geometry.line_size] -= 1
+      @begin_search()
+      if not @count_by_search(Visit { site, index }) { elapsed = about.ascent(0) }
+    }
+
+    @history.add_picks(site, [index], elapsed)
+  }
 }
 
 fn Survey.begin_search(edit self) {
