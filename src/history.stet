@@ -1,9 +1,10 @@
 // The latest visits of a trace, back to a *horizon*. Whatever the layouts, the visits since then
 // have filled both the cache and the window, so nothing before it can matter again.
 import hint
+import ./excerpt { Excerpt }
 import ./footprint { Clocks, Footprint, full_line }
 import ./plan { Irregular }
-import ./summary { Excerpt, Visit }
+import ./summary { Visit }
 
 // Far more than these are left only if the trace keeps to a few records, or the cache is huge.
 const max_entries = 1 << 16
@@ -177,10 +178,10 @@ pub fn History.copy_since(self, time: Int, edit excerpt: Excerpt) {
     about = @sites[entry.site]
     skipped = max(time - entry.time, 0) / about.time
     if about.is_scattered {
-      excerpt.add(entry.site, @picks_of(entry)[skipped..], count: 1, step: 0, is_counted: false)
+      excerpt.add_picks(entry.site, @picks_of(entry)[skipped..])
     } else {
-      first = entry.first + skipped * about.step
-      excerpt.add(entry.site, [first], entry.count - skipped, about.step, is_counted: false)
+      first = Visit { site: entry.site, index: entry.first + skipped * about.step }
+      excerpt.add_run(first, about.array, entry.count - skipped)
     }
   }
 }

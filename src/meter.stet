@@ -33,8 +33,7 @@ pub type Meter {
 }
 
 pub fn Meter.new(program: Program, settings: Settings) -> Meter {
-  reaches = program.memory.records.map(record => likely_reach(record, settings.geometry.line_size))
-  shortcut = summarize(program, settings, reaches)
+  shortcut = summarize(program, settings, List.filled(program.memory.records.size, 0))
   profiles = if shortcut is some(found) {
     found.counts.profiles(program.memory, found.sites, settings.window)
   } else {
@@ -47,8 +46,8 @@ pub fn Meter.new(program: Program, settings: Settings) -> Meter {
 // Returns the cost of the whole trace for each choice of a layout for every type of record.
 pub fn Meter.measure(edit self, choices: [List<Layout>]) -> List<Cost> {
   if @shortcut is some(found) {
-    reaches = List.filled_by(found.reaches.size, at => max(found.reaches[at], @reach(choices, at)))
-    if reaches != found.reaches { @shortcut = summarize(@program, @settings, reaches) }
+    needed = List.filled_by(found.reaches.size, at => max(found.reaches[at], @reach(choices, at)))
+    if needed != found.reaches { @shortcut = summarize(@program, @settings, needed) }
   }
 
   some(Shortcut { sites, counts, .. }) =
@@ -59,8 +58,14 @@ pub fn Meter.measure(edit self, choices: [List<Layout>]) -> List<Cost> {
   })
 }
 
-fn summarize(program: Program, settings: Settings, reaches: [Int]) -> Shortcut? {
+fn summarize(program: Program, settings: Settings, min_reaches: [Int]) -> Shortcut? {
   compiled = try compiler.compile(program)
+  reaches = List.filled_by(min_reaches.size, record => {
+    sites = compiled.sites.filter(site => program.memory.arrays[site.array].record == record)
+    size = likely_smallest_part(program.memory.records[record], sites)
+    max(reach_of(size, settings.geometry.line_size), min_reaches[record])
+  })
+
   footprints = compiled.sites.map(site => {
     reach = reaches[program.memory.arrays[site.array].record]
     Footprint(site, program.memory, reach, settings.geometry.line_size)
@@ -81,9 +86,25 @@ fn summarize(program: Program, settings: Settings, reaches: [Int]) -> Shortcut? 
 // How far apart two records of this size can be, and still share a line.
 fn reach_of(size: Int, line_size: LineSize) -> Int { (line_size - 2) / size + 1 }
 
-// A main record with a pointer and a field has 16 bytes, so only a tiny cold one reaches farther.
-fn likely_reach(record: Record, line_size: LineSize) -> Int {
-  reach_of(min(record.fields.sum(field => field.shape.size), 16), line_size)
+// A survey comes before the proposals, so it has to guess. If one has a smaller part, it's redone.
+fn likely_smallest_part(record: Record, sites: [Site]) -> Int {
+  var site_counts = List.filled(record.fields.size, 0)
+  for site in sites {
+    for field in Set.of(site.uses.map(use => use.field)) { site_counts[field] += 1 }
+  }
+
+  // A main record has a pointer, and keeps the fields that every site uses.
+  var main = 8, cold = 0, whole = 0
+  for at, field in record.fields {
+    whole += field.shape.size
+    if field.is_fixed or site_counts[at] == sites.size {
+      main += field.shape.size
+    } else if site_counts[at] == 0 {
+      cold += field.shape.size
+    }
+  }
+
+  min(whole, max(min(main.round_up(8), cold), 16))
 }
 
 // The farthest reach of any part of a record that's used.

@@ -1,10 +1,11 @@
 // Works out from a summary how many lines its trace touches.
 import ./cache { LineSize }
+import ./excerpt { Excerpt }
 import ./layout { Layout }
 import ./memory { Memory }
 import ./plan { Site }
 import ./replay { Geometry, Replay }
-import ./summary { Excerpt, Pattern, Summary, Visit }
+import ./summary { Pattern, Summary, Visit }
 
 type Pricer { sites: [Site], replay: Replay, cache_lines: Int }
 
@@ -52,7 +53,7 @@ fn Pricer.excerpt_lines(edit self, excerpt: Excerpt) -> Int {
 
   @replay.empty_cache()
   var lines = 0
-  excerpt.each_visit_while((visit, is_counted) => {
+  excerpt.each_visit_while(@sites, (visit, is_counted) => {
     missed = @visit(visit, 0)
     if is_counted { lines += missed }
     true
@@ -69,7 +70,7 @@ fn Pricer.lone_doubt_lines(edit self, excerpt: Excerpt, doubt: Pattern) -> Int {
   // Nor does the rest, once a cacheful of lines has come in since the last neighbor.
   @replay.empty_cache()
   var neighbors = doubt.earlier[..], lines_since = 0
-  excerpt.each_visit_while((visit, is_counted) => {
+  excerpt.each_visit_while(@sites, (visit, is_counted) => {
     missed = @visit(visit, 0)
     if is_counted { lines = missed }
     if neighbors.is_empty() {

@@ -6,7 +6,7 @@ import ./samples { memory_of, scalars }
 fn lines_of(counts: Summary, cache_lines: Int = 4) -> Int {
   record = scalars([8; 3])
   use = Use { array: 0, index: 0, field: 0, skip: 0, size: 8 }
-  site = Site { array: 0, uses: [use], is_scattered: false }
+  site = Site { array: 0, uses: [use], is_scattered: false, step: 100 }
   geometry = Geometry { line_size: 64, cache_lines }
   count_lines(counts, [site], memory_of(record, [1000]), [declared(record)], geometry)
 }
@@ -28,8 +28,8 @@ test "a pattern costs a line only in the phases where its record begins one" {
 // Visits record 0, then three far from it, and then counts a visit to `last`.
 fn return_to(last: Int) -> Summary {
   var excerpt = Excerpt()
-  excerpt.add(0, [0], count: 4, step: 100, is_counted: false)
-  excerpt.add(0, [last], count: 1, step: 0, is_counted: true)
+  excerpt.add_run(Visit { site: 0, index: 0 }, array: 0, count: 4)
+  excerpt.add_run(Visit { site: 0, index: last }, array: 0, count: 1, is_counted: true)
   excerpt.lone_doubt = pattern_of(0, last)
   Summary { excerpts: [excerpt] }
 }

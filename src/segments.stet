@@ -159,6 +159,7 @@ fn Worker.survey_segment(take self, repeated: Loop, cuts: Cuts, start: Size) -> 
   @run(repeated, first, max(first, next))
   next_position = @running.draws.position()
   @run(repeated, max(first, next), next + cuts.overlap)
+  @running.draws = @running.draws.fork()  // It may have to wait for its turn.
   Segment { position, next_position, worker: self }
 }
 

@@ -1,6 +1,8 @@
 // Rules out, in a few instructions, that a record chosen at random is near a recent choice.
 
-const cell_bits = 15
+import hint
+
+const cell_bits = 16
 
 // A pick that's near the edge of a cell is never ruled out, so cells are much wider than the reach.
 const min_reaches_per_cell = 128
@@ -32,7 +34,11 @@ pub simd fn Sieve.add(
   for at, index in indexes {
     age = stamp -% replace(edit cells[index >> shift], stamp)
     is_at_edge = (u64.wrap(index) +% reach) & ((u64(1) << shift) - 1) < 2 * reach
-    suspects |= u64((age < max_age) | is_at_edge) << at
+    if age < max_age or is_at_edge {
+      hint.cold_path()
+      suspects |= u64(1) << at
+    }
+
     by_phase[index & (by_phase.size - 1)] += 1
   }
 

@@ -1,6 +1,6 @@
 // A trace, boiled down to what its counts depend on. It doesn't depend on any layout.
-import leb128
 import ./affinity { Profile, Window }
+import ./excerpt { Excerpt }
 import ./memory { Memory }
 import ./plan { Site }
 
@@ -64,48 +64,4 @@ pub fn Summary.profiles(self, memory: Memory, sites: [Site], window: Window) -> 
   }
 
   profiles
-}
-
-// A stretch of the trace that has to be replayed. Its counted visits reuse lines so long after the
-// last time that whether they're still in the cache depends on the layouts.
-pub type Excerpt {
-  packed: List<u8> = [],
-  pub lone_doubt: Pattern? = none,  // If only one visit is counted, this has it and its neighbors.
-}
-
-pub fn Excerpt.new() -> Excerpt { Excerpt {} }
-pub fn Excerpt.size_in_bytes(self) -> Size { @packed.size }
-
-// Adds `count` visits, `step` records apart, from each of the `firsts`.
-pub fn Excerpt.add(
-  edit self,
-  site: Size,
-  firsts: [Int],
-  count: Size,
-  step: Size,
-  is_counted: Bool,
-) {
-  for number in [2 * site + Int(is_counted), count, step, firsts.size] {
-    leb128.put(edit @packed, u64(number))
-  }
-
-  for first in firsts { leb128.put(edit @packed, u64(first)) }
-}
-
-// Passes on each visit in order, and whether it's counted, until `consume` returns false.
-pub inline fn Excerpt.each_visit_while(self, consume: fn(Visit, Bool) -> Bool) {
-  var at = 0
-  while at < @packed.size {
-    (tag, count, step) = (@unpack(edit at), @unpack(edit at), @unpack(edit at))
-    for _ in 0..@unpack(edit at) {
-      first = @unpack(edit at)
-      for k in 0..count {
-        if not consume(Visit { site: tag / 2, index: first + k * step }, tag % 2 == 1) { return }
-      }
-    }
-  }
-}
-
-fn Excerpt.unpack(self, edit at: Int) -> Int {
-  Int(leb128.read(@packed, edit at) else panic("an excerpt ends after a whole group of visits"))
 }

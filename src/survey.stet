@@ -6,6 +6,7 @@
 import hint
 import masks
 import ./affinity { Window }
+import ./excerpt { Excerpt }
 import ./footprint { Footprint }
 import ./history { History, PastVisit }
 import ./plan { Irregular }
@@ -13,7 +14,7 @@ import ./replay { Geometry }
 import ./runner { Visitor }
 import ./sieve { Sieve, has_near }
 import ./streaks { Streaks }
-import ./summary { Excerpt, Meeting, Pattern, Summary, Visit }
+import ./summary { Meeting, Pattern, Summary, Visit }
 
 // A search of the history costs a unit of effort for each item. A survey gives up once that's more
 // than it would cost to replay the whole trace.
@@ -180,6 +181,7 @@ fn Survey.count_by_search(edit self, visit: Visit) -> Bool {
 }
 
 fn Survey.add_to_excerpt(edit self, visit: Visit, neighbors: [PastVisit]) {
+  about = @history.sites[visit.site]
   since = neighbors[0].time
   var lone_doubt: Pattern? = none
   if @found.excerpts.is_empty() or not @excerpt_start <= since <= @excerpt_end {
@@ -192,8 +194,15 @@ fn Survey.add_to_excerpt(edit self, visit: Visit, neighbors: [PastVisit]) {
   size_before = excerpt.size_in_bytes()
   excerpt.lone_doubt = lone_doubt
   @history.copy_since(@excerpt_end, edit excerpt)
-  excerpt.add(visit.site, [visit.index], count: 1, step: 0, is_counted: true)
-  @excerpt_end = @history.now.time + @history.sites[visit.site].time
+  if about.is_scattered {
+    excerpt.add_picks(visit.site, [visit.index], is_counted: true)
+  } else {
+    excerpt.add_run(visit, about.array, count: 1, is_counted: true)
+  }
+
+  // Most excerpts are never added to again.
+  if excerpt.lone_doubt is not none { excerpt.shrink() }
+  @excerpt_end = @history.now.time + about.time
   @found.excerpt_bytes += excerpt.size_in_bytes() - size_before
   if @found.excerpt_bytes > max_excerpt_bytes { fail Irregular {} }
 }
