@@ -41,6 +41,7 @@ test "a later record is measured with the earlier one's advice followed" {
   [first, second] = comparisons(scan_of("A") + scan_of("B")) else panic("both are used")
   expect first.lines()[0] == 400 and first.recommended != 0
   expect second.costs[0] == first.costs[first.recommended]
+  expect second.lines() == [38 + 200, 38 + 100, 38 + 38]
 }
 
 // Reads `hot` in each of 640 records, and then `rare` in every fourth.

@@ -18,8 +18,9 @@ data Entry { line: Int, older: u32, newer: u32, next_in_bucket: u32 }
 pub type Cache {
   entries: List<Entry>,
   buckets: List<u32>,  // the first entry in each chain of a hash table
-  hash_shift: Int,
+  hash_shift: Int where 0 <= it < 64,
   newest: u32 = 0,
+  newest_line: Int = no_line,
   pub readonly misses: Int = 0,
 }
 
@@ -31,18 +32,20 @@ pub fn Cache.new(capacity: Capacity) -> Cache {
     next_in_bucket: no_entry,
   })
 
-  hash_bits = u64(capacity).bit_width() + 2
+  // A shared bucket costs a mispredicted branch, so a small cache gets plenty.
+  hash_bits = u64(capacity).bit_width() + (if capacity <= 4096 { 4 } else { 2 })
   Cache { entries, buckets: List.filled(1 << hash_bits, no_entry), hash_shift: 64 - hash_bits }
 }
 
 pub inline fn Cache.touch(edit self, line: Int) {
   require line >= 0
 
-  if @entries[@newest].line != line { @touch_other(line) }
+  if @newest_line != line { @touch_other(line) }
 }
 
 // This takes time only for the lines that the cache holds.
 pub fn Cache.clear(edit self) {
+  @newest_line = no_line
   while @entries[@newest].line != no_line {
     @buckets[@bucket_of(@entries[@newest].line)] = no_entry
     @entries[@newest].line = no_line
@@ -51,6 +54,7 @@ pub fn Cache.clear(edit self) {
 }
 
 fn Cache.touch_other(edit self, line: Int) {
+  @newest_line = line
   bucket = @bucket_of(line)
   var at = @buckets[bucket]
   while at != no_entry {

@@ -30,6 +30,7 @@ pub type Meter {
   settings: Settings,
   pub readonly profiles: List<Profile>,  // one for each type of record
   shortcut: Shortcut?,
+  latest: List<(List<Layout>, Cost)> = [],  // what the last call measured
 }
 
 pub fn Meter.new(program: Program, settings: Settings) -> Meter {
@@ -45,6 +46,19 @@ pub fn Meter.new(program: Program, settings: Settings) -> Meter {
 
 // Returns the cost of the whole trace for each choice of a layout for every type of record.
 pub fn Meter.measure(edit self, choices: [List<Layout>]) -> List<Cost> {
+  // One type's baseline is the winner for the type before it.
+  var costs = List<Cost>()
+  for layouts in choices {
+    (_, cost) = @latest.first_where(each => each.0 == layouts) else break
+    costs.push(cost)
+  }
+
+  if costs.size < choices.size { costs.append(@measure_afresh(choices[costs.size..])) }
+  @latest = List.filled_by(costs.size, at => (choices[at], costs[at]))
+  costs
+}
+
+fn Meter.measure_afresh(edit self, choices: [List<Layout>]) -> List<Cost> {
   if @shortcut is some(found) {
     needed = List.filled_by(found.reaches.size, at => max(found.reaches[at], @reach(choices, at)))
     if needed != found.reaches { @shortcut = summarize(@program, @settings, needed) }
@@ -114,7 +128,7 @@ fn Meter.reach(self, choices: [List<Layout>], record: Size) -> Int {
     Layout { slots, main_size, cold_size, .. } = layouts[record]
     for field, slot in slots {
       if @profiles[record].uses[field] == 0 { continue }
-      size = if slot.part is :cold { cold_size } else { main_size }
+      size = if slot.part is :cold { min(cold_size, main_size) } else { main_size }
       farthest = max(farthest, reach_of(size, @settings.geometry.line_size))
     }
   }

@@ -112,3 +112,9 @@ test "a trace that a survey gives up on is replayed" {
   expect not is_summarized("for i 70_000; load u32 rs; end")
   expect not is_summarized("load u32 rs", window: 5000)
 }
+
+test "main records that hold only a pointer can share a line with far neighbors" {
+  program = parser.parse("record R\nu64[9] a\nend\narray rs R 8\nload u8 rs\nload u8 rs + 7 * 72")
+  settings = Settings { window: 8, geometry: Geometry { line_size: 64, cache_lines: 64 }, seed: 1 }
+  expect agrees(program, settings, [[Draft(program.memory.records[0]).finish(:cold)]])
+}

@@ -9,7 +9,7 @@ pub data Geometry { line_size: LineSize, cache_lines: Capacity }
 pub data Cost { lines: Int, pointer_loads: Int }
 
 // Where a field or a pointer would be, in each record of an array.
-data Column { base: Int, stride: Int }
+data Column { base: Size, stride: Size }
 
 // A cold field is reached through a pointer.
 data Placement { field: Column, pointer: Column? }
@@ -76,7 +76,11 @@ inline fn Replay.touch(edit self, use: Use, index: Size) {
   }
 
   address = field.base + index * field.stride + use.skip
-  for line in (address >> @line_bits)..=((address + use.size - 1) >> @line_bits) {
+  var line = address >> @line_bits
+  last = (address + use.size - 1) >> @line_bits
+  @cache.touch(line)
+  while line < last {
+    line += 1
     @cache.touch(line)
   }
 }
