@@ -7,7 +7,7 @@ import ./plan { Irregular, Loop, Plan, Step }
 import ./runner { Runner }
 import ./scout
 import ./summary { Summary }
-import ./survey { Survey, max_excerpt_bytes }
+import ./survey { Survey }
 
 // A shorter loop isn't cut up, but the loops inside it may be.
 const min_passes = 128
@@ -129,7 +129,7 @@ fn Driver.run_segments(edit self, repeated: Loop, cuts: Cuts, start: Size) -> Si
   )
 
   @total = total
-  if @total.excerpt_bytes > max_excerpt_bytes { fail Irregular {} }
+  if @total.is_too_large() { fail Irregular {} }
   if take last_worker is some(worker) { @current = worker }
   pass + cuts.overlap
 }
@@ -191,7 +191,7 @@ fn Agenda.accept(edit self, take finished: Segment?) {
     var worker = segment.worker
     @total.add(worker.surveyed.take_summary())
     @last_worker = worker
-    @has_stopped = @total.excerpt_bytes > max_excerpt_bytes
+    @has_stopped = @total.is_too_large()
   } else {
     @has_stopped = true
   }

@@ -19,14 +19,25 @@ pub data Summary {
   patterns: Map<Pattern, List<Int>> = Map(),
   excerpts: List<Excerpt> = [],
   excerpt_bytes: Int = 0,
+  use_count: Int = 0,
   visits: Map<Size, Int> = Map(),  // by site
   meetings: Map<Meeting, Int> = Map(),
+}
+
+// Excerpts may take more memory for a longer trace, since they save more time.
+const free_excerpt_bytes = 8 << 20
+const uses_per_excerpt_byte = 32
+const max_excerpt_bytes = 1 << 30
+
+pub fn Summary.is_too_large(self) -> Bool {
+  @excerpt_bytes > min(free_excerpt_bytes + @use_count / uses_per_excerpt_byte, max_excerpt_bytes)
 }
 
 pub fn Summary.add(edit self, take other: Summary) {
   for pattern, counts in other.patterns { @add_by_phase(pattern, counts) }
   for site, times in other.visits { @visits.get_or_insert(site, 0) += times }
   for meeting, times in other.meetings { @meetings.get_or_insert(meeting, 0) += times }
+  @use_count += other.use_count
   @excerpt_bytes += other.excerpt_bytes
   @excerpts.append(take other.excerpts)
 }

@@ -16,13 +16,13 @@ import ./sieve { Sieve, has_near }
 import ./streaks { Streaks }
 import ./summary { Meeting, Pattern, Summary, Visit }
 
-// A search of the history costs a unit of effort for each item. A survey gives up once that's more
-// than it would cost to replay the whole trace.
+// Looking at an item of the history takes a unit of effort. A survey gives up once it's on course
+// to take more than replaying the whole trace would.
 const effort_per_search = 100
-const free_effort = 1 << 20
-const effort_per_time = 8
-
-pub const max_excerpt_bytes = 32 << 20
+const effort_per_replayed_time = 16
+const picks_scanned_per_effort = 8
+const free_effort = 1 << 19
+const effort_allowed_per_time = 8
 
 // A survey's tables grow with these.
 const max_window = 1024
@@ -38,6 +38,7 @@ pub type Survey {
 
   isolated: List<List<Int>>,  // the visits that had no neighbors, by site and phase
   found: Summary = Summary {},
+  uses_summarized: Int = 0,
   excerpt_start: Int = 0,  // the times that the last excerpt covers
   excerpt_end: Int = 0,
 }
@@ -118,10 +119,11 @@ fn Survey.add_some(edit self, first: Visit, count: Int) -> Int {
   1
 }
 
-fn Survey.has_neighbors(self, indexes: [Int], take suspects: u64, reach: Size) -> Bool {
+fn Survey.has_neighbors(edit self, indexes: [Int], take suspects: u64, reach: Size) -> Bool {
   hint.no_inline()
 
   while suspects != 0 {
+    @spend(@history.recent_picks().size / picks_scanned_per_effort)
     at = masks.first_set_bit(suspects)
     for earlier in [@history.recent_picks(), indexes[..at]] {
       if has_near(earlier, indexes[at], reach) { return true }
@@ -153,8 +155,12 @@ fn Survey.scatter_with_care(edit self, site: Size, indexes: [Int]) {
 
 fn Survey.begin_search(edit self) {
   @history.update_horizon()
-  @effort += effort_per_search + @history.size()
-  if @effort > free_effort + effort_per_time * @history.now.time { fail Irregular {} }
+  @spend(effort_per_search + @history.size())
+}
+
+fn Survey.spend(edit self, effort: Int) {
+  @effort += effort
+  if @effort > free_effort + effort_allowed_per_time * @history.now.time { fail Irregular {} }
 }
 
 // Counts a visit, in an excerpt if it has any neighbors. Returns true if it has none.
@@ -190,6 +196,7 @@ fn Survey.add_to_excerpt(edit self, visit: Visit, neighbors: [PastVisit]) {
     lone_doubt = Pattern { earlier: neighbors.map(past => past.visit), counted: visit }
   }
 
+  @spend(effort_per_replayed_time * (@history.now.time - @excerpt_end))
   edit excerpt = @found.excerpts[@found.excerpts.size - 1]
   size_before = excerpt.size_in_bytes()
   excerpt.lone_doubt = lone_doubt
@@ -204,12 +211,15 @@ fn Survey.add_to_excerpt(edit self, visit: Visit, neighbors: [PastVisit]) {
   if excerpt.lone_doubt is not none { excerpt.shrink() }
   @excerpt_end = @history.now.time + about.time
   @found.excerpt_bytes += excerpt.size_in_bytes() - size_before
-  if @found.excerpt_bytes > max_excerpt_bytes { fail Irregular {} }
+  @found.use_count = @history.now.use_count - @uses_summarized
+  if @found.is_too_large() { fail Irregular {} }
 }
 
 // Returns a summary of the visits since the last call.
 pub fn Survey.take_summary(edit self) -> Summary {
   var taken = replace(edit @found, Summary {})
+  taken.use_count = @history.now.use_count - @uses_summarized
+  @uses_summarized = @history.now.use_count
   @streaks.move_counts(@history.sites, edit taken)
   for site, edit counts in @isolated {
     taken.add_pattern(Pattern { earlier: [], counted: Visit { site, index: 0 } }, counts)
