@@ -88,12 +88,16 @@ fn Driver.run_long_loop(edit self, repeated: Loop, count: Size) {
 data Cuts { count: Size, size: Size, overlap: Size }
 
 fn Cuts.after(self, start: Size) -> Size { min(start + @size, @count - @overlap) }
-fn Cuts.is_past_last(self, start: Size) -> Bool { start + @overlap == @count }
+fn Cuts.is_last(self, start: Size) -> Bool { @after(start) + @overlap == @count }
 
 data Checkpoint { pass: Size, running: Runner }
 
-// The positions are those of the random draws, where its overlap and the next segment's start.
-data Segment { position: Int, next_position: Int, worker: Worker }
+data Segment {
+  start: Checkpoint,
+  next_position: Int,  // the draws that are used before the next segment's overlap
+  counts: Summary,
+  worker: Worker?,  // Only the last segment's is kept, since they're large.
+}
 
 type Job = scout(Checkpoint) | survey(Checkpoint)
 type Report = scouted(Checkpoint) | surveyed(pass: Size, Segment?)
@@ -107,6 +111,7 @@ type Agenda {
   pass: Size,
   position: Int,
   total: Summary = Summary {},
+  last_start: Checkpoint? = none,
   last_worker: Worker? = none,
   has_stopped: Bool = false,
 }
@@ -120,7 +125,7 @@ fn Driver.run_segments(edit self, repeated: Loop, cuts: Cuts, start: Size) -> Si
   swap(edit agenda.total, edit @total)
 
   blank = @blank
-  Agenda { pass, total, last_worker, .. } = take parallel.work_through(
+  Agenda { pass, total, last_start, last_worker, .. } = take parallel.work_through(
     agenda,
     at_once: jobs_at_once,
     next: (edit left) => left.next_job(),
@@ -130,7 +135,13 @@ fn Driver.run_segments(edit self, repeated: Loop, cuts: Cuts, start: Size) -> Si
 
   @total = total
   if @total.is_too_large() { fail Irregular {} }
-  if take last_worker is some(worker) { @current = worker }
+  if take last_worker is some(worker) {
+    @current = worker
+  } else if last_start is some(checkpoint) {
+    @current = Worker { running: checkpoint.running, surveyed: blank }
+    _ = @current.survey_segment(repeated, cuts, checkpoint.pass)
+  }
+
   pass + cuts.overlap
 }
 
@@ -142,16 +153,18 @@ fn Job.run(take self, repeated: Loop, cuts: Cuts, blank: Survey) -> Report {
       :scouted(Checkpoint { pass: cuts.after(pass), running: ahead.fork() })
     }
     :survey(Checkpoint { pass, running }) => {
-      worker = Worker { running, surveyed: blank }
-      :surveyed(pass, worker.survey_segment(repeated, cuts, pass) catch _ { none })
+      var worker = Worker { running, surveyed: copy blank }
+      var segment = worker.survey_segment(repeated, cuts, pass) catch _ { none }
+      if cuts.is_last(pass) and edit segment is some(last) { last.worker = worker }
+      :surveyed(pass, segment)
     }
   }
 }
 
 // Returns none if the overlap turns out to be too short.
-fn Worker.survey_segment(take self, repeated: Loop, cuts: Cuts, start: Size) -> Segment? {
+fn Worker.survey_segment(edit self, repeated: Loop, cuts: Cuts, start: Size) -> Segment? {
   (first, next) = (start + cuts.overlap, cuts.after(start))
-  position = @running.draws.position()
+  checkpoint = Checkpoint { pass: start, running: @running.fork() }
   @run(repeated, start, first)
   if not @surveyed.has_forgotten(0) { return none }
   _ = @surveyed.take_summary()
@@ -159,8 +172,7 @@ fn Worker.survey_segment(take self, repeated: Loop, cuts: Cuts, start: Size) -> 
   @run(repeated, first, max(first, next))
   next_position = @running.draws.position()
   @run(repeated, max(first, next), next + cuts.overlap)
-  @running.draws = @running.draws.fork()  // It may have to wait for its turn.
-  Segment { position, next_position, worker: self }
+  Segment { start: checkpoint, next_position, counts: @surveyed.take_summary(), worker: none }
 }
 
 fn Agenda.next_job(edit self) -> Job? {
@@ -171,9 +183,7 @@ fn Agenda.add(edit self, take report: Report) {
   match take report {
     :scouted(checkpoint) => {
       // Scouting can't be done in parallel, so it goes first.
-      if not @cuts.is_past_last(@cuts.after(checkpoint.pass)) {
-        @jobs.push_front(:scout(checkpoint))
-      }
+      if not @cuts.is_last(checkpoint.pass) { @jobs.push_front(:scout(checkpoint)) }
 
       @jobs.push_back(:survey(checkpoint))
     }
@@ -186,11 +196,11 @@ fn Agenda.add(edit self, take report: Report) {
 
 // A segment counts only if the one before it confirms the scout's guess.
 fn Agenda.accept(edit self, take finished: Segment?) {
-  if take finished is some(segment) and segment.position == @position {
+  if take finished is some(segment) and segment.start.running.draws.position() == @position {
     (@pass, @position) = (@cuts.after(@pass), segment.next_position)
-    var worker = segment.worker
-    @total.add(worker.surveyed.take_summary())
-    @last_worker = worker
+    @total.add(take segment.counts)
+    @last_start = take segment.start
+    @last_worker = take segment.worker
     @has_stopped = @total.is_too_large()
   } else {
     @has_stopped = true
