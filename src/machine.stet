@@ -50,21 +50,25 @@ pub fn Fault.message(self) -> Text {
 data Loop { index: Int, count: Int }
 
 inline fn Sum.value(self, registers: [Int], line: Int) -> Int {
-  var total = @constant
-  for term in @terms {
-    product = registers[term.register].checked_mul(term.scale)
-      else fail Fault { line, reason: :overflow }
-    total = total.checked_add(product) else fail Fault { line, reason: :overflow }
-  }
+  // Most sums have one term, and a loop would take longer to start than to finish.
+  if @terms is [only] { return only.added_to(@constant, registers, line) }
 
+  var total = @constant
+  for term in @terms { total = term.added_to(total, registers, line) }
   total
+}
+
+inline fn Term.added_to(self, total: Int, registers: [Int], line: Int) -> Int {
+  product = registers[@register].checked_mul(@scale) else fail Fault { line, reason: :overflow }
+  total.checked_add(product) else fail Fault { line, reason: :overflow }
 }
 
 // Runs the program, and passes each use of a field to `consume`, in order. It reads nothing but its
 // arguments, so running it again with the same seed replays the same trace. The next batch is made
 // on another core while this one is consumed.
 pub fn Program.trace(self, seed: Int, consume: nonblocking fn([Use])) uses nothing {
-  var run = Run(self, seed), ready = List<Use>(), upcoming = List<Use>()
+  // On the stack, the run could share a cache line with what the consumer writes.
+  var run = Box.of(Run(self, seed)), ready = List<Use>(), upcoming = List<Use>()
   run.fill(self, edit ready)
   while not ready.is_empty() {
     _ = parallel.both_complete(() => consume(ready), () => run.fill(self, edit upcoming))
@@ -147,10 +151,8 @@ inline fn Run.begin_access(
   access: Access,
   edit batch: List<Use>,
 ) {
-  if @guesses[at] is some(guess) and memory.try_guess(guess, access) is some(use) {
-    return batch.push(use)
-  }
+  if @guesses[at] is some(guess) and guess.check(access) is some(use) { return batch.push(use) }
 
   @unfinished = memory.add_uses(access, edit batch)
-  @guesses[at] = batch.last().map(use => Guess { array: use.array, field: use.field })
+  @guesses[at] = batch.last().map(use => memory.guess(use.array, use.field))
 }

@@ -9,8 +9,8 @@ pub data Array { name: Text, record: Size, count: Size, base: Size, end: Size }
 
 pub data Access { address: Int, size: ByteCount }
 
-// Where an access is expected to fall.
-pub data Guess { array: Size, field: Size }
+// Where an access is expected to fall: in one field, whose first instance is at `start`.
+pub type Guess { array: Size, field: Size, start: Size, array_end: Size, stride: Size, size: Size }
 
 // The part of an access that fell in one field of one record.
 pub data Use {
@@ -70,20 +70,24 @@ pub fn Memory.add_uses(self, access: Access, edit found: List<Use>) -> Access? {
   if size > room { Access { address: address + room, size: size - room } } else { none }
 }
 
-// Returns the access's only use if it lies wholly in the guessed field. This needs no search.
-pub inline fn Memory.try_guess(self, guess: Guess, access: Access) -> Use? {
-  Array { record, base, end, .. } = @arrays[guess.array]
-  if not base <= access.address < end { return none }
-
-  stride = @records[record].size
-  field = @records[record].fields[guess.field]
-  (index, start) = ((access.address - base) / stride, (access.address - base) % stride)
-  if start < field.offset or start + access.size > field.end() { return none }
-  Use {
-    array: guess.array,
-    index,
-    field: guess.field,
-    skip: start - field.offset,
-    size: access.size,
+pub fn Memory.guess(self, array: Size, field: Size) -> Guess {
+  Array { record, base, end, .. } = @arrays[array]
+  declared = @records[record].fields[field]
+  Guess {
+    array,
+    field,
+    start: base + declared.offset,
+    array_end: end,
+    stride: @records[record].size,
+    size: declared.shape.size,
   }
+}
+
+// Returns the access's only use if it lies wholly in the guessed field. This needs no search.
+pub inline fn Guess.check(self, access: Access) -> Use? {
+  if not @start <= access.address < @array_end { return none }
+
+  (index, skip) = ((access.address - @start) / @stride, (access.address - @start) % @stride)
+  if skip + access.size > @size { return none }
+  Use { array: @array, index, field: @field, skip, size: access.size }
 }

@@ -61,7 +61,7 @@ test "a guess is accepted exactly when it's right" (sample: RecordSample, start:
       expected = searched.first_where(
         use => use.array == array and use.field == field and use.size == access.size
       )
-      expect mapped.try_guess(Guess { array, field }, access) == expected
+      expect mapped.guess(array, field).check(access) == expected
     }
   }
 }
