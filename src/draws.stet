@@ -2,7 +2,7 @@
 import hint
 import ./xoshiro { Lanes, Row, lane_count }
 
-const lane_size = 2048
+const lane_size = 4096
 const block_size = lane_count * lane_size
 
 // A choice among `size` numbers. As in std's `below`, a draw is multiplied by the size, and the

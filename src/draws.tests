@@ -1,7 +1,7 @@
 import random
 import sim
 
-// The last two have a quarter of all draws rejected, and about one in each block.
+// The last two have a quarter of all draws rejected, and a few in each block.
 const sizes: List<Int> = [1, 2, 10, 200, 50_000_000, (1 << 62) + 1, (1 << 50) + 1]
 
 test "any mix of calls makes the same choices as std's generator" (seed: Int) {

@@ -71,17 +71,17 @@ pub fn Survey.has_forgotten(edit self, time: Int) -> Bool {
 }
 
 pub Survey is Visitor {
-  fn visit(edit self, site: Size, index: Int) {
+  inline fn visit(edit self, site: Size, index: Int) {
     if not @streaks.try_visit(site, index, edit @history) { @scan_with_care(site, index, 1) }
   }
 
-  fn scan(edit self, site: Size, first: Int, count: Int) {
+  inline fn scan(edit self, site: Size, first: Int, count: Int) {
     if not @streaks.try_scan(site, first, count, edit @history) {
       @scan_with_care(site, first, count)
     }
   }
 
-  fn scatter(edit self, site: Size, indexes: [Int]) {
+  inline fn scatter(edit self, site: Size, indexes: [Int]) {
     about = @history.sites[site]
     stamp = u16.wrap(@history.pick_count() + indexes.size)
     max_age = @history.recent_picks().size + indexes.size
