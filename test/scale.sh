@@ -29,3 +29,6 @@ scan 50000000 1 | expect_verdict 'split off unused, which saves 87,500,000 of 10
 
 # Records that are far apart share no lines, so the split only ties with a reordering.
 scan 1000000 10000 | expect_verdict 'packed, which saves 1,000,000 of 2,000,000 lines (50.0%)'
+
+# This would take a day if it weren't summarized.
+scan 1000000000000 1 | expect_verdict 'split off unused, which saves 1,750,000,000,000 of 2,000,000,000,000 lines (87.5%)'

@@ -1,0 +1,42 @@
+#!/usr/bin/env python3
+"""Checks reports that come from a summary of the trace, which the built program makes on all cores."""
+import os
+import subprocess
+from pathlib import Path
+
+EXAMPLES = Path(__file__).resolve().parent.parent / "examples"
+PARTICLES = (EXAMPLES / "particles.sim").read_text()
+ANALYSIS = (EXAMPLES / "analysis.sim").read_text()
+
+# This never runs, but a program that might fault is always replayed a use at a time.
+FORCE_REPLAY = "chance 0/1\nload u8 0\nend\n"
+
+
+def report(source, *options):
+    return subprocess.check_output([os.environ["PROGRAM"], *options], input=source, text=True)
+
+
+def verdicts(source):
+    prefix = "Recommended: "
+    return [line.removeprefix(prefix) for line in report(source).splitlines() if line.startswith(prefix)]
+
+
+short = ANALYSIS.replace("for i 1_000_000", "for i 30_000").replace("for i 20_000_000", "for i 600_000")
+with_rejected_draws = short.replace("for k 8\n", "for k 8\nrandom unused 140737488355329\n")
+for source, options in [
+    (PARTICLES, []),
+    (short, ["--seed=-5"]),
+    (short, ["--line-size=128", "--cache-lines=700", "--window=20"]),
+    (with_rejected_draws, []),
+]:
+    assert report(source, *options) == report(source + FORCE_REPLAY, *options), options
+
+# These counts came from replaying the whole traces.
+assert verdicts(PARTICLES.replace("1_000_000", "100_000_000")) == [
+    "split at 1%, which saves 198,996,380 of 250,000,000 lines (79.6%)"
+]
+assert verdicts(ANALYSIS) == [
+    "split off unused, which saves 750,000 of 181,263,175 lines (0.4%)",
+    "split at 10%, which saves 104,000,878 of 180,513,175 lines (57.6%)",
+    "split off unused, which saves 22,008,148 of 76,512,297 lines (28.8%)",
+]
