@@ -1,6 +1,5 @@
 // A state machine for visits that go up through an array, which is built as it's needed. A state is
 // all of the past that can affect the next visit, so counting its transitions summarizes them.
-import hint
 import ./footprint { Clocks, Footprint }
 import ./plan { Irregular }
 import ./replay { Geometry }
@@ -97,8 +96,6 @@ pub inline fn Contexts.count(edit self, id: u16, index: Int, times: Int = 1) {
 }
 
 fn Contexts.add(edit self, sites: [Footprint], move: Move) -> u16 {
-  hint.no_inline()
-
   (transition, meaning) = if move.count == 1 {
     @single(sites[move.site], move)
   } else {

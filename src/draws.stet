@@ -1,5 +1,4 @@
 // The random choices that `random.new(seed)` would make, worked out a block at a time.
-import hint
 import ./xoshiro { Lanes, Row, lane_count }
 
 const lane_size = 4096
@@ -94,8 +93,6 @@ simd fn scale(values: [u64], range: Range, edit choices: [Int]) -> Bool {
 }
 
 fn Draws.choose_each(edit self, range: Range, edit choices: [Int]) {
-  hint.no_inline()
-
   for edit choice in choices { choice = @choose(range) }
 }
 
@@ -113,8 +110,6 @@ pub inline fn Draws.count_failures(edit self, odds: Odds, limit: Size) -> Size {
 }
 
 fn Draws.count_failures_across_blocks(edit self, odds: Odds, limit: Size) -> Size {
-  hint.no_inline()
-
   var failures: Size = 0
   while failures < limit {
     if @at >= max(@marked, @stored) { @load(odds, needs_values: false) }
@@ -154,8 +149,6 @@ pub fn Draws.skip_trials(edit self, odds: Odds, count: Size, extra: Size) {
 
 // Works out the block that holds the next draw.
 fn Draws.load(edit self, odds: Odds, needs_values: Bool) {
-  hint.no_inline()
-
   passed = @at - @at % block_size
   @lanes.skip(passed)
   @block_start += passed

@@ -1,6 +1,5 @@
 // The latest visits of a trace, back to a *horizon*. Whatever the layouts, the visits since then
 // have filled both the cache and the window, so nothing before it can matter again.
-import hint
 import ./excerpt { Excerpt }
 import ./footprint { Clocks, Footprint, full_line }
 import ./plan { Irregular }
@@ -56,8 +55,6 @@ inline fn History.add_entry(edit self, site: Size, first: Int, count: Int, elaps
 
 // The horizon may lag, which only costs time, so it isn't moved for each visit.
 pub fn History.update_horizon(edit self) {
-  hint.no_inline()
-
   if @entries.is_empty() { return }
   @horizon += @entries[@horizon + 1..].partition_point(
     entry => @now.progress - entry.progress >= @progress_to_forget

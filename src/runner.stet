@@ -1,5 +1,4 @@
 // Runs a plan, and tells a visitor which records it visits.
-import hint
 import ./draws { Draws, Range }
 import ./machine { Sum, Term }
 import ./plan { Branch, Irregular, Loop, Plan, Step, Target }
@@ -39,11 +38,7 @@ pub inline fn Runner.value(self, sum: Sum) -> Int {
 
 inline fn Runner.term(self, term: Term) -> Int { term.scale * @variables[term.register] }
 
-fn Runner.long_value(self, sum: Sum) -> Int {
-  hint.no_inline()
-
-  sum.constant + sum.terms.sum(term => @term(term))
-}
+fn Runner.long_value(self, sum: Sum) -> Int { sum.constant + sum.terms.sum(term => @term(term)) }
 
 pub fn Runner.run<V: Visitor>(edit self, steps: [Step], edit visitor: V) {
   for step in steps {

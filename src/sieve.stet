@@ -1,7 +1,5 @@
 // Rules out, in a few instructions, that a record chosen at random is near a recent choice.
 
-import hint
-
 const cell_bits = 16
 
 // A pick that's near the edge of a cell is never ruled out, so cells are much wider than the reach.
@@ -34,10 +32,7 @@ pub simd fn Sieve.add(
   for at, index in indexes {
     age = stamp -% replace(edit cells[index >> shift], stamp)
     is_at_edge = (u64.wrap(index) +% reach) & ((u64(1) << shift) - 1) < 2 * reach
-    if age < max_age or is_at_edge {
-      hint.cold_path()
-      suspects |= u64(1) << at
-    }
+    if age < max_age or is_at_edge { suspects |= u64(1) << at }
 
     by_phase[index & (by_phase.size - 1)] += 1
   }

@@ -3,7 +3,6 @@
 // A line is in the cache only if a *neighbor* touched it: a visit since the horizon to a record
 // within reach. With no neighbors, or only very recent ones, a visit's cost depends on nothing
 // else, and it's counted as a pattern. Otherwise it's *in doubt*, and goes in an excerpt.
-import hint
 import masks
 import ./affinity { Window }
 import ./excerpt { Excerpt }
@@ -97,8 +96,6 @@ pub Survey is Visitor {
 }
 
 fn Survey.scan_with_care(edit self, site: Size, first: Int, count: Int) {
-  hint.no_inline()
-
   var done = 0
   while done < count {
     done += @add_some(Visit { site, index: first + done * @history.sites[site].step }, count - done)
@@ -120,8 +117,6 @@ fn Survey.add_some(edit self, first: Visit, count: Int) -> Int {
 }
 
 fn Survey.has_neighbors(edit self, indexes: [Int], take suspects: u64, reach: Size) -> Bool {
-  hint.no_inline()
-
   while suspects != 0 {
     @spend(@history.recent_picks().size / picks_scanned_per_effort)
     at = masks.first_set_bit(suspects)
@@ -137,8 +132,6 @@ fn Survey.has_neighbors(edit self, indexes: [Int], take suspects: u64, reach: Si
 
 // The picks have been counted as isolated, which some may not be.
 fn Survey.scatter_with_care(edit self, site: Size, indexes: [Int]) {
-  hint.no_inline()
-
   about = @history.sites[site]
   for index in indexes {
     var elapsed = about.isolated(1)
