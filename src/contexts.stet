@@ -41,7 +41,6 @@ pub data Transition {
   oldest: u16 = 0,
   previous: u16 = 0,  // the site's last visit to a lower record than the move begins at
   max_age: Int = 0,
-  span: Size = 0,  // from the first index to the last
   elapsed: Clocks = Clocks {},
 }
 
@@ -157,7 +156,6 @@ fn Contexts.joined(edit self, sites: [Footprint], move: Move) -> (Transition, Me
     ..first,
     next_state: second.next_state,
     max_age: @geometry.cache_lines - in_reach * about.time,
-    span: (move.count - 1) * about.step,
     elapsed: first.elapsed.plus(second.elapsed),
   }
 

@@ -1,6 +1,6 @@
 // Counts the lines that a trace would touch if its records had other layouts.
 import ./cache { Cache, Capacity, LineSize }
-import ./layout { Layout, Slot }
+import ./layout { Layout }
 import ./memory { Memory, Use, page_size }
 
 pub data Geometry { line_size: LineSize, cache_lines: Capacity }
@@ -8,14 +8,17 @@ pub data Geometry { line_size: LineSize, cache_lines: Capacity }
 // `lines` includes the lines that the pointer loads touch.
 pub data Cost { lines: Int, pointer_loads: Int }
 
-// Where a field or a pointer would be, in each record of an array.
-data Column { base: Size, stride: Size }
+// Where each of an array's records would be.
+data Records { base: Int, stride: Size }
 
-// A cold field is reached through a pointer.
-data Placement { field: Column, pointer: Column? }
+// Its cold records, if it has any, form a second array in the same order.
+data MovedArray { first_field: Size, main: Records, cold: Records, pointer_offset: Size }
+
+data MovedField { offset: Size, is_cold: Bool }
 
 pub type Replay {
-  placements: List<List<Placement>>,  // by array and field
+  arrays: List<MovedArray>,
+  fields: List<MovedField>,  // of every type of record
   line_bits: Int where 0 <= it < 64,
   cache: Cache,
   pointer_loads: Int = 0,
@@ -23,34 +26,33 @@ pub type Replay {
 
 // `layouts` has one for each of the memory's types of record.
 pub fn Replay.new(memory: Memory, layouts: [Layout], geometry: Geometry) -> Replay {
-  var placements = List<List<Placement>>(), main_base = 0
+  var fields = List<MovedField>(), first_fields = List<Size>()
+  for layout in layouts {
+    first_fields.push(fields.size)
+    for slot in layout.slots {
+      fields.push(MovedField { offset: slot.offset, is_cold: slot.part is :cold })
+    }
+  }
+
+  var arrays = List<MovedArray>(), main_base = 0
   for array in memory.arrays {
-    // An array's cold records, if it has any, form a second array in the same order.
     layout = layouts[array.record]
     cold_base = main_base + (array.count * layout.main_size).round_up(page_size)
-    placements.push(layout.slots.map(slot => place(slot, layout, main_base, cold_base)))
+    arrays.push(MovedArray {
+      first_field: first_fields[array.record],
+      main: Records { base: main_base, stride: layout.main_size },
+      cold: Records { base: cold_base, stride: layout.cold_size },
+      pointer_offset: layout.pointer?.offset else 0,
+    })
+
     main_base = cold_base + (array.count * layout.cold_size).round_up(page_size)
   }
 
   Replay {
-    placements,
+    arrays,
+    fields,
     line_bits: u64(geometry.line_size).trailing_zeros(),
     cache: Cache(geometry.cache_lines),
-  }
-}
-
-fn place(slot: Slot, layout: Layout, main_base: Int, cold_base: Int) -> Placement {
-  if slot.part is :main {
-    return Placement {
-      field: Column { base: main_base + slot.offset, stride: layout.main_size },
-      pointer: none,
-    }
-  }
-
-  pointer = layout.pointer else panic("a layout with a cold field has a pointer")
-  Placement {
-    field: Column { base: cold_base + slot.offset, stride: layout.cold_size },
-    pointer: Column { base: main_base + pointer.offset, stride: layout.main_size },
   }
 }
 
@@ -68,14 +70,17 @@ pub fn Replay.visit(edit self, fields: [Use], index: Size) -> Int {
 pub fn Replay.empty_cache(edit self) { @cache.clear() }
 
 inline fn Replay.touch(edit self, use: Use, index: Size) {
-  Placement { field, pointer } = @placements[use.array][use.field]
-  if pointer is some(column) {
-    // It's aligned, so it's on one line.
+  array = @arrays[use.array]
+  field = @fields[array.first_field + use.field]
+  var record_address = array.main.base + index * array.main.stride
+  if field.is_cold {
+    // The pointer is aligned, so it's on one line.
     @pointer_loads += 1
-    @cache.touch((column.base + index * column.stride) >> @line_bits)
+    @cache.touch((record_address + array.pointer_offset) >> @line_bits)
+    record_address = array.cold.base + index * array.cold.stride
   }
 
-  address = field.base + index * field.stride + use.skip
+  address = record_address + field.offset + use.skip
   var line = address >> @line_bits
   last = (address + use.size - 1) >> @line_bits
   @cache.touch(line)

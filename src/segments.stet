@@ -67,6 +67,8 @@ fn Driver.run_long_loop(edit self, repeated: Loop, count: Size) {
     done = min(2 * done + 1, count)
   }
 
+  if done == count { return }
+
   overlap = 2 * done
   time_per_overlap = max(2 * (@current.surveyed.time() - start_time), 1)
   size = max(

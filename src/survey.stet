@@ -25,6 +25,7 @@ const effort_allowed_per_time = 8
 
 // A survey's tables grow with these.
 const max_window = 1024
+const max_scattered_arrays = 64
 const max_site_phases = 1 << 17
 
 pub type Survey {
@@ -45,8 +46,11 @@ pub type Survey {
 pub fn Survey.new(sites: [Footprint], window: Window, geometry: Geometry) -> Survey {
   if window > max_window or sites.size > max_site_phases / geometry.line_size { fail Irregular {} }
 
+  scattered = Map.of(sites.filter(each => each.is_scattered), each => (each.array, each))
+  if scattered.size > max_scattered_arrays { fail Irregular {} }
+
   var sieves = List<Sieve>()
-  for array, about in Map.of(sites.filter(each => each.is_scattered), each => (each.array, each)) {
+  for array, about in scattered {
     sieves.grow_to(array + 1, Sieve(0, 0))
     sieves[array] = Sieve(about.record_count, about.reach)
   }
