@@ -57,7 +57,7 @@ test "measurements agree with the plain ones, for any program, machine and layou
 }
 
 // The statements are separated by semicolons.
-fn is_summarized(code: Str, window: Int = 8) -> Bool {
+fn is_summarized(code: Str, window: Int = 8, cache_lines: Int = 64) -> Bool {
   declarations =
     "record R; u32 a; u8[18] b; u16 c; end; array rs R 9_000_000; array others R 9_000_000"
   program = parser.parse("{declarations}; {code}".replace(";", "\n"))
@@ -66,7 +66,7 @@ fn is_summarized(code: Str, window: Int = 8) -> Bool {
   _ = draft.place(0, :main, 0)
   settings = Settings {
     window,
-    geometry: Geometry { line_size: 64, cache_lines: 64 },
+    geometry: Geometry { line_size: 64, cache_lines },
     seed: 1,
     min_segment_time: 1,
   }
@@ -102,8 +102,23 @@ test "a loop is cut into segments, whether or not the scout guesses their draws"
 }
 
 test "a segment whose overlap is too short is run again" {
+  shrinking_scan = "for j 140 - i; load u32 rs + 48_000 * i + 240 * j; end"
+  revisits = "random k 4; load u32 others + 240 * k"
+  expect is_summarized("for i 140; {shrinking_scan}; {revisits}; end")
+}
+
+// In the split layout, each visit to `others` touches as many lines as a survey allows for.
+test "counts are exact where a line is just about to leave the cache" {
+  cache_lines = each(1..25)
+  flush = "for k 4; load u16 others + 240_000 * i + 24_000 * j + 240 * k + R.c; end"
   expect is_summarized(
-    "for i 200; for j 200 - i; load u32 rs + 48_000 * i + 240 * j; end; load u32 others; end"
+    each(
+      "set j 0; for i 20; load u16 rs + 24 * i + R.c; {flush}; end",
+      "for i 20; for j 3; load u8[20] rs + 72 * i + 24 * j + R.b; end; {flush}; end",
+      "for i 9; for j 4; load u8 rs + 24 * i + 21; {flush}; end; load u8 rs + 24 * i + 22; end",
+      "for i 300; load u32 rs + 120 * i; end; load u32 rs + 120 * 282",
+    ),
+    cache_lines: cache_lines,
   )
 }
 

@@ -1,0 +1,20 @@
+fn transition_for(count: Int) -> Transition {
+  about = Footprint {
+    array: 0,
+    record_count: 99,
+    is_scattered: false,
+    step: 1,
+    reach: 2,
+    use_count: 1,
+    time: 10,
+  }
+
+  var machine = Contexts(8, Geometry { line_size: 64, cache_lines: 100 })
+  id = machine.find([about], Move { state: empty_state, site: 0, ahead: 1, gap: 0, count })
+  machine.transitions[id]
+}
+
+test "a run leaves room in the cache for its visits that are within reach of its start" {
+  expect [1, 2, 3, 4].map(count => transition_for(count).max_age) == [90, 80, 70, 70]
+  expect transition_for(4).elapsed.time == 40
+}
