@@ -16,6 +16,9 @@ const segments_per_loop = 48
 const min_overlaps_per_segment = 8
 const jobs_at_once = 8
 
+// A wrong guess by the scout wastes a few segments, and a very long loop will have some.
+const max_segment_time = 1 << 27
+
 // A run, and the survey that has followed it.
 type Worker { running: Runner, surveyed: Survey }
 
@@ -72,7 +75,7 @@ fn Driver.run_long_loop(edit self, repeated: Loop, count: Size) {
   overlap = 2 * done
   time_per_overlap = max(2 * (@current.surveyed.time() - start_time), 1)
   size = max(
-    count / segments_per_loop,
+    min(count / segments_per_loop, overlap * (max_segment_time / time_per_overlap)),
     overlap * max(min_overlaps_per_segment, @min_segment_time / time_per_overlap),
   )
   while count - done >= 2 * size {
@@ -184,10 +187,15 @@ fn Agenda.next_job(edit self) -> Job? {
 fn Agenda.add(edit self, take report: Report) {
   match take report {
     :scouted(checkpoint) => {
-      // Scouting can't be done in parallel, so it goes first.
-      if not @cuts.is_last(checkpoint.pass) { @jobs.push_front(:scout(checkpoint)) }
-
       @jobs.push_back(:survey(checkpoint))
+      if @cuts.is_last(checkpoint.pass) { return }
+
+      // Scouting can't be done in parallel, so it goes first unless it's well ahead.
+      if @jobs.size < jobs_at_once {
+        @jobs.push_front(:scout(checkpoint))
+      } else {
+        @jobs.push_back(:scout(checkpoint))
+      }
     }
     :surveyed(pass, segment) => {
       @waiting[pass] = segment
