@@ -13,6 +13,7 @@
 5. Following the advice never makes my program touch more lines.
 6. An access is credited to the fields whose bytes it touched, and two fields count as used together only on the same record.
 7. Every layout is measured on the same trace.
+8. A report is the same whether its trace was summarized or replayed, on any number of cores.
 
 ## Other rules
 - Loads and stores count alike. An access needn't be aligned.
