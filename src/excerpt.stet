@@ -8,6 +8,10 @@ import ./summary { Pattern, Visit }
 // though arrays may share a slot.
 const slot_count = 4
 
+// This covers an excerpt's own fields, the headers of its lists, and spare room in a summary's.
+const fixed_bytes = 160
+const bytes_per_neighbor = 16
+
 pub type Excerpt {
   packed: List<u8> = [],
   last_indexes: [Int; slot_count] = [0; slot_count],
@@ -15,7 +19,12 @@ pub type Excerpt {
 }
 
 pub fn Excerpt.new() -> Excerpt { Excerpt {} }
-pub fn Excerpt.size_in_bytes(self) -> Size { @packed.size }
+
+// About how much memory it takes. In a small cache, the visits are the least of that.
+pub fn Excerpt.size_in_bytes(self) -> Size {
+  fixed_bytes + @packed.size + bytes_per_neighbor * (@lone_doubt?.earlier.size else 0)
+}
+
 pub fn Excerpt.shrink(edit self) { @packed = copy @packed[..] }
 
 pub fn Excerpt.add_picks(edit self, site: Size, indexes: [Int], is_counted: Bool = false) {

@@ -12,7 +12,7 @@ import ./pricing
 import ./records { Record }
 import ./replay { Cost, Geometry, Replay }
 import ./segments
-import ./summary { Summary }
+import ./summary { Total }
 import ./survey { Survey }
 
 pub data Settings {
@@ -23,7 +23,7 @@ pub data Settings {
 }
 
 // It holds for any layouts in which each type of record has no more than its reach.
-data Shortcut { sites: List<Site>, reaches: List<Int>, counts: Summary }
+data Shortcut { sites: List<Site>, reaches: List<Int>, total: Total }
 
 pub type Meter {
   program: read Program,
@@ -36,7 +36,7 @@ pub type Meter {
 pub fn Meter.new(program: Program, settings: Settings) -> Meter {
   shortcut = summarize(program, settings, List.filled(program.memory.records.size, 0))
   profiles = if shortcut is some(found) {
-    found.counts.profiles(program.memory, found.sites, settings.window)
+    found.total.counts.profiles(program.memory, found.sites, settings.window)
   } else {
     traced_profiles(program, settings)
   }
@@ -64,10 +64,10 @@ fn Meter.measure_afresh(edit self, choices: [List<Layout>]) -> List<Cost> {
     if needed != found.reaches { @shortcut = summarize(@program, @settings, needed) }
   }
 
-  some(Shortcut { sites, counts, .. }) =
+  some(Shortcut { sites, total, .. }) =
     @shortcut else return traced_costs(@program, @settings, choices)
   parallel.map(choices, layouts => Cost {
-    lines: pricing.count_lines(counts, sites, @program.memory, layouts, @settings.geometry),
+    lines: pricing.count_lines(total.counts, sites, @program.memory, layouts, @settings.geometry),
     pointer_loads: @count_cold_uses(layouts),
   })
 }
@@ -85,7 +85,7 @@ fn summarize(program: Program, settings: Settings, min_reaches: [Int]) -> Shortc
     Footprint(site, program.memory, reach, settings.geometry.line_size)
   })
 
-  counts = segments.summarize(
+  total = segments.summarize(
     compiled,
     settings.seed,
     Survey(footprints, settings.window, settings.geometry),
@@ -94,7 +94,7 @@ fn summarize(program: Program, settings: Settings, min_reaches: [Int]) -> Shortc
     return none
   }
 
-  Shortcut { sites: compiled.sites, reaches, counts }
+  Shortcut { sites: compiled.sites, reaches, total }
 }
 
 // How far apart two records of this size can be, and still share a line.

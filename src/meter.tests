@@ -133,3 +133,26 @@ test "main records that hold only a pointer can share a line with far neighbors"
   settings = Settings { window: 8, geometry: Geometry { line_size: 64, cache_lines: 64 }, seed: 1 }
   expect agrees(program, settings, [[Draft(program.memory.records[0]).finish(:cold)]])
 }
+
+// Each pass leaves an excerpt of a few bytes. No segment has many, but they add up.
+fn doubtful_loops(loop_count: Int, passes: Int) -> Shortcut? {
+  code = """
+    for i {passes}
+      load u64 rs + 6400 * i
+      for j 2; load u64 others + 64_000 * i + 640 * j; end
+      load u64 rs + 6400 * i
+      for j 60; load u64 others + 64_000 * i + 640 * j + 1280; end
+    end
+
+    """
+  declarations = "record R; u64[8] a; end; array rs R 9_000_000; array others R 90_000_000;"
+  program = parser.parse((declarations + code.repeat(loop_count)).replace(";", "\n"))
+  geometry = Geometry { line_size: 64, cache_lines: 2 }
+  Meter(program, Settings { window: 1, geometry, seed: 1, min_segment_time: 1 }).shortcut
+}
+
+test "a summary is given up once its segments' excerpts outgrow the limit between them" {
+  expect doubtful_loops(1, 30_000)?.total.counts.excerpts.size == 30_000
+  expect doubtful_loops(1, 60_000) is none
+  expect doubtful_loops(2, 30_000) is none
+}

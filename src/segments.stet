@@ -6,7 +6,7 @@ import parallel
 import ./plan { Irregular, Loop, Plan, Step }
 import ./runner { Runner }
 import ./scout
-import ./summary { Summary }
+import ./summary { Summary, Total }
 import ./survey { Survey }
 
 // A shorter loop isn't cut up, but the loops inside it may be.
@@ -28,9 +28,9 @@ fn Worker.run(edit self, repeated: Loop, start: Size, end: Size) {
 
 // `current` has reached the end of what's been surveyed so far. It holds the counts that `total`
 // doesn't have yet.
-type Driver { blank: Survey, min_segment_time: Int, current: Worker, total: Summary = Summary {} }
+type Driver { blank: Survey, min_segment_time: Int, current: Worker, total: Total = Total() }
 
-pub fn summarize(compiled: Plan, seed: Int, take blank: Survey, min_segment_time: Int) -> Summary {
+pub fn summarize(compiled: Plan, seed: Int, take blank: Survey, min_segment_time: Int) -> Total {
   current = Worker { running: Runner(compiled, seed), surveyed: blank }
   var driver = Driver { blank, min_segment_time, current }
   driver.run(compiled.steps)
@@ -38,7 +38,9 @@ pub fn summarize(compiled: Plan, seed: Int, take blank: Survey, min_segment_time
   driver.total
 }
 
-fn Driver.collect(edit self) { @total.add(@current.surveyed.take_summary()) }
+fn Driver.collect(edit self) {
+  if not @total.try_add(@current.surveyed.take_summary()) { fail Irregular {} }
+}
 
 fn Driver.run(edit self, steps: [Step]) {
   for at, step in steps {
@@ -115,7 +117,7 @@ type Agenda {
   // The segments before this pass have been accepted.
   pass: Size,
   position: Int,
-  total: Summary = Summary {},
+  total: Total = Total(),
   last_start: Checkpoint? = none,
   last_worker: Worker? = none,
   has_stopped: Bool = false,
@@ -139,7 +141,6 @@ fn Driver.run_segments(edit self, repeated: Loop, cuts: Cuts, start: Size) -> Si
   )
 
   @total = total
-  if @total.is_too_large() { fail Irregular {} }
   if take last_worker is some(worker) {
     @current = worker
   } else if last_start is some(checkpoint) {
@@ -204,14 +205,14 @@ fn Agenda.add(edit self, take report: Report) {
   }
 }
 
-// A segment counts only if the one before it confirms the scout's guess.
+// A segment counts only if the one before it confirms the scout's guess, and there's room for it.
 fn Agenda.accept(edit self, take finished: Segment?) {
-  if take finished is some(segment) and segment.start.running.draws.position() == @position {
+  if take finished is some(segment)
+      and segment.start.running.draws.position() == @position
+      and @total.try_add(take segment.counts) {
     (@pass, @position) = (@cuts.after(@pass), segment.next_position)
-    @total.add(take segment.counts)
     @last_start = take segment.start
     @last_worker = take segment.worker
-    @has_stopped = @total.is_too_large()
   } else {
     @has_stopped = true
   }

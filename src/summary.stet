@@ -18,7 +18,6 @@ pub data Summary {
   // that index modulo the line size, which is its *phase*, so it has a count for each phase.
   patterns: Map<Pattern, List<Int>> = Map(),
   excerpts: List<Excerpt> = [],
-  excerpt_bytes: Int = 0,
   use_count: Int = 0,
   visits: Map<Size, Int> = Map(),  // by site
   meetings: Map<Meeting, Int> = Map(),
@@ -29,16 +28,36 @@ const free_excerpt_bytes = 8 << 20
 const uses_per_excerpt_byte = 32
 const max_excerpt_bytes = 1 << 30
 
-pub fn Summary.is_too_large(self) -> Bool {
-  @excerpt_bytes > min(free_excerpt_bytes + @use_count / uses_per_excerpt_byte, max_excerpt_bytes)
+pub fn excerpt_allowance(use_count: Int) -> Int {
+  min(free_excerpt_bytes + use_count / uses_per_excerpt_byte, max_excerpt_bytes)
 }
 
-pub fn Summary.add(edit self, take other: Summary) {
+// The summaries of a trace's parts, added up. There's no other way to join them.
+pub type Total { pub readonly counts: Summary = Summary {}, excerpt_bytes: Int = 0 }
+  claim @excerpt_bytes == @counts.excerpts.sum(each => each.size_in_bytes())
+
+  // This is the limit that README.md gives.
+  claim @excerpt_bytes <= min((8 << 20) + @counts.use_count / 32, 1 << 30)
+
+pub fn Total.new() -> Total { Total {} }
+
+// Returns false, and adds nothing, if the part's excerpts don't fit.
+pub fn Total.try_add(edit self, take part: Summary) -> Bool {
+  claim result or identical(self, old self)
+
+  bytes = @excerpt_bytes + part.excerpts.sum(each => each.size_in_bytes())
+  if bytes > excerpt_allowance(@counts.use_count + part.use_count) { return false }
+
+  @counts.add(part)
+  @excerpt_bytes = bytes
+  true
+}
+
+fn Summary.add(edit self, take other: Summary) {
   for pattern, counts in other.patterns { @add_by_phase(pattern, counts) }
   for site, times in other.visits { @visits.get_or_insert(site, 0) += times }
   for meeting, times in other.meetings { @meetings.get_or_insert(meeting, 0) += times }
   @use_count += other.use_count
-  @excerpt_bytes += other.excerpt_bytes
   @excerpts.append(take other.excerpts)
 }
 

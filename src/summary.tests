@@ -22,3 +22,18 @@ test "pairs come from within visits, and from meetings as far as the window reac
     Pair { first: 1, second: 2, affinity: 2 },
   ]
 }
+
+// An excerpt that takes a little over a kilobyte.
+fn summary_of(excerpt_count: Size, use_count: Int) -> Summary {
+  var excerpt = Excerpt()
+  excerpt.add_picks(0, List.filled(900, 1))
+  Summary { excerpts: List.filled(excerpt_count, excerpt), use_count }
+}
+
+test "a total takes parts until their excerpts fill 8 MB, and more for a longer trace" {
+  var total = Total()
+  expect total.try_add(summary_of(7000, use_count: 0))
+  expect not total.try_add(summary_of(1000, use_count: 0))
+  expect total.try_add(summary_of(1000, use_count: 32 * 200_000))
+  expect total.counts.excerpts.size == 8000
+}

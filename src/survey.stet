@@ -13,7 +13,7 @@ import ./replay { Geometry }
 import ./runner { Visitor }
 import ./sieve { Sieve, has_near }
 import ./streaks { Streaks }
-import ./summary { Meeting, Pattern, Summary, Visit }
+import ./summary { Meeting, Pattern, Summary, Visit, excerpt_allowance }
 
 // Looking at an item of the history takes a unit of effort. A survey gives up once it's on course
 // to take more than replaying the whole trace would.
@@ -39,6 +39,7 @@ pub type Survey {
   isolated: List<List<Int>>,  // the visits that had no neighbors, by site and phase
   found: Summary = Summary {},
   uses_summarized: Int = 0,
+  excerpt_bytes: Int = 0,  // the memory that the excerpts in `found` take
   excerpt_start: Int = 0,  // the times that the last excerpt covers
   excerpt_end: Int = 0,
 }
@@ -189,6 +190,7 @@ fn Survey.add_to_excerpt(edit self, visit: Visit, neighbors: [PastVisit]) {
   var lone_doubt: Pattern? = none
   if @found.excerpts.is_empty() or not @excerpt_start <= since <= @excerpt_end {
     @found.excerpts.push(Excerpt())
+    @excerpt_bytes += Excerpt().size_in_bytes()
     (@excerpt_start, @excerpt_end) = (since, since)
     lone_doubt = Pattern { earlier: neighbors.map(past => past.visit), counted: visit }
   }
@@ -207,16 +209,17 @@ fn Survey.add_to_excerpt(edit self, visit: Visit, neighbors: [PastVisit]) {
   // Most excerpts are never added to again.
   if excerpt.lone_doubt is not none { excerpt.shrink() }
   @excerpt_end = @history.now.time + about.time
-  @found.excerpt_bytes += excerpt.size_in_bytes() - size_before
-  @found.use_count = @history.now.use_count - @uses_summarized
-  if @found.is_too_large() { fail Irregular {} }
+  @excerpt_bytes += excerpt.size_in_bytes() - size_before
+  if @excerpt_bytes > excerpt_allowance(@history.now.use_count - @uses_summarized) {
+    fail Irregular {}
+  }
 }
 
 // Returns a summary of the visits since the last call.
 pub fn Survey.take_summary(edit self) -> Summary {
   var taken = replace(edit @found, Summary {})
   taken.use_count = @history.now.use_count - @uses_summarized
-  @uses_summarized = @history.now.use_count
+  (@uses_summarized, @excerpt_bytes) = (@history.now.use_count, 0)
   @streaks.move_counts(@history.sites, edit taken)
   for site, edit counts in @isolated {
     taken.add_pattern(Pattern { earlier: [], counted: Visit { site, index: 0 } }, counts)
