@@ -181,8 +181,10 @@ fn Worker.survey_segment(edit self, repeated: Loop, cuts: Cuts, start: Size) -> 
   Segment { start: checkpoint, next_position, counts: @surveyed.take_summary(), worker: none }
 }
 
+// Segments that wait for their turn aren't in the total yet, so they mustn't pile up behind a slow
+// one. They're begun in order, so the one that they wait for is already running.
 fn Agenda.next_job(edit self) -> Job? {
-  if @has_stopped { none } else { @jobs.pop_front() }
+  if @has_stopped or @waiting.size >= jobs_at_once { none } else { @jobs.pop_front() }
 }
 
 fn Agenda.add(edit self, take report: Report) {

@@ -1,5 +1,5 @@
 #!/usr/bin/env python3
-"""Checks reports that come from a summary of the trace, which the built program makes on all cores."""
+"""Checks reports that come from a summary of the trace against replays, on several numbers of cores."""
 import os
 import subprocess
 from pathlib import Path
@@ -12,8 +12,10 @@ ANALYSIS = (EXAMPLES / "analysis.sim").read_text()
 FORCE_REPLAY = "chance 0/1\nload u8 0\nend\n"
 
 
-def report(source, *options):
-    return subprocess.check_output([os.environ["PROGRAM"], *options], input=source, text=True)
+def report(source, *options, cores=None):
+    environment = os.environ | ({"STET_CORES": str(cores)} if cores else {})
+    command = [os.environ["PROGRAM"], *options]
+    return subprocess.check_output(command, input=source, text=True, env=environment)
 
 
 def verdicts(source):
@@ -29,7 +31,11 @@ for source, options in [
     (short, ["--line-size=128", "--cache-lines=700", "--window=20"]),
     (with_rejected_draws, []),
 ]:
-    assert report(source, *options) == report(source + FORCE_REPLAY, *options), options
+    expected = report(source + FORCE_REPLAY, *options)
+    assert report(source, *options) == expected, options
+    assert report(source + FORCE_REPLAY, *options, cores=1) == expected, options
+    for cores in [1, 2, 3]:
+        assert report(source, *options, cores=cores) == expected, (options, cores)
 
 # These counts came from replaying the whole traces.
 assert verdicts(PARTICLES.replace("1_000_000", "100_000_000")) == [
