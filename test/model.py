@@ -9,79 +9,59 @@ import re
 import subprocess
 from collections import Counter, namedtuple
 
-Field = namedtuple("Field", "name alignment size offset fixed")
+import programs
+from simulator import Field, Run
+
 Slot = namedtuple("Slot", "part offset size")
+Layout = namedtuple("Layout", "slots sizes")
+Options = namedtuple("Options", "window line_size cache_lines seed")
 POINTER = "(pointer to cold)"
 
-
-def round_up(n, step):
-    return -(-n // step) * step
-
-
-def random_record(rng):
-    fields, end = [], 0
-    for i in range(rng.randint(1, 10)):
-        alignment = rng.choice([1, 2, 4, 8])
-        size = alignment * rng.choice([1, 1, 1, 3, 9])
-        fields.append(Field(f"f{i}", alignment, size, round_up(end, alignment), rng.random() < 0.2))
-        end = fields[-1].offset + size
-    return fields, round_up(end, max(field.alignment for field in fields))
+# This never runs, but a program that might fault is always replayed a use at a time.
+FORCE_REPLAY = "chance 0/1\nload u8 0\nend\n"
 
 
-def random_accesses(rng, fields, stride, count):
-    """Returns (array, start, size) for a scan or random visits, and for some stray accesses."""
-    odds = [1] + [rng.choice([0, 0, 0.05, 0.4, 1]) for _ in fields[1:]]
-    rng.shuffle(odds)
-    is_scan = rng.random() < 0.6
-    accesses = []
-    for step in range(2 * count):
-        array, index = divmod(step if is_scan else rng.randrange(2 * count), count)
-        for field, chance in zip(fields, odds):
-            if rng.random() < chance:
-                accesses.append((array, index * stride + field.offset, field.size))
-        if rng.random() < 0.01:
-            accesses.append((array, rng.randrange((count - 2) * stride), rng.randint(1, 2 * stride)))
-    return accesses
-
-
-def source_of(fields, count, accesses):
-    lines = ["record R"]
-    lines += [f"u{8 * f.alignment}[{f.size // f.alignment}] {f.name}" + " fixed" * f.fixed for f in fields]
-    lines += ["end", f"array a0 R {count}", f"array a1 R {count}"]
-    lines += [f"load u8[{size}] a{array} + {start}" for array, start, size in accesses]
-    return "\n".join(lines)
-
-
-def uses_of(fields, stride, accesses):
-    """Returns ((array, index, field name), the field's bytes that were touched) for each use."""
-    owner = {f.offset + byte: (f.name, byte) for f in fields for byte in range(f.size)}
-    uses = []
-    for array, start, size in accesses:
-        touched = {}
-        for address in range(start, start + size):
-            if address % stride in owner:
-                name, byte = owner[address % stride]
-                touched.setdefault((array, address // stride, name), []).append(byte)
-        uses += touched.items()
-    return uses
-
-
-def cost_of(uses, slots, sizes, line_size, cache_lines):
+def cost_of(uses, layouts, options):
     touches, pointer_loads = [], 0
-    for (array, index, name), touched in uses:
-        steps = [(slots[name], touched)]
-        if slots[name].part == "cold":
+    for use in uses:
+        slots, sizes = layouts[use.record]
+        steps = [(slots[use.field], use.touched)]
+        if slots[use.field].part == "cold":
             pointer_loads += 1
             steps.insert(0, (slots[POINTER], range(8)))
         for slot, offsets in steps:
-            start = index * sizes[slot.part] + slot.offset
-            touches += [(array, slot.part, (start + byte) // line_size) for byte in offsets]
+            start = use.index * sizes[slot.part] + slot.offset
+            numbers = {(start + byte) // options.line_size for byte in offsets}
+            touches += [(use.array, slot.part, line) for line in sorted(numbers)]
 
     cache, lines = [], 0
     for line in touches:
         lines += line not in cache
-        cache = ([other for other in cache if other != line] + [line])[-cache_lines:]
+        cache = ([other for other in cache if other != line] + [line])[-options.cache_lines:]
     return lines, pointer_loads
+
+
+def pairs_of(uses, record, window):
+    pairs = Counter()
+    for at, use in enumerate(uses):
+        for other in uses[at + 1 : at + 1 + window]:
+            is_same_record = (use.array, use.index) == (other.array, other.index)
+            if use.record == record.name and is_same_record and use.field != other.field:
+                pairs[frozenset([use.field, other.field])] += 1
+    return pairs
+
+
+def clusters_of(counts, pairs):
+    clusters = {frozenset([field]) for field in counts}
+    for pair, count in pairs.items():
+        if 2 * count > max(counts[field] for field in pair):
+            joined = {cluster for cluster in clusters if cluster & pair}
+            clusters = clusters - joined | {frozenset().union(*joined)}
+    return clusters
+
+
+def declared(record):
+    return Layout({f.name: Slot("main", f.offset, f.size) for f in record.fields}, {"main": record.size})
 
 
 def checked_slots(fields, rows, sizes):
@@ -107,41 +87,95 @@ def number(text):
     return int(text.replace(",", ""))
 
 
-def check(rng):
-    """Checks one random program, and returns the name of the layout that's recommended."""
-    fields, stride = random_record(rng)
-    count, line_size, cache_lines = rng.randint(3, 60), rng.choice([8, 32, 64]), rng.choice([1, 4, 16])
-    accesses = random_accesses(rng, fields, stride, count)
-    command = [os.environ["PROGRAM"], f"--line-size={line_size}", f"--cache-lines={cache_lines}"]
-    report = subprocess.check_output(command, input=source_of(fields, count, accesses), text=True)
+def tables_of(report):
+    """Returns the rows of each section by its title, including any row of headings."""
     tables = {}
     for section in report.split("\n\n"):
-        title, *rows = section.splitlines()
-        tables[title] = [re.split("  +", row.strip()) for row in rows[1:]]
+        if section:
+            title, *rows = section.splitlines()
+            tables[title] = [re.split("  +", row.strip()) for row in rows]
+    return tables
 
-    uses = uses_of(fields, stride, accesses)
-    counts = Counter(name for (_, _, name), _ in uses)
-    assert [number(row[3]) for row in tables["Fields as declared"]] == [counts[f.name] for f in fields]
 
-    lines_by_name = {}
-    for name, size, lines, pointer_loads in tables["Lines touched by the whole trace"]:
+def check_profile(tables, uses, record, window):
+    counts = Counter(use.field for use in uses if use.record == record.name)
+    assert tables["Fields as declared"][1:] == [
+        [str(f.offset), str(f.size), f.name + " (fixed)" * f.fixed, f"{counts[f.name]:,}"] for f in record.fields
+    ]
+
+    pairs = pairs_of(uses, record, window)
+    title = "Used together" + f" (the top 10 of {len(pairs)} pairs)" * (len(pairs) > 10)
+    shown = {frozenset([a, b]): number(count) for a, b, count in tables.get(title, [])}
+    assert list(shown.values()) == sorted(pairs.values(), reverse=True)[:10], "the strongest pairs"
+    assert all(pairs[pair] == count for pair, count in shown.items()), "their counts"
+
+    clusters = [row[0].split() for row in tables["Clusters"]]
+    assert sorted(map(sorted, clusters)) == sorted(map(sorted, clusters_of(counts, pairs))), "clusters"
+
+
+def check_advice(tables, uses, record, chosen, options):
+    """Checks one type's proposals and verdict, and returns the recommended name and layout."""
+    layouts, lines_by_name = {}, {}
+    for name, size, lines, pointer_loads in tables["Lines touched by the whole trace"][1:]:
         sizes = dict(zip(["main", "cold"], map(int, size.split(" + "))))
         if name == "declared":
-            assert sizes == {"main": stride}
-            slots = {f.name: Slot("main", f.offset, f.size) for f in fields}
+            assert sizes == {"main": record.size}
+            layouts[name] = declared(record)
         else:
-            slots = checked_slots(fields, tables[f"Proposal: {name}, size {size}"], sizes)
-        assert (number(lines), number(pointer_loads)) == cost_of(uses, slots, sizes, line_size, cache_lines)
+            rows = tables[f"Proposal: {name}, size {size}"][1:]
+            layouts[name] = Layout(checked_slots(record.fields, rows, sizes), sizes)
+        assert (number(lines), number(pointer_loads)) == cost_of(uses, chosen | {record.name: layouts[name]}, options)
         lines_by_name[name] = number(lines)
 
     best = min(lines_by_name, key=lambda name: (lines_by_name[name], "split" in name, name != "declared"))
-    assert ("Recommended: keep" if best == "declared" else f"Recommended: {best},") in report
-    return best
+    before = lines_by_name["declared"]
+    saving = f"{best}, which saves {before - lines_by_name[best]:,} of {before:,} lines ("
+    [verdict] = [title for title in tables if title.startswith("Recommended: ")]
+    assert verdict.startswith("Recommended: " + ("keep the declared layout" if best == "declared" else saving))
+    return best, layouts[best]
 
 
-winners = Counter()
-for seed in range(500):
-    print("seed", seed)
-    winners[check(random.Random(seed)).split()[0]] += 1
-print(winners)
-assert set(winners) == {"declared", "packed", "line-aligned", "split"}, "each kind wins sometimes"
+def report_of(source, options, cores):
+    flags = [f"--{name.replace('_', '-')}={value}" for name, value in options._asdict().items()]
+    environment = os.environ | {"STET_CORES": str(cores)}
+    return subprocess.check_output([os.environ["PROGRAM"], *flags], input=source, text=True, env=environment)
+
+
+def check(rng, write_program):
+    """Checks one random program, and returns the name of each layout that's recommended."""
+    source = write_program(rng)
+    options = Options(
+        window=rng.choice([1, 2, 8, 30]),
+        line_size=rng.choice([8, 32, 64]),
+        cache_lines=rng.choice([1, 4, 16, 64]),
+        seed=rng.randint(-9, 9),
+    )
+    report = report_of(source, options, cores=rng.randint(1, 4))
+    assert report_of(source + FORCE_REPLAY, options, cores=rng.randint(1, 4)) == report, "a replay agrees"
+
+    run = Run(source, options.seed)
+    as_declared = {name: declared(record) for name, record in run.records.items()}
+    chosen, winners = dict(as_declared), []
+    for record, text in zip(run.records.values(), re.split("^record ", report, flags=re.M)[1:], strict=True):
+        assert text.startswith(f"{record.name}: {record.size} byte")
+        assert ("never used" in text) == all(use.record != record.name for use in run.uses)
+        if "never used" not in text:
+            tables = tables_of(text)
+            check_profile(tables, run.uses, record, options.window)
+            name, chosen[record.name] = check_advice(tables, run.uses, record, chosen, options)
+            winners.append(name.split()[0])
+
+    followed, ignored = (cost_of(run.uses, layouts, options)[0] for layouts in (chosen, as_declared))
+    assert followed < ignored or chosen == as_declared, "following all of the advice is a gain"
+    return winners
+
+
+for write_program, count in [(programs.straight_line, 500), (programs.with_loops, 300)]:
+    outcomes = []
+    for seed in range(count):
+        print(write_program.__name__, "seed", seed)
+        outcomes.append(check(random.Random(seed), write_program))
+    kinds = {name for winners in outcomes for name in winners}
+    assert kinds == {"declared", "packed", "line-aligned", "split"}, "each kind wins sometimes"
+
+assert any(len(winners) == 3 and "declared" not in winners for winners in outcomes), "advice adds up"
