@@ -1,5 +1,6 @@
 // Counts the lines that a trace would touch if its records had other layouts.
 import ./cache { Cache, Capacity, LineSize }
+import ./costs { Setup, Tally, after_lines }
 import ./layout { Layout }
 import ./memory { Memory, Use, page_size }
 
@@ -22,20 +23,56 @@ pub type Replay {
   line_bits: Int where 0 <= it < 64,
   cache: Cache,
   pointer_loads: Int = 0,
+  pub readonly setup: ProofOnly<Setup>,
+}
+  claim 1 << @line_bits == @setup.geometry.line_size
+  claim @arrays.size == @setup.memory.arrays.size
+  claim every at, array in @arrays { array.is_moved(@setup, at, @fields) }
+
+spec fn MovedArray.is_moved(self, setup: Setup, at: Int, fields: [MovedField]) -> Bool {
+  array = setup.memory.arrays.get(at) else return false
+  chosen = setup.layouts.get(array.record) else return false
+  has_slots_at(fields, @first_field, chosen)
+    and @main.base == setup.start(at)
+    and @main.stride == chosen.main_size
+    and @cold.base == setup.start(at) + setup.room(array, :main)
+    and @cold.stride == chosen.cold_size
+    and if chosen.pointer is some(pointer) { @pointer_offset == pointer.offset }
+}
+
+spec fn has_slots_at(fields: [MovedField], first: Int, chosen: Layout) -> Bool {
+  0 <= first <= fields.size - chosen.slots.size and every at, slot in chosen.slots {
+    fields[first + at] == MovedField { offset: slot.offset, is_cold: slot.part == :cold }
+  }
+}
+
+pub spec fn Replay.tally(self) -> Tally {
+  Tally { cache: @cache.plain, pointer_loads: @pointer_loads }
 }
 
 // `layouts` has one for each of the memory's types of record.
 pub fn Replay.new(memory: Memory, layouts: [Layout], geometry: Geometry) -> Replay {
+  claim result.setup == Setup { memory, layouts, geometry }
+    and result.tally() == result.setup.tally([])
+
+  spec setup = Setup { memory, layouts, geometry }
   var fields = List<MovedField>(), first_fields = List<Size>()
-  for layout in layouts {
+  for at, layout in layouts {
+    invariant first_fields.size == at
+    invariant every done, first in first_fields { has_slots_at(fields, first, layouts[done]) }
+
     first_fields.push(fields.size)
-    for slot in layout.slots {
-      fields.push(MovedField { offset: slot.offset, is_cold: slot.part is :cold })
-    }
+    fields.append(layout.slots.map(slot => MovedField {
+      offset: slot.offset,
+      is_cold: slot.part is :cold,
+    }))
   }
 
   var arrays = List<MovedArray>(), main_base = 0
-  for array in memory.arrays {
+  for at, array in memory.arrays {
+    invariant main_base == setup.start(at) and arrays.size == at
+    invariant every done, moved in arrays { moved.is_moved(setup, done, fields) }
+
     layout = layouts[array.record]
     cold_base = main_base + (array.count * layout.main_size).round_up(page_size)
     arrays.push(MovedArray {
@@ -53,11 +90,22 @@ pub fn Replay.new(memory: Memory, layouts: [Layout], geometry: Geometry) -> Repl
     fields,
     line_bits: u64(geometry.line_size).trailing_zeros(),
     cache: Cache(geometry.cache_lines),
+    setup: proof_only(setup),
   }
 }
 
 pub fn Replay.observe(edit self, batch: [Use]) {
-  for use in batch { @touch(use, use.index) }
+  claim @setup == old @setup
+  claim if @setup.has_fields_for(batch) { @tally() == @setup.after_uses((old self).tally(), batch) }
+
+  for at, use in batch {
+    invariant @setup == old @setup
+    invariant if @setup.has_fields_for(batch) {
+      @tally() == @setup.after_uses((old self).tally(), batch[..at])
+    }
+
+    @touch(use, use.index)
+  }
 }
 
 // Makes these uses of the record at `index`, and returns how many lines weren't in the cache.
@@ -70,24 +118,56 @@ pub fn Replay.visit(edit self, fields: [Use], index: Size) -> Int {
 pub fn Replay.empty_cache(edit self) { @cache.clear() }
 
 inline fn Replay.touch(edit self, use: Use, index: Size) {
+  claim @setup == old @setup
+  claim if @setup.has_field(use) { @tally() == @setup.after_use((old self).tally(), use, index) }
+
   array = @arrays[use.array]
   field = @fields[array.first_field + use.field]
   var record_address = array.main.base + index * array.main.stride
   if field.is_cold {
     // The pointer is aligned, so it's on one line.
+    pointer = record_address + array.pointer_offset
+    prove if @setup.has_field(use) {
+      array.main.stride % 8 == 0 and array.pointer_offset % 8 == 0 and array.main.base % 8 == 0
+    }
+
+    prove if @setup.has_field(use) { pointer % 8 == 0 }
+    proof shift_finds_line(pointer, @line_bits, @setup.geometry.line_size)
     @pointer_loads += 1
-    @cache.touch((record_address + array.pointer_offset) >> @line_bits)
+    @cache.touch(pointer >> @line_bits)
+    prove if @setup.has_field(use) {
+      @cache.plain == @setup.after_bytes(old @cache.plain, pointer, 8)
+    }
+
     record_address = array.cold.base + index * array.cold.stride
   }
 
   address = record_address + field.offset + use.skip
+  proof shift_finds_line(address, @line_bits, @setup.geometry.line_size)
+  proof shift_finds_line(max(address + use.size - 1, 0), @line_bits, @setup.geometry.line_size)
+  spec before = @cache.plain
   var line = address >> @line_bits
   last = (address + use.size - 1) >> @line_bits
+  spec first = line
   @cache.touch(line)
   while line < last {
+    invariant first <= line <= max(first, last) and @cache.plain == after_lines(before, first, line)
+
     line += 1
     @cache.touch(line)
   }
+
+  prove @cache.plain == @setup.after_bytes(before, address, use.size)
 }
 
-pub fn Replay.cost(self) -> Cost { Cost { lines: @cache.misses, pointer_loads: @pointer_loads } }
+proof fn shift_finds_line(address: Int, line_bits: Int, line_size: Int) {
+  require address >= 0, 0 <= line_bits < 64, 1 << line_bits == line_size, 8 <= line_size <= 4096
+  claim address >> line_bits == address / line_size
+  claim if address % 8 == 0 { (address + 7) / line_size == address / line_size }
+}
+
+pub fn Replay.cost(self) -> Cost {
+  claim result.lines == @tally().cache.misses and result.pointer_loads == @tally().pointer_loads
+
+  Cost { lines: @cache.misses, pointer_loads: @pointer_loads }
+}

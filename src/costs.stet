@@ -1,0 +1,80 @@
+// What it means for a trace to touch some number of lines. Nothing here runs: these are the
+// definitions that the replay is proved to meet, and that the claims about advice are stated in.
+import ./cache { PlainCache }
+import ./layout { Layout, Part }
+import ./memory { Array, Memory, Use, page_size }
+import ./replay { Cost, Geometry }
+
+// A machine whose types of record have been given these layouts, one for each.
+pub spec data Setup { memory: Memory, layouts: List<Layout>, geometry: Geometry }
+
+pub spec data Tally { cache: PlainCache, pointer_loads: Int = 0 }
+
+pub spec fn Setup.lines(self, trace: [Use]) -> Int { @tally(trace).cache.misses }
+
+pub spec fn Setup.has_cost(self, trace: [Use], cost: Cost) -> Bool {
+  cost.lines == @lines(trace) and cost.pointer_loads == @tally(trace).pointer_loads
+}
+
+pub spec fn Setup.tally(self, trace: [Use]) -> Tally {
+  @after_uses(Tally { cache: PlainCache { capacity: @geometry.cache_lines } }, trace)
+}
+
+pub spec fn Setup.after_uses(self, before: Tally, trace: [Use]) -> Tally {
+  last = trace.last() else return before
+  @after_use(@after_uses(before, trace[..trace.size - 1]), last, last.index)
+}
+
+pub spec fn Setup.has_field(self, use: Use) -> Bool {
+  array = @memory.arrays.get(use.array) else return false
+  @layouts.get(array.record) is some(chosen) and use.field < chosen.slots.size
+}
+
+pub spec fn Setup.has_fields_for(self, trace: [Use]) -> Bool {
+  every use in trace { @has_field(use) }
+}
+
+// A use of a cold field first loads all eight bytes of the pointer, from the main record.
+pub spec fn Setup.after_use(self, before: Tally, use: Use, index: Int) -> Tally {
+  array = @memory.arrays.get(use.array) else return before
+  chosen = @layouts.get(array.record) else return before
+  slot = chosen.slots.get(use.field) else return before
+  main = @start(use.array) + index * chosen.main_size
+  if slot.part == :cold and chosen.pointer is some(pointer) {
+    cold = @start(use.array) + @room(array, :main) + index * chosen.cold_size
+    with_pointer = @after_bytes(before.cache, main + pointer.offset, 8)
+    Tally {
+      cache: @after_bytes(with_pointer, cold + slot.offset + use.skip, use.size),
+      pointer_loads: before.pointer_loads + 1,
+    }
+  } else {
+    Tally { ..before, cache: @after_bytes(before.cache, main + slot.offset + use.skip, use.size) }
+  }
+}
+
+pub spec fn Setup.after_bytes(self, before: PlainCache, address: Int, size: Int) -> PlainCache {
+  after_lines(before, address / @geometry.line_size, (address + size - 1) / @geometry.line_size)
+}
+
+pub spec fn after_lines(before: PlainCache, first: Int, last: Int) -> PlainCache {
+  decreases last - first
+
+  if last <= first { before.after(first) } else { after_lines(before, first, last - 1).after(last) }
+}
+
+// Each array's main records have whole pages to themselves, and so do the cold ones after them.
+pub spec fn Setup.start(self, array: Int) -> Int {
+  claim result >= 0 and result % page_size == 0
+
+  if not 0 < array <= @memory.arrays.size { return 0 }
+  previous = @memory.arrays[array - 1]
+  @start(array - 1) + @room(previous, :main) + @room(previous, :cold)
+}
+
+pub spec fn Setup.room(self, array: Array, part: Part) -> Int {
+  claim result >= 0 and result % page_size == 0
+
+  chosen = @layouts.get(array.record) else return 0
+  size = array.count * if part == :main { chosen.main_size } else { chosen.cold_size }
+  (size + page_size - 1) / page_size * page_size
+}
