@@ -12,8 +12,11 @@ pub spec data Tally { cache: PlainCache, pointer_loads: Int = 0 }
 
 pub spec fn Setup.lines(self, trace: [Use]) -> Int { @tally(trace).cache.misses }
 
+// Nothing is said of a trace that uses a field which the layouts don't have.
 pub spec fn Setup.has_cost(self, trace: [Use], cost: Cost) -> Bool {
-  cost.lines == @lines(trace) and cost.pointer_loads == @tally(trace).pointer_loads
+  if @has_fields_for(trace) {
+    cost.lines == @lines(trace) and cost.pointer_loads == @tally(trace).pointer_loads
+  }
 }
 
 pub spec fn Setup.tally(self, trace: [Use]) -> Tally {
@@ -77,4 +80,11 @@ pub spec fn Setup.room(self, array: Array, part: Part) -> Int {
   chosen = @layouts.get(array.record) else return 0
   size = array.count * if part == :main { chosen.main_size } else { chosen.cold_size }
   (size + page_size - 1) / page_size * page_size
+}
+
+pub proof fn uses_add_up(setup: Setup, before: Tally, first: [Use], second: [Use]) {
+  claim setup.after_uses(before, first + second)
+    == setup.after_uses(setup.after_uses(before, first), second)
+
+  if second.size > 0 { uses_add_up(setup, before, first, second[..second.size - 1]) }
 }

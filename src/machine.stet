@@ -63,17 +63,75 @@ inline fn Term.added_to(self, total: Int, registers: [Int], line: Int) -> Int {
   total.checked_add(product) else fail Fault { line, reason: :overflow }
 }
 
-// Runs the program, and passes each use of a field to `consume`, in order. It reads nothing but its
-// arguments, so running it again with the same seed replays the same trace. The next batch is made
-// on another core while this one is consumed.
+// A trace that may be any length.
+pub spec data Trace { uses: List<Use> }
+
+// Whether this is all that the program does with a seed, if it doesn't fault.
+pub spec fn Program.has_trace(self, seed: Int, trace: [Use]) -> Bool {
+  Run(self, seed).goes_on_to(self, trace)
+}
+
+spec fn Run.goes_on_to(self, program: Program, rest: [Use]) -> Bool {
+  decreases rest.size
+
+  (later, batch) = @next_batch(program) else return false
+  if batch.is_empty() { return rest.is_empty() }
+  batch.is_prefix_of(rest) and later.goes_on_to(program, rest[batch.size..])
+}
+
+// Only proofs call this, since they can't edit a run.
+fn Run.next_batch(self, program: Program) -> (Run, List<Use>)? {
+  var run = copy self, batch = List<Use>()
+  run.fill(program, edit batch) catch _ { return none }
+  (run, batch)
+}
+
+// Runs the program, and passes each use of a field to `consume`, in order.
 pub fn Program.trace(self, seed: Int, consume: nonblocking fn([Use])) uses nothing {
-  // On the stack, the run could share a cache line with what the consumer writes.
-  var run = Box.of(Run(self, seed)), ready = List<Use>(), upcoming = List<Use>()
-  run.fill(self, edit ready)
-  while not ready.is_empty() {
-    _ = parallel.both_complete(() => consume(ready), () => run.fill(self, edit upcoming))
-    swap(edit ready, edit upcoming)
+  var tracer = Tracer(self, seed)
+  while not tracer.ready.is_empty() { tracer.advance(self, consume) }
+}
+
+// Hands out a trace in batches. It reads nothing but the program and the seed.
+pub type Tracer {
+  run: Box<Run>,  // On the stack, it could share a cache line with what the consumer writes.
+  pub readonly ready: List<Use>,  // the next batch, which is empty only at the end
+  upcoming: List<Use> = [],
+}
+
+// Whether these are the uses that haven't been consumed.
+pub spec fn Tracer.has_left(self, program: Program, rest: [Use]) -> Bool {
+  if @ready.is_empty() { return rest.is_empty() }
+  @ready.is_prefix_of(rest) and @run.goes_on_to(program, rest[@ready.size..])
+}
+
+pub fn Tracer.new(program: Program, seed: Int) -> Tracer uses nothing {
+  claim if succeeds {
+    every trace: Trace {
+      result.has_left(program, trace.uses) == program.has_trace(seed, trace.uses)
+    }
   }
+
+  var run = Run(program, seed), ready = List<Use>()
+  run.fill(program, edit ready)
+  Tracer { run: Box.of(run), ready }
+}
+
+// Consumes the batch that's ready, while another core makes the next.
+pub inline fn Tracer.advance(edit self, program: Program, consume: nonblocking fn([Use]))
+    uses nothing {
+  require not @ready.is_empty()
+  claim if succeeds {
+    every rest: Trace {
+      (old self).has_left(program, rest.uses)
+        == ((old @ready).is_prefix_of(rest.uses)
+          and @has_left(program, rest.uses[old @ready.size..]))
+    }
+  }
+
+  @upcoming.clear()
+  _ = parallel.both_complete(() => consume(@ready), () => @run.fill(program, edit @upcoming))
+  swap(edit @ready, edit @upcoming)
 }
 
 // A run of a program, which pauses whenever it has filled a batch.
@@ -94,9 +152,8 @@ fn Run.new(program: Program, seed: Int) -> Run {
   }
 }
 
-// Replaces the batch with the trace's next uses. It's left empty only if the program has ended.
+// Fills an empty batch with the trace's next uses. It's left empty only if the program has ended.
 fn Run.fill(edit self, program: Program, edit batch: List<Use>) {
-  batch.clear()
   while batch.size < batch_size {
     if @unfinished is some(rest) {
       @unfinished = program.memory.add_uses(rest, edit batch) catch _ {

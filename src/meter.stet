@@ -4,9 +4,11 @@ import parallel
 import ./affinity { Profile, Profiler, Window }
 import ./cache { LineSize }
 import ./compiler
+import ./costs { Setup }
 import ./footprint { Footprint }
 import ./layout { Layout }
-import ./machine { Program }
+import ./machine { Program, Trace, Tracer }
+import ./memory { Use }
 import ./plan { Site }
 import ./pricing
 import ./records { Record }
@@ -26,14 +28,52 @@ pub data Settings {
 data Shortcut { sites: List<Site>, reaches: List<Int>, total: Total }
 
 pub type Meter {
-  program: read Program,
-  settings: Settings,
+  pub readonly program: read Program,
+  pub readonly settings: Settings,
   pub readonly profiles: List<Profile>,  // one for each type of record
   shortcut: Shortcut?,
   latest: List<(List<Layout>, Cost)> = [],  // what the last call measured
 }
 
+pub spec fn setup_for(program: Program, settings: Settings, layouts: [Layout]) -> Setup {
+  Setup { memory: program.memory, layouts, geometry: settings.geometry }
+}
+
+// Whether each choice of layouts has been given its true cost on a trace.
+pub spec fn are_exact(
+  program: Program,
+  settings: Settings,
+  trace: Trace,
+  choices: [List<Layout>],
+  found: [Cost],
+) -> Bool {
+  found.size == choices.size and every at, layouts in choices {
+    setup_for(program, settings, layouts).has_cost(trace.uses, found[at])
+  }
+}
+
+// What the claims about counts suppose: that this is the program's trace, and that any costs which
+// have come from a summary were right. The second is only tested.
+pub spec fn is_measured_on(program: Program, settings: Settings, trace: Trace) -> Bool {
+  program.has_trace(settings.seed, trace.uses)
+    and every Meter.price(_, _, choices) returned found {
+      are_exact(program, settings, trace, choices, found)
+    }
+}
+
+pub spec fn Meter.remembers_rightly(self, trace: Trace) -> Bool {
+  every (layouts, cost) in @latest {
+    setup_for(@program, @settings, layouts).has_cost(trace.uses, cost)
+  }
+}
+
 pub fn Meter.new(program: Program, settings: Settings) -> Meter {
+  claim if succeeds {
+    result.program == program
+      and result.settings == settings
+      and every trace: Trace { result.remembers_rightly(trace) }
+  }
+
   shortcut = summarize(program, settings, List.filled(program.memory.records.size, 0))
   profiles = if shortcut is some(found) {
     found.total.counts.profiles(program.memory, found.sites, settings.window)
@@ -46,26 +86,54 @@ pub fn Meter.new(program: Program, settings: Settings) -> Meter {
 
 // Returns the cost of the whole trace for each choice of a layout for every type of record.
 pub fn Meter.measure(edit self, choices: [List<Layout>]) -> List<Cost> {
-  // One type's baseline is the winner for the type before it.
-  var costs = List<Cost>()
-  for layouts in choices {
-    (_, cost) = @latest.first_where(each => each.0 == layouts) else break
-    costs.push(cost)
+  claim @program == old @program and @settings == old @settings
+  claim every trace: Trace {
+    if succeeds
+        and is_measured_on(@program, @settings, trace)
+        and (old self).remembers_rightly(trace) {
+      are_exact(@program, @settings, trace, choices, result) and @remembers_rightly(trace)
+    }
   }
 
-  if costs.size < choices.size { costs.append(@measure_afresh(choices[costs.size..])) }
-  @latest = List.filled_by(costs.size, at => (choices[at], costs[at]))
-  costs
+  // One type's baseline is the winner for the type before it.
+  var found = List<Cost>()
+  for at, layouts in choices {
+    invariant found.size == at and every done, cost in found { @latest.has((choices[done], cost)) }
+
+    (_, cost) = @latest.first_where(each => each.0 == layouts) else break
+    found.push(cost)
+  }
+
+  if found.size < choices.size { found.append(@measure_afresh(choices[found.size..])) }
+  @latest = List.filled_by(found.size, at => (choices[at], found[at]))
+  found
 }
 
 fn Meter.measure_afresh(edit self, choices: [List<Layout>]) -> List<Cost> {
+  claim @program == old @program and @settings == old @settings
+  claim if succeeds { result.size == choices.size }
+  claim every trace: Trace {
+    if succeeds and is_measured_on(@program, @settings, trace) {
+      are_exact(@program, @settings, trace, choices, result)
+    }
+  }
+
   if @shortcut is some(found) {
     needed = List.filled_by(found.reaches.size, at => max(found.reaches[at], @reach(choices, at)))
     if needed != found.reaches { @shortcut = summarize(@program, @settings, needed) }
   }
 
-  some(Shortcut { sites, total, .. }) =
-    @shortcut else return traced_costs(@program, @settings, choices)
+  if @shortcut is some(found) {
+    @price(found, choices)
+  } else {
+    traced_costs(@program, @settings, choices)
+  }
+}
+
+fn Meter.price(self, shortcut: Shortcut, choices: [List<Layout>]) -> List<Cost> {
+  claim result.size == choices.size
+
+  Shortcut { sites, total, .. } = shortcut
   parallel.map(choices, layouts => Cost {
     lines: pricing.count_lines(total.counts, sites, @program.memory, layouts, @settings.geometry),
     pointer_loads: @count_cold_uses(layouts),
@@ -155,10 +223,54 @@ fn traced_profiles(program: Program, settings: Settings) -> List<Profile> {
 
 // One run of the program feeds every choice, so they all see the same trace.
 fn traced_costs(program: Program, settings: Settings, choices: [List<Layout>]) -> List<Cost> {
+  claim if succeeds { result.size == choices.size }
+  claim every trace: Trace {
+    if succeeds and program.has_trace(settings.seed, trace.uses) {
+      are_exact(program, settings, trace, choices, result)
+    }
+  }
+
   var replays = choices.map(layouts => Replay(program.memory, layouts, settings.geometry))
-  program.trace(
-    settings.seed,
-    batch => replays.parallel_each((_, edit each) => each.observe(batch)),
-  )
+  var tracer = Tracer(program, settings.seed)
+  spec var seen: List<Use> = []
+  while not tracer.ready.is_empty() {
+    invariant replays.size == choices.size
+    invariant every at, each in replays {
+      each.setup == setup_for(program, settings, choices[at]) and each.has_seen(seen)
+    }
+
+    invariant every trace: Trace {
+      if program.has_trace(settings.seed, trace.uses) {
+        seen.is_prefix_of(trace.uses) and tracer.has_left(program, trace.uses[seen.size..])
+      }
+    }
+
+    spec batch = tracer.ready
+    spec before = replays
+    spec earlier = tracer
+    tracer.advance(program, ready => observe_in_each(edit replays, ready))
+    prove every each in replays { each.has_seen(seen + batch) } by {
+      costs.uses_add_up(each.setup, each.setup.tally([]), seen, batch)
+    }
+
+    prove every trace: Trace {
+      if program.has_trace(settings.seed, trace.uses) {
+        (seen + batch).is_prefix_of(trace.uses)
+          and tracer.has_left(program, trace.uses[seen.size + batch.size..])
+      }
+    } by {
+      rest = Trace { uses: trace.uses[seen.size..] }
+      prove earlier.has_left(program, rest.uses)
+    }
+
+    spec seen += batch
+  }
+
   replays.map(each => each.cost())
+}
+
+fn observe_in_each(edit replays: [Replay], batch: [Use]) {
+  claim every at, each in replays { each.has_followed((old replays)[at], batch) }
+
+  replays.parallel_each((_, edit each) => each.observe(batch))
 }

@@ -50,10 +50,20 @@ pub spec fn Replay.tally(self) -> Tally {
   Tally { cache: @cache.plain, pointer_loads: @pointer_loads }
 }
 
+// Whether it has been given just these uses.
+pub spec fn Replay.has_seen(self, trace: [Use]) -> Bool {
+  if @setup.has_fields_for(trace) { @tally() == @setup.tally(trace) }
+}
+
+// Whether it's an earlier replay that has since been given these.
+pub spec fn Replay.has_followed(self, earlier: Replay, batch: [Use]) -> Bool {
+  @setup == earlier.setup
+    and if @setup.has_fields_for(batch) { @tally() == @setup.after_uses(earlier.tally(), batch) }
+}
+
 // `layouts` has one for each of the memory's types of record.
 pub fn Replay.new(memory: Memory, layouts: [Layout], geometry: Geometry) -> Replay {
-  claim result.setup == Setup { memory, layouts, geometry }
-    and result.tally() == result.setup.tally([])
+  claim result.setup == Setup { memory, layouts, geometry } and result.has_seen([])
 
   spec setup = Setup { memory, layouts, geometry }
   var fields = List<MovedField>(), first_fields = List<Size>()
@@ -95,8 +105,7 @@ pub fn Replay.new(memory: Memory, layouts: [Layout], geometry: Geometry) -> Repl
 }
 
 pub fn Replay.observe(edit self, batch: [Use]) {
-  claim @setup == old @setup
-  claim if @setup.has_fields_for(batch) { @tally() == @setup.after_uses((old self).tally(), batch) }
+  claim @has_followed(old self, batch)
 
   for at, use in batch {
     invariant @setup == old @setup
