@@ -1,9 +1,11 @@
 // Profiles a program, measures each proposal on its trace, and recommends one.
+part proofs/advice
+
 import ./affinity { Profile }
 import ./clusters { Cluster }
 import ./layout { Layout }
-import ./machine { Program }
-import ./meter { Meter, Settings }
+import ./machine { Program, Trace }
+import ./meter { Meter, Settings, is_measured_on, setup_for }
 import ./proposals { Proposal }
 import ./records { Record }
 import ./replay { Cost }
@@ -48,13 +50,41 @@ fn Comparison.new(take candidates: List<Proposal>, take costs: List<Cost>) -> Co
 pub fn advise(program: Program, settings: Settings) -> List<Advice> {
   // Every proposal is a layout of its own record's fields, and the baseline is the declared one.
   claim if succeeds {
-    every advice in result { is_about_its_record(advice) }
+    result.map(advice => advice.record) == program.memory.records
+      and every advice in result { is_about_its_record(advice) }
+  }
+
+  // Every count is of the same trace, and includes the loads through a split's pointer.
+  claim every trace: Trace {
+    if succeeds and is_measured_on(program, settings, trace) {
+      has_true_costs(program, settings, trace, result)
+    }
+  }
+
+  // Following all of the advice touches no more lines than following none.
+  claim every trace: Trace {
+    if succeeds
+        and is_measured_on(program, settings, trace)
+        and program.memory.has_fields_for(trace.uses) {
+      does_no_harm(program, settings, trace, result)
+    }
   }
 
   var measurements = Meter(program, settings)
   var chosen = program.memory.records.map(record => layout.declared(record))
   var all_advice = List<Advice>()
   for at, record in program.memory.records {
+    invariant measurements.program == program and measurements.settings == settings
+    invariant all_advice.map(advice => advice.record) == program.memory.records[..at]
+    invariant every advice in all_advice { is_about_its_record(advice) }
+    invariant chosen == followed(program, all_advice)
+    invariant every trace: Trace {
+      if is_measured_on(program, settings, trace) {
+        measurements.remembers_rightly(trace)
+          and has_true_costs(program, settings, trace, all_advice)
+      }
+    }
+
     profile = measurements.profiles[at]
     found = clusters.find(profile)
     var comparison: Comparison? = none
@@ -66,7 +96,17 @@ pub fn advise(program: Program, settings: Settings) -> List<Advice> {
       comparison = compared
     }
 
+    spec earlier = all_advice
     all_advice.push(Advice { record, profile, clusters: found, comparison })
+    prove all_advice[..at] == earlier and every k in 0..at { all_advice[..k] == earlier[..k] }
+  }
+
+  prove every trace: Trace {
+    if is_measured_on(program, settings, trace) and program.memory.has_fields_for(trace.uses) {
+      does_no_harm(program, settings, trace, all_advice)
+    }
+  } by {
+    gains_add_up(program, settings, trace, all_advice, all_advice.size)
   }
 
   all_advice
@@ -76,6 +116,46 @@ spec fn is_about_its_record(advice: Advice) -> Bool {
   comparison = advice.comparison else return true
   comparison.proposals[0].layout == layout.declared(advice.record)
     and every proposal in comparison.proposals { proposal.layout.fields == advice.record.fields }
+}
+
+// Every type's layout, once the advice for the first few has been followed.
+spec fn followed(program: Program, all_advice: [Advice]) -> List<Layout> {
+  range_list(0, program.memory.records.size).map(at => {
+    if all_advice.get(at)?.comparison is some(compared) {
+      compared.proposals[compared.recommended].layout
+    } else {
+      layout.declared(program.memory.records[at])
+    }
+  })
+}
+
+// Each proposal's cost is the trace's, with the earlier types as recommended and the later ones as
+// declared.
+spec fn has_true_costs(
+  program: Program,
+  settings: Settings,
+  trace: Trace,
+  all_advice: [Advice],
+) -> Bool {
+  all_advice.size <= program.memory.records.size and every at, advice in all_advice {
+    if advice.comparison is some(compared) {
+      every i, proposal in compared.proposals {
+        layouts = followed(program, all_advice[..at]).with_item_at(at, proposal.layout)
+        setup_for(program, settings, layouts).has_cost(trace.uses, compared.costs[i])
+      }
+    }
+  }
+}
+
+spec fn does_no_harm(
+  program: Program,
+  settings: Settings,
+  trace: Trace,
+  all_advice: [Advice],
+) -> Bool {
+  as_declared = program.memory.records.map(record => layout.declared(record))
+  setup_for(program, settings, followed(program, all_advice)).lines(trace.uses)
+    <= setup_for(program, settings, as_declared).lines(trace.uses)
 }
 
 fn with_each_candidate(

@@ -29,6 +29,15 @@ pub type Memory {
 // An access isn't wholly inside one array.
 pub data Unmapped {}
 
+// Whether each use names an array, and a field of its records.
+pub spec fn Memory.has_fields_for(self, trace: [Use]) -> Bool {
+  every use in trace {
+    @arrays.get(use.array) is some(array)
+      and @records.get(array.record) is some(record)
+      and use.field < record.fields.size
+  }
+}
+
 pub fn Memory.new() -> Memory { Memory {} }
 
 pub fn Memory.add_record(edit self, take record: Record) {
