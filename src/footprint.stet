@@ -1,4 +1,5 @@
 // Bounds on the lines that visits touch, which hold in any layout.
+import ./cache { LineSize }
 import ./memory { Memory }
 import ./plan { Site }
 
@@ -21,6 +22,34 @@ pub inline fn Clocks.times(self, count: Int) -> Clocks {
   Clocks { use_count: count * @use_count, time: count * @time, progress: count * @progress }
 }
 
+// How far apart two records of this size can be, and still share a line.
+pub fn reach_of(size: Size, line_size: LineSize) -> Int {
+  require size > 0
+  claim is_enough_reach(result, size, line_size)
+    and not is_enough_reach(result - 1, size, line_size)
+
+  (line_size - 2) / size + 1
+}
+
+// Whether a line is too short to run from a record's last byte to the first that's out of reach.
+pub spec fn is_enough_reach(reach: Int, size: Int, line_size: Int) -> Bool {
+  1 + reach * size + 1 > line_size
+}
+
+// That's what it takes, for any two bytes of an array that starts anywhere.
+pub proof fn far_records_share_no_line(
+  base: Int,
+  size: Int,
+  low: Int,
+  high: Int,
+  reach: Int,
+  line_size: LineSize,
+) {
+  require base >= 0, size > 0, low >= 0, high >= 0
+  require is_enough_reach(reach, size, line_size), high / size - low / size > reach
+  claim (base + low) / line_size < (base + high) / line_size
+}
+
 // What a survey knows about a site. `use_count` and `time` are for one visit.
 pub data Footprint {
   array: Size,
@@ -32,7 +61,9 @@ pub data Footprint {
   time: Size,
 }
 
-pub fn Footprint.new(site: Site, memory: Memory, reach: Size, line_size: Size) -> Footprint {
+pub fn Footprint.new(site: Site, memory: Memory, reach: Size, line_size: LineSize) -> Footprint {
+  claim result.array == site.array and result.reach == reach
+
   array = memory.arrays[site.array]
   pointer_lines = 1
   field_lines = site.uses.sum(use => {

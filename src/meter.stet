@@ -5,7 +5,7 @@ import ./affinity { Profile, Profiler, Window }
 import ./cache { LineSize }
 import ./compiler
 import ./costs { Setup }
-import ./footprint { Footprint }
+import ./footprint { Footprint, is_enough_reach, reach_of }
 import ./layout { Layout }
 import ./machine { Program, Trace, Tracer }
 import ./memory { Use }
@@ -131,6 +131,7 @@ fn Meter.measure_afresh(edit self, choices: [List<Layout>]) -> List<Cost> {
 }
 
 fn Meter.price(self, shortcut: Shortcut, choices: [List<Layout>]) -> List<Cost> {
+  proved require @are_within(shortcut.reaches, choices)
   claim result.size == choices.size
 
   Shortcut { sites, total, .. } = shortcut
@@ -141,6 +142,21 @@ fn Meter.price(self, shortcut: Shortcut, choices: [List<Layout>]) -> List<Cost> 
 }
 
 fn summarize(program: Program, settings: Settings, min_reaches: [Int]) -> Shortcut? {
+  claim if result is some(found) {
+    found.reaches.size == min_reaches.size
+      and every at, reach in min_reaches { found.reaches[at] >= reach }
+  }
+
+  // The survey is told the same reaches that the shortcut is said to hold for.
+  claim if result is some(found) {
+    every Survey.new(told, _, _) returned _ {
+      every about in told {
+        program.memory.arrays.get(about.array) is some(array)
+          and found.reaches.get(array.record) == about.reach
+      }
+    }
+  }
+
   compiled = try compiler.compile(program)
   reaches = List.filled_by(min_reaches.size, record => {
     sites = compiled.sites.filter(site => program.memory.arrays[site.array].record == record)
@@ -165,9 +181,6 @@ fn summarize(program: Program, settings: Settings, min_reaches: [Int]) -> Shortc
   Shortcut { sites: compiled.sites, reaches, total }
 }
 
-// How far apart two records of this size can be, and still share a line.
-fn reach_of(size: Int, line_size: LineSize) -> Int { (line_size - 2) / size + 1 }
-
 // A survey comes before the proposals, so it has to guess. If one has a smaller part, it's redone.
 fn likely_smallest_part(record: Record, sites: [Site]) -> Int {
   var site_counts = List.filled(record.fields.size, 0)
@@ -189,15 +202,50 @@ fn likely_smallest_part(record: Record, sites: [Site]) -> Int {
   min(whole, max(min(main.round_up(8), cold), 16))
 }
 
+// Whether no two records that are out of reach can share a line, in any of these layouts.
+spec fn Meter.are_within(self, reaches: [Int], choices: [List<Layout>]) -> Bool {
+  every record, reach in reaches {
+    every layouts in choices {
+      layouts.get(record) is some(chosen)
+        and @profiles.get(record) is some(profile)
+        and is_within(chosen, profile, reach, @settings.geometry.line_size)
+    }
+  }
+}
+
+// Any use touches the main record, if only for its pointer.
+spec fn is_within(chosen: Layout, profile: Profile, reach: Int, line_size: Int) -> Bool {
+  every field, slot in chosen.slots {
+    if profile.uses.get(field) != 0 {
+      is_enough_reach(reach, chosen.main_size, line_size)
+        and if slot.part == :cold { is_enough_reach(reach, chosen.cold_size, line_size) }
+    }
+  }
+}
+
 // The farthest reach of any part of a record that's used.
 fn Meter.reach(self, choices: [List<Layout>], record: Size) -> Int {
+  claim every layouts in choices {
+    layouts.get(record) is some(chosen)
+      and @profiles.get(record) is some(profile)
+      and is_within(chosen, profile, result, @settings.geometry.line_size)
+  }
+
+  reaches = choices.map(
+    layouts => layout_reach(layouts[record], @profiles[record], @settings.geometry.line_size)
+  )
+  reaches.max() else 0
+}
+
+fn layout_reach(chosen: Layout, profile: Profile, line_size: LineSize) -> Int {
+  claim is_within(chosen, profile, result, line_size)
+
   var farthest = 0
-  for layouts in choices {
-    Layout { slots, main_size, cold_size, .. } = layouts[record]
-    for field, slot in slots {
-      if @profiles[record].uses[field] == 0 { continue }
-      size = if slot.part is :cold { min(cold_size, main_size) } else { main_size }
-      farthest = max(farthest, reach_of(size, @settings.geometry.line_size))
+  for field, slot in chosen.slots {
+    if profile.uses[field] == 0 { continue }
+    farthest = max(farthest, reach_of(chosen.main_size, line_size))
+    if slot.part is :cold {
+      farthest = max(farthest, reach_of(chosen.cold_size, line_size))
     }
   }
 

@@ -156,3 +156,19 @@ test "a summary is given up once its segments' excerpts outgrow the limit betwee
   expect doubtful_loops(1, 60_000) is none
   expect doubtful_loops(2, 30_000) is none
 }
+
+test "counts are exact for records that are just within reach, however small they are" {
+  (size, line_size) = (each(1..=34), each(8, 32))
+  reach = (line_size + size - 2) / size
+  visits = each(
+    "for i 40; load u8[{size}] rs + {(2 * reach + 1) * size} * i; load u8 rs + {(2 * reach + 1) * size} * i + {reach * size}; end",
+    "for i 40; load u8[{size}] rs + {reach * size} * i; end",
+    "for i 40; random j 90; load u8[{size}] rs + {size} * j; end",
+  )
+
+  program =
+    parser.parse("record R; u8[{size}] a; end; array rs R 9000; {visits}".replace(";", "\n"))
+  settings = Settings { window: 8, geometry: Geometry { line_size, cache_lines: 64 }, seed: 1 }
+  record = program.memory.records[0]
+  expect agrees(program, settings, [[each(layout.declared(record), Draft(record).finish(:cold))]])
+}
