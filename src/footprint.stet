@@ -1,7 +1,9 @@
 // Bounds on the lines that visits touch, which hold in any layout.
 import ./cache { LineSize }
-import ./memory { Memory }
+import ./layout { Layout }
+import ./memory { Memory, Use }
 import ./plan { Site }
+import ./records { Alignment }
 
 // Progress is counted in fractions of a line.
 pub const full_line = 1 << 14
@@ -64,12 +66,38 @@ pub data Footprint {
 pub fn Footprint.new(site: Site, memory: Memory, reach: Size, line_size: LineSize) -> Footprint {
   claim result.array == site.array and result.reach == reach
 
+  // No layout makes a visit to any record touch more lines than its time.
+  claim every chosen: Layout {
+    every index: Size {
+      if chosen.fields == memory.records[memory.arrays[site.array].record].fields {
+        Int(chosen.is_split()) + site.uses.sum(use => lines_spanned(chosen, use, index, line_size))
+          <= result.time
+      }
+    }
+  }
+
   array = memory.arrays[site.array]
+  fields = memory.records[array.record].fields
   pointer_lines = 1
-  field_lines = site.uses.sum(use => {
-    alignment = memory.records[array.record].fields[use.field].shape.alignment
-    (line_size - alignment + use.skip % alignment + use.size).ceil_div(line_size)
-  })
+  var field_lines = 0
+  for at, use in site.uses {
+    invariant every chosen: Layout {
+      every index: Size {
+        if chosen.fields == fields {
+          site.uses[..at].sum(done => lines_spanned(chosen, done, index, line_size)) <= field_lines
+        }
+      }
+    }
+
+    most = most_lines(use, fields[use.field].shape.alignment, line_size)
+    prove every chosen: Layout {
+      every index: Size {
+        if chosen.fields == fields { lines_spanned(chosen, use, index, line_size) <= most }
+      }
+    }
+
+    field_lines += most
+  }
 
   Footprint {
     array: site.array,
@@ -82,11 +110,59 @@ pub fn Footprint.new(site: Site, memory: Memory, reach: Size, line_size: LineSiz
   }
 }
 
+// The lines that a use's own bytes are on. An array of either part begins on a line.
+spec fn lines_spanned(chosen: Layout, use: Use, index: Int, line_size: LineSize) -> Int {
+  slot = chosen.slots.get(use.field) else return 0
+  stride = if slot.part == :main { chosen.main_size } else { chosen.cold_size }
+  lines_between(index * stride + slot.offset + use.skip, use.size, line_size)
+}
+
+spec fn lines_between(address: Int, size: Int, line_size: LineSize) -> Int {
+  if size == 0 { 0 } else { (address + size - 1) / line_size - address / line_size + 1 }
+}
+
+// At worst, the field is as late in a line as its alignment allows.
+fn most_lines(use: Use, alignment: Alignment, line_size: LineSize) -> Int {
+  claim result >= 0
+  claim every field: Address {
+    if field.value >= 0 and field.value % alignment == 0 {
+      lines_between(field.value + use.skip, use.size, line_size) <= result
+    }
+  }
+
+  (line_size - alignment + use.skip % alignment + use.size).ceil_div(line_size)
+}
+
+spec data Address { value: Int }
+
 // The clocks for a visit that's some records above its neighbors. The first visit to a line is
 // credited with up to `reach + 1` records, and the rest with at most `reach` between them.
 pub fn Footprint.ascent(self, records: Size) -> Clocks {
+  claim result.use_count == @use_count and result.time == @time
+  claim result.progress == @credit(records)
+
   progress = min(records, @reach + 1) * (full_line / (2 * @reach + 1))
   Clocks { use_count: @use_count, time: @time, progress }
+}
+
+spec fn Footprint.credit(self, records: Int) -> Int {
+  min(records, @reach + 1) * (full_line / (2 * @reach + 1))
+}
+
+// Ascending visits that share a line are all within reach of the first, so that line is never
+// counted as more than one.
+pub proof fn a_line_is_credited_once(about: Footprint, first: Size, later: [Size]) {
+  require later.sum() <= about.reach
+  claim about.credit(first) + later.sum(records => about.credit(records)) <= full_line
+
+  later_credit(about, later)
+}
+
+proof fn later_credit(about: Footprint, later: [Size]) {
+  claim later.sum(records => about.credit(records))
+    <= later.sum() * (full_line / (2 * about.reach + 1))
+
+  if later.size > 0 { later_credit(about, later[..later.size - 1]) }
 }
 
 // The clocks for visits that have no neighbors, and so touch only new lines.

@@ -166,6 +166,10 @@ pub fn History.lowest_index(self, array: Size, low: Int, until: Int) -> Int? {
 
 // How many of an ascending entry's visits are to lower indexes than this.
 fn Entry.count_below(self, index: Int, step: Int) -> Int {
+  claim if step > 0 or @count == 1 {
+    every k in 0..@count { (k < result) == (@first + k * max(step, 0) < index) }
+  }
+
   if index <= @first { 0 } else { min((index - @first).ceil_div(max(step, 1)), @count) }
 }
 

@@ -41,6 +41,10 @@ pub simd fn Sieve.add(
 }
 
 pub simd fn has_near(indexes: [Int], index: Int, reach: Size) -> Bool {
+  claim if 0 <= index <= 1 << 48 {
+    result == any other in indexes { index - reach <= other <= index + reach }
+  }
+
   // An index below the range wraps around to a large distance.
   low = u64.wrap(index - reach)
   if indexes.size < 8 {
