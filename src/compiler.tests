@@ -50,6 +50,7 @@ test "registers are followed through loops" {
       "random n 60; set p rs; for i n; set p p + 8; end; load u8 p; load u8 rs + 8 * i",
       "set p rs; for i 0; set p 0; load u8 p; end; load u8 p + i",
       "for i 60; random j i + 1; load u16 rs + 472 - 8 * j + 1; load u8 rs + 8 * j; end",
+      "for i 20; set p rs + 32 * i; load u8 p - 8 * i; load u8 p - 32 * i; end",
       "chance 3/3; set p rs; end; random i 58; load u8[20] p + 8 * i + 3",
     )
   )
@@ -72,6 +73,7 @@ test "a program that might fault isn't compiled" {
       "for i 61; load u8 rs + 8 * i; end",
       "for i 60; load u8[9] rs + 8 * i; end",
       "for i 2; load u8 rs - 8 * i; end",
+      "load u8 rs + 480",
       "for i 2; random j i; end",
       "for i 2; for j i - 1; end; end",
       "for i 3; set unused 4611686018427387904 * i; end",
@@ -92,3 +94,4 @@ test "a program whose fields vary as it runs isn't compiled" {
 }
 
 expect not compiles_code("for i 1;".repeat(500) + "end;".repeat(500))
+expect not compiles_code("for i 1_000_000_000; for j 1_000_000_000; load u8 rs; end; end")

@@ -18,3 +18,24 @@ test "a run leaves room in the cache for its visits that are within reach of its
   expect [1, 2, 3, 4].map(count => transition_for(count).max_age) == [90, 80, 70, 70]
   expect transition_for(4).elapsed.time == 40
 }
+
+test "a machine is given up before its ids outgrow 16 bits" {
+  about = Footprint {
+    array: 0,
+    record_count: 99,
+    is_scattered: false,
+    step: 0,
+    reach: 1,
+    use_count: 1,
+    time: 2,
+  }
+
+  var machine = Contexts(8, Geometry { line_size: 8, cache_lines: 100 })
+  for gap in 0..1 << 16 {
+    move = Move { state: empty_state, site: 0, ahead: 0, gap: u16(gap), count: 1 }
+    id = machine.find([about], move) catch Irregular {} { break }
+    expect id == gap + 1
+  }
+
+  expect machine.transitions.size < 1 << 16
+}

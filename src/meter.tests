@@ -172,3 +172,22 @@ test "counts are exact for records that are just within reach, however small the
   record = program.memory.records[0]
   expect agrees(program, settings, [[each(layout.declared(record), Draft(record).finish(:cold))]])
 }
+
+test "counts are exact when a visit goes back to just within reach of an earlier one" {
+  size = each(1, 3, 7, 11, 31)
+  reach = (32 + size - 2) / size
+  at = "load u8[{size}] rs + {(4 * reach + 21) * size} * i + {size} *"
+  visits = each(
+    "{at} {reach}; {at} 0",
+    "{at} {reach + 6}; for j 7; {at} j; end",
+    "{at} {reach + 6}; {at} 0; for j 6; set k j + 1; {at} k; end",
+    "{at} 0; {at} {3 * reach}; {at} {reach}",
+    "{at} 0; random j 2; {at} j",
+  )
+
+  source = "record R; u8[{size}] a; end; array rs R 9000; for i 40; {visits}; end"
+  program = parser.parse(source.replace(";", "\n"))
+  geometry = Geometry { line_size: 32, cache_lines: 64 }
+  layouts = [layout.declared(program.memory.records[0])]
+  expect agrees(program, Settings { window: 8, geometry, seed: 1 }, [layouts])
+}
