@@ -111,11 +111,7 @@ pub fn Profiler.new(memory: Memory, window: Window) -> Profiler {
 pub fn Profiler.observe(edit self, batch: [Use]) {
   claim @seen == old @seen + batch
 
-  for at, use in batch {
-    invariant @seen == old @seen + batch[..at]
-
-    @observe_one(use)
-  }
+  for use in batch { @observe_one(use) }
 }
 
 inline fn Profiler.observe_one(edit self, use: Use) {
@@ -124,7 +120,6 @@ inline fn Profiler.observe_one(edit self, use: Use) {
   record = @record_of_array[use.array]
   spec before = @profiles
   @profiles[record].count(recent_use(use), @recent)
-  proof window_moves_on(@seen, use, @recent.window)
   prove every at, profile in @profiles {
     profile.describes(
       Subject { record: at, record_of_array: @record_of_array, window: @recent.window },
@@ -150,13 +145,7 @@ inline fn Profile.count(edit self, use: RecentUse, recent: Recent) {
 
   @add_uses(use.field, 1)
   edit row = @follows[use.field]
-  spec start = row
-  for at, earlier in recent.ring {
-    invariant row.size == start.size
-    invariant every field, count in row {
-      count == start[field] + recent.ring[..at].count(each => each.is_beside(use, field))
-    }
-
+  for earlier in recent.ring {
     if earlier.index == use.index and earlier.array == use.array { row[earlier.field] += 1 }
   }
 }

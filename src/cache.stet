@@ -68,8 +68,6 @@ fn Cache.touch_other(edit self, line: Int) {
     proof hit_is_right(before, @table, @plain, entry)
   } else {
     @table.turn()
-    spec turned = @table
-    proof chains_are_kept(before, turned, @misses)
     @table.evict_newest(proof_only(@misses))
     @table.fill_newest(line, proof_only(@misses))
     proof miss_is_right(before, @table, @plain, line)
@@ -234,5 +232,4 @@ fn Table.clear(edit self, held: ProofOnly<List<Int>>, misses: ProofOnly<Int>) {
 
   prove left == 0
   prove every at in 0..@entries.size { @ring.has(at) and @entries[at].line == no_line }
-  prove every first in @buckets { first == no_entry }
 }

@@ -80,15 +80,7 @@ pub fn Footprint.new(site: Site, memory: Memory, reach: Size, line_size: LineSiz
   fields = memory.records[array.record].fields
   pointer_lines = 1
   var field_lines = 0
-  for at, use in site.uses {
-    invariant every chosen: Layout {
-      every index: Size {
-        if chosen.fields == fields {
-          site.uses[..at].sum(done => lines_spanned(chosen, done, index, line_size)) <= field_lines
-        }
-      }
-    }
-
+  for use in site.uses {
     most = most_lines(use, fields[use.field].shape.alignment, line_size)
     prove every chosen: Layout {
       every index: Size {

@@ -136,8 +136,6 @@ pub fn Memory.add_uses(self, access: Access, edit found: List<Use>) -> Access? {
   stride = @records[record].size
   (index, start) = ((address - base) / stride, (address - base) % stride)
   first = fields.partition_point(each => each.end() <= start)
-  prove every at, each in @arrays { each.holds(access) == (at == array) }
-  prove address == base + index * stride + start and 0 <= index < @arrays[array].count
   prove every field in 0..first { @overlap(access, array, index, field) is none }
   for field in first..fields.size {
     invariant (old found).is_prefix_of(found) and found.size == old found.size + field - first

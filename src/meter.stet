@@ -97,9 +97,7 @@ pub fn Meter.measure(edit self, choices: [List<Layout>]) -> List<Cost> {
 
   // One type's baseline is the winner for the type before it.
   var found = List<Cost>()
-  for at, layouts in choices {
-    invariant found.size == at and every done, cost in found { @latest.has((choices[done], cost)) }
-
+  for layouts in choices {
     (_, cost) = @latest.first_where(each => each.0 == layouts) else break
     found.push(cost)
   }
@@ -282,7 +280,6 @@ fn traced_costs(program: Program, settings: Settings, choices: [List<Layout>]) -
   var tracer = Tracer(program, settings.seed)
   spec var seen: List<Use> = []
   while not tracer.ready.is_empty() {
-    invariant replays.size == choices.size
     invariant every at, each in replays {
       each.setup == setup_for(program, settings, choices[at]) and each.has_seen(seen)
     }
@@ -294,21 +291,9 @@ fn traced_costs(program: Program, settings: Settings, choices: [List<Layout>]) -
     }
 
     spec batch = tracer.ready
-    spec before = replays
-    spec earlier = tracer
     tracer.advance(program, ready => observe_in_each(edit replays, ready))
     prove every each in replays { each.has_seen(seen + batch) } by {
       costs.uses_add_up(each.setup, each.setup.tally([]), seen, batch)
-    }
-
-    prove every trace: Trace {
-      if program.has_trace(settings.seed, trace.uses) {
-        (seen + batch).is_prefix_of(trace.uses)
-          and tracer.has_left(program, trace.uses[seen.size + batch.size..])
-      }
-    } by {
-      rest = Trace { uses: trace.uses[seen.size..] }
-      prove earlier.has_left(program, rest.uses)
     }
 
     spec seen += batch

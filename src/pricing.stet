@@ -36,26 +36,12 @@ fn period_of(layout: Layout, line_size: LineSize) -> Size {
   with_main = line_size.gcd(layout.main_size)
   common = with_main.gcd(layout.cold_size)
   proof divides_multiples(common, with_main, line_size)
-  proof divides_multiples(common, with_main, layout.main_size)
-  proof fills_whole_lines(common, layout.main_size, line_size)
-  proof fills_whole_lines(common, layout.cold_size, line_size)
   line_size / common
 }
 
 proof fn divides_multiples(small: Int, middle: Int, large: Int) {
   require small > 0, middle > 0, large >= 0, middle % small == 0, large % middle == 0
   claim large % small == 0
-
-  prove large == large / middle * (middle / small) * small
-}
-
-proof fn fills_whole_lines(common: Int, size: Int, line_size: Int) {
-  require common > 0, line_size > 0, size >= 0, size % common == 0, line_size % common == 0
-  claim line_size / common > 0 and line_size % (line_size / common) == 0
-  claim line_size / common * size % line_size == 0
-
-  prove line_size == line_size / common * common
-  prove line_size / common * size == size / common * line_size
 }
 
 fn Pricer.pattern_lines(edit self, pattern: Pattern, by_phase: [Int], period: Size) -> Int {

@@ -81,7 +81,6 @@ pub fn Replay.new(memory: Memory, layouts: [Layout], geometry: Geometry) -> Repl
   var arrays = List<MovedArray>(), main_base = 0
   for at, array in memory.arrays {
     invariant main_base == setup.start(at) and arrays.size == at
-    invariant every done, moved in arrays { moved.is_moved(setup, done, fields) }
 
     layout = layouts[array.record]
     cold_base = main_base + (array.count * layout.main_size).round_up(page_size)
@@ -108,7 +107,6 @@ pub fn Replay.observe(edit self, batch: [Use]) {
   claim @has_followed(old self, batch)
 
   for at, use in batch {
-    invariant @setup == old @setup
     invariant if @setup.has_fields_for(batch) {
       @tally() == @setup.after_uses((old self).tally(), batch[..at])
     }

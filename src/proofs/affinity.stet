@@ -39,7 +39,6 @@ proof fn count_is_right(
 
   claim after.describes(subject, seen + [use])
 
-  prove (seen + [use])[..seen.size] == seen
   prove every field in 0..before.uses.size {
     recent.ring.count(each => each.is_beside(recent_use(use), field))
       == last_uses(seen, recent.window)
@@ -48,10 +47,4 @@ proof fn count_is_right(
     prove recent.ring.count(each => each.is_beside(recent_use(use), field))
       == recent.in_order().count(each => each.is_beside(recent_use(use), field))
   }
-}
-
-proof fn window_moves_on(seen: [Use], use: Use, window: Window) {
-  spec before = last_uses(seen, window).map(each => recent_use(each))
-  claim last_uses(seen + [use], window).map(each => recent_use(each))
-    == (if before.size < window { before } else { before[1..] }) + [recent_use(use)]
 }

@@ -167,22 +167,10 @@ proof fn move_keeps_ring(before: Table, after: Table, age: Int) {
     after.ring[i] == before.ring[if i <= age { i - 1 } else { i }]
   }
 
-  prove every i in 1..count { after.entries[after.ring[i]].newer == after.ring[i - 1] } by {
-    if i == 1 {
-      prove after.ring[i] == before.newest
-    } else if i <= age {
-      prove before.entries[before.ring[i - 1]].newer == before.ring[i - 2]
-    } else {
-      prove before.entries[before.ring[i]].newer == before.ring[i - 1]
-    }
-  }
+  prove every i in 1..count { after.entries[after.ring[i]].newer == after.ring[i - 1] }
 
   prove every i in 0..count - 1 { after.entries[after.ring[i]].older == after.ring[i + 1] } by {
-    if i == 0 {
-      prove after.ring[i] == moved
-    } else if i <= age {
-      prove before.entries[before.ring[i - 1]].older == before.ring[i]
-    } else {
+    if i > age {
       prove before.entries[before.ring[i]].older == before.ring[i + 1]
     }
   }
