@@ -4,6 +4,7 @@
 - **When does a memory line count as touched again?** The spec doesn't say. Here a line counts each time that it's touched while it isn't in the machine's cache, so a second scan of a large array costs as much as the first. With a cache that holds all the data, that's the number of distinct lines.
 - **What does a load through a split record's pointer cost?** Here it costs the lines that it touches, like any other access: the pointer's, and then the field's. The time spent waiting for one load before the next can start isn't counted.
 - **Where does the trace come from?** The spec gives no format. Here the command runs a small program on its own machine, since a trace of billions of records is too large to keep in a file.
+- **What if only some of the advice is followed?** Each type's advice is measured with the earlier types' followed and the later ones as declared. So rule 5 holds for all of it, or for the first few types, but following just a later type's isn't measured. Likewise, rule 4 compares a split with the unsplit layouts that were tried, since there are too many to try them all.
 
 ## Rules that must always hold
 1. Every field appears exactly once in a proposal.
