@@ -1,4 +1,5 @@
 import ./parser
+import ./plain
 import ./replay { Geometry }
 
 fn comparisons(source: Str, cache_lines: Int = 16) -> List<Comparison> {
@@ -81,4 +82,45 @@ test "a split that wins only if its pointer loads are free isn't recommended" {
   // With more to move out of the scan's way, the same split is worth its pointer.
   larger = two_passes("u64[7]", rare_reads: 160)
   expect larger.lines() == [640 + 160, 480] and larger.winner() == :split(50)
+}
+
+// As declared, the two arrays overflow the cache. Splitting A alone helps a little, but splitting B
+// alone makes everything fit, and A's pointers would then push it over again.
+const rivals = """
+  record A
+    u64[2] x
+    u64[7] y
+    u64[3] z
+  end
+  record B
+    u64 before
+    u64[3] used
+    u64 after
+  end
+  array a A 16
+  array b B 16
+  for pass 10
+    for i 16
+      load u64 a + i * sizeof(A) + A.x
+      load u64 a + i * sizeof(A) + A.y
+    end
+    for i 16
+      load u64 b + i * sizeof(B) + B.used
+    end
+    for i 16
+      load u64 a + i * sizeof(A) + A.z
+      load u64 a + i * sizeof(A) + A.x
+    end
+  end
+  """
+
+test "a split isn't recommended if it loses once the rest of the advice is followed" {
+  program = parser.parse(rivals)
+  all = plain.trace_of(program, 1)
+  geometry = Geometry { line_size: 64, cache_lines: 32 }
+  advised = comparisons(rivals, geometry.cache_lines)
+    .map(compared => compared.proposals[compared.recommended].layout)
+  without_a = [layout.declared(program.memory.records[0]), advised[1]]
+  expect plain.cost(program.memory, all, without_a, geometry).lines == 24 + 8
+  expect plain.cost(program.memory, all, advised, geometry).lines == 24 + 8
 }
