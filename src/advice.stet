@@ -70,6 +70,15 @@ pub fn advise(program: Program, settings: Settings) -> List<Advice> {
     }
   }
 
+  // Someone who has followed all of the advice would be worse off without any one of its splits.
+  claim every trace: Trace {
+    if succeeds
+        and is_measured_on(program, settings, trace)
+        and program.memory.has_fields_for(trace.uses) {
+      has_only_winning_splits(program, settings, trace, result)
+    }
+  }
+
   var measurements = Meter(program, settings)
   var chosen = program.memory.records.map(record => layout.declared(record))
   var all_advice = List<Advice>()
@@ -156,6 +165,24 @@ spec fn does_no_harm(
   as_declared = program.memory.records.map(record => layout.declared(record))
   setup_for(program, settings, followed(program, all_advice)).lines(trace.uses)
     <= setup_for(program, settings, as_declared).lines(trace.uses)
+}
+
+spec fn has_only_winning_splits(
+  program: Program,
+  settings: Settings,
+  trace: Trace,
+  all_advice: [Advice],
+) -> Bool {
+  advised = followed(program, all_advice)
+  all_advice.size == advised.size and every at, advice in all_advice {
+    if advice.comparison is some(compared) and advised[at].is_split() {
+      every other in compared.proposals {
+        other.layout.is_split()
+          or setup_for(program, settings, advised).lines(trace.uses)
+            < setup_for(program, settings, advised.with_item_at(at, other.layout)).lines(trace.uses)
+      }
+    }
+  }
 }
 
 fn with_each_candidate(
