@@ -2,6 +2,7 @@
 part proofs/advice
 
 import ./affinity { Profile }
+import ./cache { LineSize }
 import ./clusters { Cluster }
 import ./layout { Layout }
 import ./machine { Program, Trace }
@@ -45,19 +46,21 @@ fn Comparison.new(take candidates: List<Proposal>, take costs: List<Cost>) -> Co
   Comparison { proposals: candidates, costs, recommended }
 }
 
-// Types of record compete for one cache. So each is measured with the earlier ones laid out as
-// recommended, and following all of the advice can't do worse than following none.
+// Types of record compete for one cache, so a change to one can change what's best for another.
+// They're compared in turn, until each has been measured with all the others as recommended.
 pub fn advise(program: Program, settings: Settings) -> List<Advice> {
   // Every proposal is a layout of its own record's fields, and the baseline is the declared one.
+  claim if succeeds { is_about(program, result) }
+
+  // No type that has clusters goes without advice.
   claim if succeeds {
-    result.map(advice => advice.record) == program.memory.records
-      and every advice in result { is_about_its_record(advice) }
+    every advice in result { (advice.comparison is none) == advice.clusters.is_empty() }
   }
 
   // Every count is of the same trace, and includes the loads through a split's pointer.
   claim every trace: Trace {
     if succeeds and is_measured_on(program, settings, trace) {
-      has_true_costs(program, settings, trace, result)
+      every at in 0..result.size { is_up_to_date(program, settings, trace, result, at) }
     }
   }
 
@@ -80,45 +83,132 @@ pub fn advise(program: Program, settings: Settings) -> List<Advice> {
   }
 
   var measurements = Meter(program, settings)
-  var chosen = program.memory.records.map(record => layout.declared(record))
-  var all_advice = List<Advice>()
-  for at, record in program.memory.records {
+  var all_advice = List.filled_by(program.memory.records.size, at => {
+    (record, profile) = (program.memory.records[at], measurements.profiles[at])
+    Advice { record, profile, clusters: clusters.find(profile), comparison: none }
+  })
+
+  // This ends, since each change saves lines, or else breaks a tie in a way that's never undone.
+  var is_settled = List.filled(all_advice.size, false), at = 0
+  while is_settled.has(false) {
     invariant measurements.program == program and measurements.settings == settings
-    invariant all_advice.map(advice => advice.record) == program.memory.records[..at]
-    invariant every advice in all_advice { is_about_its_record(advice) }
-    invariant chosen == followed(program, all_advice)
-    invariant every trace: Trace {
-      if is_measured_on(program, settings, trace) {
-        measurements.remembers_rightly(trace)
-          and has_true_costs(program, settings, trace, all_advice)
+    invariant is_about(program, all_advice) and is_settled.size == all_advice.size
+    invariant every k, advice in all_advice {
+      if advice.clusters.is_empty() {
+        advice.comparison is none
+      } else {
+        advice.comparison is not none or not is_settled[k]
       }
     }
 
-    profile = measurements.profiles[at]
-    found = clusters.find(profile)
-    var comparison: Comparison? = none
-    if not found.is_empty() {
-      candidates = proposals.propose(record, found, settings.geometry.line_size)
-      costs = measurements.measure(with_each_candidate(chosen, at, candidates))
-      compared = Comparison(candidates, costs)
-      chosen[at] = compared.proposals[compared.recommended].layout
-      comparison = compared
+    invariant every trace: Trace {
+      if is_measured_on(program, settings, trace) {
+        measurements.remembers_rightly(trace) and every k in 0..all_advice.size {
+          if is_settled[k] { is_up_to_date(program, settings, trace, all_advice, k) }
+        }
+      }
     }
 
-    spec earlier = all_advice
-    all_advice.push(Advice { record, profile, clusters: found, comparison })
-    prove all_advice[..at] == earlier and every k in 0..at { all_advice[..k] == earlier[..k] }
+    invariant every trace: Trace {
+      if is_measured_on(program, settings, trace) and program.memory.has_fields_for(trace.uses) {
+        does_no_harm(program, settings, trace, all_advice)
+      }
+    }
+
+    if not all_advice[at].clusters.is_empty() {
+      has_changed = reconsider(edit all_advice, at, edit measurements)
+      if has_changed { is_settled.fill(false) }
+    }
+
+    is_settled[at] = true
+    at = (at + 1) % all_advice.size
   }
 
   prove every trace: Trace {
     if is_measured_on(program, settings, trace) and program.memory.has_fields_for(trace.uses) {
-      does_no_harm(program, settings, trace, all_advice)
+      has_only_winning_splits(program, settings, trace, all_advice)
     }
   } by {
-    gains_add_up(program, settings, trace, all_advice, all_advice.size)
+    splits_win(program, settings, trace, all_advice)
   }
 
   all_advice
+}
+
+// Compares one type's proposals, with the others as they're now recommended. Returns whether that
+// changed its recommendation.
+fn reconsider(edit all_advice: List<Advice>, at: Size, edit measurements: Meter) -> Bool {
+  spec program = (old measurements).program
+  spec settings = (old measurements).settings
+  proved require is_about(measurements.program, all_advice)
+  claim measurements.program == program and measurements.settings == settings
+  claim if succeeds {
+    is_about(program, all_advice)
+      and all_advice == (old all_advice).with_item_at(at, all_advice[at])
+      and all_advice[at].comparison is not none
+      and all_advice[at].clusters == (old all_advice)[at].clusters
+      and (result or followed(program, all_advice) == followed(program, old all_advice))
+  }
+
+  claim every trace: Trace {
+    if succeeds
+        and is_measured_on(program, settings, trace)
+        and (old measurements).remembers_rightly(trace) {
+      measurements.remembers_rightly(trace)
+        and is_up_to_date(program, settings, trace, all_advice, at)
+        and if program.memory.has_fields_for(trace.uses) {
+          lines_with(program, settings, trace, followed(program, all_advice))
+            <= lines_with(program, settings, trace, followed(program, old all_advice))
+        }
+    }
+  }
+
+  chosen = all_advice.map(advice => advice.best_layout())
+  prove chosen == followed(program, all_advice)
+  candidates = all_advice[at].candidates(measurements.settings.geometry.line_size)
+  costs = measurements.measure(with_each_candidate(chosen, at, candidates))
+  spec tried = candidates
+  all_advice[at].comparison = Comparison(candidates, costs)
+  prove followed(program, all_advice) == chosen.with_item_at(at, all_advice[at].best_layout())
+  prove every candidate in tried {
+    followed(program, all_advice).with_item_at(at, candidate.layout)
+      == chosen.with_item_at(at, candidate.layout)
+  }
+
+  prove every trace: Trace {
+    if is_measured_on(program, settings, trace) and (old measurements).remembers_rightly(trace) {
+      is_up_to_date(program, settings, trace, all_advice, at)
+    }
+  }
+
+  spec had = (old all_advice)[at].comparison?.recommended else 0
+  prove chosen == followed(program, all_advice).with_item_at(at, tried[had].layout)
+  prove every trace: Trace {
+    if is_measured_on(program, settings, trace)
+        and (old measurements).remembers_rightly(trace)
+        and program.memory.has_fields_for(trace.uses) {
+      lines_with(program, settings, trace, followed(program, all_advice))
+        <= lines_with(program, settings, trace, chosen)
+    }
+  } by {
+    costs_are_lines(program, settings, trace, all_advice, at)
+  }
+
+  all_advice[at].best_layout() != chosen[at]
+}
+
+fn Advice.best_layout(self) -> Layout {
+  compared = @comparison else return layout.declared(@record)
+  compared.proposals[compared.recommended].layout
+}
+
+fn Advice.candidates(self, line_size: LineSize) -> List<Proposal> {
+  @comparison?.proposals else proposals.propose(@record, @clusters, line_size)
+}
+
+spec fn is_about(program: Program, all_advice: [Advice]) -> Bool {
+  all_advice.map(advice => advice.record) == program.memory.records
+    and every advice in all_advice { is_about_its_record(advice) }
 }
 
 spec fn is_about_its_record(advice: Advice) -> Bool {
@@ -127,7 +217,7 @@ spec fn is_about_its_record(advice: Advice) -> Bool {
     and every proposal in comparison.proposals { proposal.layout.fields == advice.record.fields }
 }
 
-// Every type's layout, once the advice for the first few has been followed.
+// Every type's layout, once the advice has been followed.
 spec fn followed(program: Program, all_advice: [Advice]) -> List<Layout> {
   range_list(0, program.memory.records.size).map(at => {
     if all_advice.get(at)?.comparison is some(compared) {
@@ -138,22 +228,23 @@ spec fn followed(program: Program, all_advice: [Advice]) -> List<Layout> {
   })
 }
 
-// Each proposal's cost is the trace's, with the earlier types as recommended and the later ones as
-// declared.
-spec fn has_true_costs(
+// Whether each of a type's proposals has the trace's cost, with the other types as recommended.
+spec fn is_up_to_date(
   program: Program,
   settings: Settings,
   trace: Trace,
   all_advice: [Advice],
+  at: Int,
 ) -> Bool {
-  all_advice.size <= program.memory.records.size and every at, advice in all_advice {
-    if advice.comparison is some(compared) {
-      every i, proposal in compared.proposals {
-        layouts = followed(program, all_advice[..at]).with_item_at(at, proposal.layout)
-        setup_for(program, settings, layouts).has_cost(trace.uses, compared.costs[i])
-      }
-    }
+  compared = all_advice.get(at)?.comparison else return true
+  at < program.memory.records.size and every i, proposal in compared.proposals {
+    layouts = followed(program, all_advice).with_item_at(at, proposal.layout)
+    setup_for(program, settings, layouts).has_cost(trace.uses, compared.costs[i])
   }
+}
+
+spec fn lines_with(program: Program, settings: Settings, trace: Trace, layouts: [Layout]) -> Int {
+  setup_for(program, settings, layouts).lines(trace.uses)
 }
 
 spec fn does_no_harm(
@@ -163,8 +254,8 @@ spec fn does_no_harm(
   all_advice: [Advice],
 ) -> Bool {
   as_declared = program.memory.records.map(record => layout.declared(record))
-  setup_for(program, settings, followed(program, all_advice)).lines(trace.uses)
-    <= setup_for(program, settings, as_declared).lines(trace.uses)
+  lines_with(program, settings, trace, followed(program, all_advice))
+    <= lines_with(program, settings, trace, as_declared)
 }
 
 spec fn has_only_winning_splits(
@@ -178,8 +269,8 @@ spec fn has_only_winning_splits(
     if advice.comparison is some(compared) and advised[at].is_split() {
       every other in compared.proposals {
         other.layout.is_split()
-          or setup_for(program, settings, advised).lines(trace.uses)
-            < setup_for(program, settings, advised.with_item_at(at, other.layout)).lines(trace.uses)
+          or lines_with(program, settings, trace, advised)
+            < lines_with(program, settings, trace, advised.with_item_at(at, other.layout))
       }
     }
   }

@@ -38,11 +38,10 @@ test "a tie keeps the declared layout" {
   expect compared.winner() == :declared
 }
 
-test "a later record is measured with the earlier one's advice followed" {
+test "each type of record is measured with the other's advice followed" {
   [first, second] = comparisons(scan_of("A") + scan_of("B")) else panic("both are used")
-  expect first.lines()[0] == 400 and first.recommended != 0
-  expect second.costs[0] == first.costs[first.recommended]
-  expect second.lines() == [38 + 200, 38 + 100, 38 + 38]
+  expect first.lines() == [200 + 38, 100 + 38, 38 + 38] and first.winner() == :split(0)
+  expect second.lines() == [38 + 200, 38 + 100, 38 + 38] and second.winner() == :split(0)
 }
 
 // Reads `hot` in each of 640 records, and then `rare` in every fourth.

@@ -95,7 +95,7 @@ pub fn Meter.measure(edit self, choices: [List<Layout>]) -> List<Cost> {
     }
   }
 
-  // One type's baseline is the winner for the type before it.
+  // The first time that a type is compared, its baseline is the winner for the type before it.
   var found = List<Cost>()
   for layouts in choices {
     (_, cost) = @latest.first_where(each => each.0 == layouts) else break

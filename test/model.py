@@ -16,6 +16,7 @@ Slot = namedtuple("Slot", "part offset size")
 Layout = namedtuple("Layout", "slots sizes")
 Options = namedtuple("Options", "window line_size cache_lines seed")
 POINTER = "(pointer to cold)"
+COSTS = "Lines touched by the whole trace"
 
 # This never runs, but a program that might fault is always replayed a use at a time.
 FORCE_REPLAY = "chance 0/1\nload u8 0\nend\n"
@@ -113,10 +114,10 @@ def check_profile(tables, uses, record, window):
     assert sorted(map(sorted, clusters)) == sorted(map(sorted, clusters_of(counts, pairs))), "clusters"
 
 
-def check_advice(tables, uses, record, chosen, options):
-    """Checks one type's proposals and verdict, and returns the recommended name and layout."""
+def proposals_of(tables, record):
+    """Checks one type's proposals and verdict, and returns them by name with the one to follow."""
     layouts, lines_by_name = {}, {}
-    for name, size, lines, pointer_loads in tables["Lines touched by the whole trace"][1:]:
+    for name, size, lines, _ in tables[COSTS][1:]:
         sizes = dict(zip(["main", "cold"], map(int, size.split(" + "))))
         if name == "declared":
             assert sizes == {"main": record.size}
@@ -124,7 +125,6 @@ def check_advice(tables, uses, record, chosen, options):
         else:
             rows = tables[f"Proposal: {name}, size {size}"][1:]
             layouts[name] = Layout(checked_slots(record.fields, rows, sizes), sizes)
-        assert (number(lines), number(pointer_loads)) == cost_of(uses, chosen | {record.name: layouts[name]}, options)
         lines_by_name[name] = number(lines)
 
     best = min(lines_by_name, key=lambda name: (lines_by_name[name], "split" in name, name != "declared"))
@@ -132,7 +132,7 @@ def check_advice(tables, uses, record, chosen, options):
     saving = f"{best}, which saves {before - lines_by_name[best]:,} of {before:,} lines ("
     [verdict] = [title for title in tables if title.startswith("Recommended: ")]
     assert verdict.startswith("Recommended: " + ("keep the declared layout" if best == "declared" else saving))
-    return best, layouts[best]
+    return layouts, best
 
 
 def report_of(source, options, cores):
@@ -155,15 +155,20 @@ def check(rng, write_program):
 
     run = Run(source, options.seed)
     as_declared = {name: declared(record) for name, record in run.records.items()}
-    chosen, winners = dict(as_declared), []
+    chosen, winners, counted = dict(as_declared), [], []
     for record, text in zip(run.records.values(), re.split("^record ", report, flags=re.M)[1:], strict=True):
         assert text.startswith(f"{record.name}: {record.size} byte")
         assert ("never used" in text) == all(use.record != record.name for use in run.uses)
         if "never used" not in text:
             tables = tables_of(text)
             check_profile(tables, run.uses, record, options.window)
-            name, chosen[record.name] = check_advice(tables, run.uses, record, chosen, options)
-            winners.append(name.split()[0])
+            layouts, best = proposals_of(tables, record)
+            chosen[record.name] = layouts[best]
+            winners.append(best.split()[0])
+            counted += [({record.name: layouts[name]}, cost) for name, _, *cost in tables[COSTS][1:]]
+
+    for change, cost in counted:
+        assert tuple(map(number, cost)) == cost_of(run.uses, chosen | change, options), "with the others as advised"
 
     followed, ignored = (cost_of(run.uses, layouts, options)[0] for layouts in (chosen, as_declared))
     assert followed < ignored or chosen == as_declared, "following all of the advice is a gain"

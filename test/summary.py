@@ -42,7 +42,7 @@ assert verdicts(PARTICLES.replace("1_000_000", "100_000_000")) == [
     "split at 1%, which saves 198,996,380 of 250,000,000 lines (79.6%)"
 ]
 assert verdicts(ANALYSIS) == [
-    "split off unused, which saves 750,000 of 181,263,175 lines (0.4%)",
-    "split at 10%, which saves 104,000,878 of 180,513,175 lines (57.6%)",
+    "split off unused, which saves 750,005 of 55,254,154 lines (1.4%)",
+    "split at 10%, which saves 104,000,889 of 158,505,038 lines (65.6%)",
     "split off unused, which saves 22,008,148 of 76,512,297 lines (28.8%)",
 ]
