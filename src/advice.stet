@@ -19,6 +19,9 @@ pub data Advice {
   comparison: Comparison?,
 }
 
+// `declared_lines` is for the program as it's written, and is none if it uses no record.
+pub data Findings { all_advice: List<Advice>, declared_lines: Int? }
+
 pub type Comparison {
   pub readonly proposals: List<Proposal>,  // The first is the declared layout.
   pub readonly costs: List<Cost>,
@@ -48,19 +51,21 @@ fn Comparison.new(take candidates: List<Proposal>, take costs: List<Cost>) -> Co
 
 // Types of record compete for one cache, so a change to one can change what's best for another.
 // They're compared in turn, until each has been measured with all the others as recommended.
-pub fn advise(program: Program, settings: Settings) -> List<Advice> {
+pub fn advise(program: Program, settings: Settings) -> Findings {
   // Every proposal is a layout of its own record's fields, and the baseline is the declared one.
-  claim if succeeds { is_about(program, result) }
+  claim if succeeds { is_about(program, result.all_advice) }
 
   // No type that has clusters goes without advice.
   claim if succeeds {
-    every advice in result { (advice.comparison is none) == advice.clusters.is_empty() }
+    every advice in result.all_advice { (advice.comparison is none) == advice.clusters.is_empty() }
   }
 
   // Every count is of the same trace, and includes the loads through a split's pointer.
   claim every trace: Trace {
     if succeeds and is_measured_on(program, settings, trace) {
-      every at in 0..result.size { is_up_to_date(program, settings, trace, result, at) }
+      every at in 0..result.all_advice.size {
+        is_up_to_date(program, settings, trace, result.all_advice, at)
+      }
     }
   }
 
@@ -69,7 +74,7 @@ pub fn advise(program: Program, settings: Settings) -> List<Advice> {
     if succeeds
         and is_measured_on(program, settings, trace)
         and program.memory.has_fields_for(trace.uses) {
-      does_no_harm(program, settings, trace, result)
+      does_no_harm(program, settings, trace, result.all_advice)
     }
   }
 
@@ -78,7 +83,17 @@ pub fn advise(program: Program, settings: Settings) -> List<Advice> {
     if succeeds
         and is_measured_on(program, settings, trace)
         and program.memory.has_fields_for(trace.uses) {
-      has_only_winning_splits(program, settings, trace, result)
+      has_only_winning_splits(program, settings, trace, result.all_advice)
+    }
+  }
+
+  // What that saves is measured from the program as it's written.
+  claim every trace: Trace {
+    if succeeds
+        and is_measured_on(program, settings, trace)
+        and program.memory.has_fields_for(trace.uses)
+        and result.declared_lines is some(lines) {
+      lines == lines_with(program, settings, trace, followed(program, []))
     }
   }
 
@@ -89,7 +104,7 @@ pub fn advise(program: Program, settings: Settings) -> List<Advice> {
   })
 
   // This ends, since each change saves lines, or else breaks a tie in a way that's never undone.
-  var is_settled = List.filled(all_advice.size, false), at = 0
+  var is_settled = List.filled(all_advice.size, false), at = 0, declared_lines: Int? = none
   while is_settled.has(false) {
     invariant measurements.program == program and measurements.settings == settings
     invariant is_about(program, all_advice) and is_settled.size == all_advice.size
@@ -112,12 +127,32 @@ pub fn advise(program: Program, settings: Settings) -> List<Advice> {
     invariant every trace: Trace {
       if is_measured_on(program, settings, trace) and program.memory.has_fields_for(trace.uses) {
         does_no_harm(program, settings, trace, all_advice)
+          and if declared_lines is some(lines) {
+            lines == lines_with(program, settings, trace, followed(program, []))
+          }
       }
     }
+
+    invariant declared_lines is not none or every advice in all_advice { advice.comparison is none }
 
     if not all_advice[at].clusters.is_empty() {
       has_changed = reconsider(edit all_advice, at, edit measurements)
       if has_changed { is_settled.fill(false) }
+
+      // The very first comparison has all the other types as declared.
+      if declared_lines is none and all_advice[at].comparison is some(first) {
+        declared_lines = first.costs[0].lines
+        prove followed(program, [])
+          == followed(program, all_advice).with_item_at(at, first.proposals[0].layout)
+        prove every trace: Trace {
+          if is_measured_on(program, settings, trace)
+              and program.memory.has_fields_for(trace.uses) {
+            declared_lines == lines_with(program, settings, trace, followed(program, []))
+          }
+        } by {
+          costs_are_lines(program, settings, trace, all_advice, at)
+        }
+      }
     }
 
     is_settled[at] = true
@@ -132,7 +167,7 @@ pub fn advise(program: Program, settings: Settings) -> List<Advice> {
     splits_win(program, settings, trace, all_advice)
   }
 
-  all_advice
+  Findings { all_advice, declared_lines }
 }
 
 // Compares one type's proposals, with the others as they're now recommended. Returns whether that

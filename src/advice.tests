@@ -4,7 +4,7 @@ import ./replay { Geometry }
 
 fn comparisons(source: Str, cache_lines: Int = 16) -> List<Comparison> {
   settings = Settings { window: 8, geometry: Geometry { line_size: 64, cache_lines }, seed: 1 }
-  advise(parser.parse(source), settings).filter_map(advice => advice.comparison)
+  advise(parser.parse(source), settings).all_advice.filter_map(advice => advice.comparison)
 }
 
 fn Comparison.winner(self) -> proposals.Strategy { @proposals[@recommended].strategy }

@@ -69,6 +69,20 @@ test "a whole report, worked out by hand" with scenarios {
   })
 }
 
+test "a report on several types ends with what all of its advice saves" with scenarios {
+  two_scans = pair_scan + "\n" + pair_scan.replace("R", "S").replace("rs", "ss")
+  ending = """
+    Recommended: split off unused, which saves 28 of 36 lines (77.8%)
+
+    Each type's counts suppose that the other types are laid out as recommended.
+    Following all of the advice saves 56 of 64 lines (87.5%).
+
+    """
+  with_tool(() => {
+    expect run_command("", input: two_scans).stdout.ends_with(ending)
+  })
+}
+
 test "each option changes the report" with scenarios {
   with_tool(() => {
     usual = run_command("particles.sim")

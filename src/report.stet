@@ -1,6 +1,6 @@
 // The text that the command prints.
 import unicode { Align }
-import ./advice { Advice, Comparison }
+import ./advice { Advice, Comparison, Findings }
 import ./affinity { Profile }
 import ./clusters { Cluster }
 import ./layout { Layout }
@@ -9,9 +9,27 @@ import ./records { Field, Record }
 
 const pairs_shown = 10
 
-pub fn render(all_advice: [Advice]) -> Text {
-  if all_advice.is_empty() { return "The program declares no records.\n" }
-  all_advice.map(each => record_report(each)).join("\n")
+pub fn render(findings: Findings) -> Text {
+  if findings.all_advice.is_empty() { return "The program declares no records.\n" }
+
+  var reports = findings.all_advice.map(each => record_report(each))
+  advised_lines = findings.all_advice.filter_map(
+    each => each.comparison.map(compared => compared.costs[compared.recommended].lines)
+  )
+  if advised_lines.size > 1 and findings.declared_lines is some(declared_lines) {
+    reports.push(conclusion(declared_lines, advised_lines[0]))
+  }
+
+  reports.join("\n")
+}
+
+// No one type's table has the count for the program as it's written.
+fn conclusion(declared_lines: Int, advised_lines: Int) -> Text {
+  """
+    Each type's counts suppose that the other types are laid out as recommended.
+    Following all of the advice {saving(declared_lines, advised_lines)}.
+
+    """
 }
 
 fn record_report(about: Advice) -> Text {
@@ -105,11 +123,15 @@ fn size_text(layout: Layout) -> Text {
 fn verdict(comparison: Comparison) -> Text {
   if comparison.recommended == 0 { return "keep the declared layout" }
 
-  before = comparison.costs[0].lines
-  saved = before - comparison.costs[comparison.recommended].lines
-  percent = (100.0 * F64(saved) / F64(before)).to_fixed(1)
   name = strategy_name(comparison.proposals[comparison.recommended].strategy)
-  "{name}, which saves {saved.with_commas()} of {before.with_commas()} lines ({percent}%)"
+  after = comparison.costs[comparison.recommended].lines
+  "{name}, which {saving(comparison.costs[0].lines, after)}"
+}
+
+fn saving(before: Int, after: Int) -> Text {
+  saved = before - after
+  percent = (100.0 * F64(saved) / F64(before)).to_fixed(1)
+  "saves {saved.with_commas()} of {before.with_commas()} lines ({percent}%)"
 }
 
 fn strategy_name(strategy: Strategy) -> Text {

@@ -172,6 +172,8 @@ def check(rng, write_program):
 
     followed, ignored = (cost_of(run.uses, layouts, options)[0] for layouts in (chosen, as_declared))
     assert followed < ignored or chosen == as_declared, "following all of the advice is a gain"
+    saving = f"\nFollowing all of the advice saves {ignored - followed:,} of {ignored:,} lines ("
+    assert saving in report if len(winners) > 1 else "Following" not in report, "the total saving"
     return winners
 
 
