@@ -76,10 +76,7 @@ fn Driver.run_long_loop(edit self, repeated: Loop, count: Size) {
 
   overlap = 2 * done
   time_per_overlap = max(2 * (@current.surveyed.time() - start_time), 1)
-  size = max(
-    min(count / segments_per_loop, overlap * (max_segment_time / time_per_overlap)),
-    overlap * max(min_overlaps_per_segment, @min_segment_time / time_per_overlap),
-  )
+  size = segment_size(count, overlap, time_per_overlap, @min_segment_time)
   while count - done >= 2 * size {
     done = @run_segments(repeated, Cuts { count, size, overlap }, done)
 
@@ -89,6 +86,14 @@ fn Driver.run_long_loop(edit self, repeated: Loop, count: Size) {
   }
 
   @current.run(repeated, done, count)
+}
+
+// How many of a loop's `count` passes to put in each segment.
+fn segment_size(count: Size, overlap: Size, time_per_overlap: Int, min_time: Int) -> Size {
+  max(
+    min(count / segments_per_loop, overlap * (max_segment_time / time_per_overlap)),
+    overlap * max(min_overlaps_per_segment, min_time / time_per_overlap),
+  )
 }
 
 // How a loop's passes are divided. A segment is named by the pass at which its overlap starts.

@@ -64,3 +64,9 @@ test "segments don't pile up behind one that's slow" {
   expect agenda.pass + cuts.overlap == cuts.count
   expect jobs_at_once <= most_waiting < 2 * jobs_at_once
 }
+
+// Such a loop takes minutes to get this far, so only the arithmetic is tested.
+test "a loop that visits only a few records in a trillion passes is left in one piece" {
+  count = 2_000_000_000_000
+  expect segment_size(count, overlap: 1 << 41, time_per_overlap: 8, min_time: 1 << 20) == count
+}
