@@ -90,6 +90,12 @@ fn Driver.run_long_loop(edit self, repeated: Loop, count: Size) {
 
 // How many of a loop's `count` passes to put in each segment.
 fn segment_size(count: Size, overlap: Size, time_per_overlap: Int, min_time: Int) -> Size {
+  require time_per_overlap > 0
+  claim never panics
+
+  // It's no longer than the loop, and otherwise long enough to be worth its overlap.
+  claim min(min_overlaps_per_segment * overlap, count) <= result <= count
+
   max(
     min(count / segments_per_loop, overlap * (max_segment_time / time_per_overlap)),
     overlap * max(min_overlaps_per_segment, min_time / time_per_overlap),
