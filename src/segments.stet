@@ -96,10 +96,9 @@ fn segment_size(count: Size, overlap: Size, time_per_overlap: Int, min_time: Int
   // It's no longer than the loop, and otherwise long enough to be worth its overlap.
   claim min(min_overlaps_per_segment * overlap, count) <= result <= count
 
-  max(
-    min(count / segments_per_loop, overlap * (max_segment_time / time_per_overlap)),
-    overlap * max(min_overlaps_per_segment, min_time / time_per_overlap),
-  )
+  longest = i128(overlap) * (max_segment_time / time_per_overlap)
+  shortest = i128(overlap) * max(min_overlaps_per_segment, min_time / time_per_overlap)
+  Int(min(max(min(i128(count / segments_per_loop), longest), shortest), i128(count)))
 }
 
 // How a loop's passes are divided. A segment is named by the pass at which its overlap starts.
