@@ -12,10 +12,10 @@ ANALYSIS = (EXAMPLES / "analysis.sim").read_text()
 FORCE_REPLAY = "chance 0/1\nload u8 0\nend\n"
 
 
-def report(source, *options, cores=None):
+def report(source, *options, cores=None, timeout=None):
     environment = os.environ | ({"STET_CORES": str(cores)} if cores else {})
     command = [os.environ["PROGRAM"], *options]
-    return subprocess.check_output(command, input=source, text=True, env=environment)
+    return subprocess.check_output(command, input=source, text=True, env=environment, timeout=timeout)
 
 
 def verdicts(source):
@@ -36,6 +36,12 @@ for source, options in [
     assert report(source + FORCE_REPLAY, *options, cores=1) == expected, options
     for cores in [1, 2, 3]:
         assert report(source, *options, cores=cores) == expected, (options, cores)
+
+# A random walk that's written out a step at a time. This takes well under a second.
+walk = PARTICLES.split("for i")[0] + "set p particles\n"
+walk += "random step 9\nset p p + step * sizeof(Particle)\nload f32 p + Particle.px\n" * 20_000
+expected = report(walk + FORCE_REPLAY, timeout=30)
+assert report(walk, timeout=30) == expected
 
 # These counts came from replaying the whole traces.
 assert verdicts(PARTICLES.replace("1_000_000", "100_000_000")) == [
