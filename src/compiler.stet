@@ -71,6 +71,8 @@ fn Compiler.spend(edit self, runs: Int, each: Int) -> Int {
 }
 
 fn Compiler.evaluate(self, sum: Sum) -> Sum {
+  claim if succeeds { result.terms.size <= 64 }
+
   var total = Sum { constant: sum.constant }
   for term in sum.terms {
     value = @registers[term.register] else fail Irregular {}

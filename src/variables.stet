@@ -25,6 +25,9 @@ pub fn Variables.add(edit self, highest: Int, is_random: Bool) -> (Size, Sum) {
 
 // Returns `base + scale * other`, with one term for each variable. It fails if that could overflow.
 pub fn Variables.combine(self, take base: Sum, scale: Int, other: Sum) -> Sum {
+  // Every register's value is built here. So however long a program is, its sums stay short.
+  claim if succeeds { result.terms.size <= 64 }
+
   if @magnitude(base) + i128(scale).abs() * @magnitude(other) > max_magnitude { fail Irregular {} }
 
   base.constant += scale * other.constant
