@@ -93,5 +93,11 @@ test "a program whose fields vary as it runs isn't compiled" {
   )
 }
 
+test "a register can be a sum of up to 64 choices" {
+  count = each(64, 65)
+  walk = "set x 0;" + "random step 2; set x x + step;".repeat(count)
+  expect compiles_code("{walk} for i x; load u8 rs; end") == (count == 64)
+}
+
 expect not compiles_code("for i 1;".repeat(500) + "end;".repeat(500))
 expect not compiles_code("for i 1_000_000_000; for j 1_000_000_000; load u8 rs; end; end")

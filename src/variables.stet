@@ -5,6 +5,10 @@ import ./plan { Irregular }
 // A sum whose parts add up to no more than this, ignoring their signs, can't overflow in any order.
 const max_magnitude = 1 << 62
 
+// Each statement copies the sums that it uses, so ones that kept growing would take quadratic
+// memory.
+const max_terms = 64
+
 // It's always from 0 to `highest`.
 data Variable { highest: Int, is_random: Bool }
 
@@ -23,7 +27,8 @@ pub fn Variables.add(edit self, highest: Int, is_random: Bool) -> (Size, Sum) {
   )
 }
 
-// Returns `base + scale * other`, with one term for each variable. It fails if that could overflow.
+// Returns `base + scale * other`, with one term for each variable. It fails if that could overflow,
+// or has too many terms.
 pub fn Variables.combine(self, take base: Sum, scale: Int, other: Sum) -> Sum {
   // Every register's value is built here. So however long a program is, its sums stay short.
   claim if succeeds { result.terms.size <= 64 }
@@ -40,6 +45,7 @@ pub fn Variables.combine(self, take base: Sum, scale: Int, other: Sum) -> Sum {
   }
 
   base.terms.retain(term => term.scale != 0)
+  if base.terms.size > max_terms { fail Irregular {} }
   base
 }
 
