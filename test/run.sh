@@ -29,5 +29,13 @@ expect_text err 'line 1: the access at address 0'
 expect_exit 2 "$PROGRAM" missing
 expect_text err 'no such file or folder'
 
+# Descriptor 4 is a pipe whose reader has gone, and 5 is a full disk.
+mkfifo pipe
+exec 3<> pipe 4> pipe 3<&- 5> /dev/full
+for descriptor in 5 4; do
+  expect_exit 3 sh -c '"$PROGRAM" good.sim >&"$1"' sh "$descriptor"
+  expect_text err 'the output is incomplete'
+done
+
 expect_exit 0 "$PROGRAM" --help
 expect_text out usage
