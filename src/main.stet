@@ -44,9 +44,7 @@ fn main() -> u8 {
     }
   }
 
-  io.with_stdout(print => print(text)) catch e {
-    return report_error(3, "the output is incomplete: {e}")
-  }
+  io.write_stdout(text) catch e { return report_error(3, "the output is incomplete: {e}") }
 
   0
 }
