@@ -94,7 +94,9 @@ fn Compiler.access(self, address: Sum, size: ByteCount, edit visits: List<OpenVi
   if address.terms.any(term => term.scale % stride != 0) { fail Irregular {} }
 
   var found = List<Use>(), left: Access? = Access { address: low, size }
-  while left is some(rest) { left = memory.add_uses(rest, edit found) }
+  while left is some(rest) {
+    left = memory.add_uses(rest, edit found) catch _ { panic("the access is inside the array") }
+  }
 
   terms = address.terms.map(term => Term { register: term.register, scale: term.scale / stride })
   for use in found {
