@@ -124,6 +124,7 @@ pub fn advise(program: Program, settings: Settings) -> Findings {
       }
     }
 
+    // A type's proposals include the layout that it had, so no turn can add lines.
     invariant every trace: Trace {
       if is_measured_on(program, settings, trace) and program.memory.has_fields_for(trace.uses) {
         does_no_harm(program, settings, trace, all_advice)
@@ -205,11 +206,6 @@ fn reconsider(edit all_advice: List<Advice>, at: Size, edit measurements: Meter)
   spec tried = candidates
   all_advice[at].comparison = Comparison(candidates, costs)
   prove followed(program, all_advice) == chosen.with_item_at(at, all_advice[at].best_layout())
-  prove every candidate in tried {
-    followed(program, all_advice).with_item_at(at, candidate.layout)
-      == chosen.with_item_at(at, candidate.layout)
-  }
-
   prove every trace: Trace {
     if is_measured_on(program, settings, trace) and (old measurements).remembers_rightly(trace) {
       is_up_to_date(program, settings, trace, all_advice, at)

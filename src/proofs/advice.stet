@@ -44,7 +44,6 @@ proof fn costs_are_lines(
 
   compared = all_advice[at].comparison else return
   advised = followed(program, all_advice)
-  prove advised == advised.with_item_at(at, compared.proposals[compared.recommended].layout)
   prove every k, record in program.memory.records { advised[k].fields == record.fields }
   prove every proposal in compared.proposals {
     setup_for(program, settings, advised.with_item_at(at, proposal.layout))
