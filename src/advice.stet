@@ -6,10 +6,11 @@ import ./cache { LineSize }
 import ./clusters { Cluster }
 import ./layout { Layout }
 import ./machine { Program, Trace }
-import ./meter { Meter, Settings, is_measured_on, setup_for }
+import ./meter { Meter, Settings, is_measured_on, lines_with, setup_for }
 import ./proposals { Proposal }
 import ./records { Record }
 import ./replay { Cost }
+import ./warnings { Warning, as_declared }
 
 // A record that's never used has no comparison.
 pub data Advice {
@@ -20,7 +21,7 @@ pub data Advice {
 }
 
 // `declared_lines` is for the program as it's written, and is none if it uses no record.
-pub data Findings { all_advice: List<Advice>, declared_lines: Int? }
+pub data Findings { all_advice: List<Advice>, declared_lines: Int?, warnings: List<Warning> }
 
 pub type Comparison {
   pub readonly proposals: List<Proposal>,  // The first is the declared layout.
@@ -75,6 +76,18 @@ pub fn advise(program: Program, settings: Settings) -> Findings {
         and is_measured_on(program, settings, trace)
         and program.memory.has_fields_for(trace.uses) {
       does_no_harm(program, settings, trace, result.all_advice)
+    }
+  }
+
+  // Nor does following any one type's, or the first few types', unless there's a warning of just
+  // that. Every warning is true.
+  claim every trace: Trace {
+    if succeeds
+        and is_measured_on(program, settings, trace)
+        and program.memory.has_fields_for(trace.uses) {
+      advised = followed(program, result.all_advice)
+      warnings.cover_all_harm(program, settings, trace, advised, result.warnings)
+        and warnings.are_true(program, settings, trace, advised, result.warnings)
     }
   }
 
@@ -168,7 +181,7 @@ pub fn advise(program: Program, settings: Settings) -> Findings {
     splits_win(program, settings, trace, all_advice)
   }
 
-  Findings { all_advice, declared_lines }
+  Findings { all_advice, declared_lines, warnings: [] }
 }
 
 // Compares one type's proposals, with the others as they're now recommended. Returns whether that
@@ -274,19 +287,14 @@ spec fn is_up_to_date(
   }
 }
 
-spec fn lines_with(program: Program, settings: Settings, trace: Trace, layouts: [Layout]) -> Int {
-  setup_for(program, settings, layouts).lines(trace.uses)
-}
-
 spec fn does_no_harm(
   program: Program,
   settings: Settings,
   trace: Trace,
   all_advice: [Advice],
 ) -> Bool {
-  as_declared = program.memory.records.map(record => layout.declared(record))
   lines_with(program, settings, trace, followed(program, all_advice))
-    <= lines_with(program, settings, trace, as_declared)
+    <= lines_with(program, settings, trace, as_declared(program))
 }
 
 spec fn has_only_winning_splits(

@@ -39,6 +39,15 @@ pub spec fn setup_for(program: Program, settings: Settings, layouts: [Layout]) -
   Setup { memory: program.memory, layouts, geometry: settings.geometry }
 }
 
+pub spec fn lines_with(
+  program: Program,
+  settings: Settings,
+  trace: Trace,
+  layouts: [Layout],
+) -> Int {
+  setup_for(program, settings, layouts).lines(trace.uses)
+}
+
 // Whether each choice of layouts has been given its true cost on a trace.
 pub spec fn are_exact(
   program: Program,

@@ -135,21 +135,45 @@ def proposals_of(tables, record):
     return layouts, best
 
 
+def warnings_of(uses, as_declared, chosen, options):
+    changed = [name for name in as_declared if chosen[name] != as_declared[name]]
+    choices = [(name, [name]) for name in changed if len(changed) >= 2]
+    choices += [(f"the types up to {changed[count - 1]}", changed[:count]) for count in range(2, len(changed))]
+
+    before, _ = cost_of(uses, as_declared, options)
+    for words, names in choices:
+        lines, _ = cost_of(uses, as_declared | {name: chosen[name] for name in names}, options)
+        if lines > before:
+            yield f"Warning: changing only {words} touches {lines:,} lines, against {before:,} as declared."
+
+
 def report_of(source, options, cores):
     flags = [f"--{name.replace('_', '-')}={value}" for name, value in options._asdict().items()]
     environment = os.environ | {"STET_CORES": str(cores)}
     return subprocess.check_output([os.environ["PROGRAM"], *flags], input=source, text=True, env=environment)
 
 
-def check(rng, write_program):
-    """Checks one random program, and returns the name of each layout that's recommended."""
-    source = write_program(rng)
-    options = Options(
+def any_options(rng, _source):
+    return Options(
         window=rng.choice([1, 2, 8, 30]),
         line_size=rng.choice([8, 32, 64]),
         cache_lines=rng.choice([1, 4, 16, 64]),
         seed=rng.randint(-9, 9),
     )
+
+
+def tight_cache(rng, source):
+    """Returns options whose cache can almost hold the program's data, so that small changes matter."""
+    options = Options(window=8, line_size=64, cache_lines=10_000, seed=1)
+    run = Run(source, options.seed)
+    lines, _ = cost_of(run.uses, {name: declared(record) for name, record in run.records.items()}, options)
+    return options._replace(cache_lines=1 + int(lines * rng.uniform(0.6, 0.95)))
+
+
+def check(rng, write_program, choose_options):
+    """Checks one random program. Returns the name of each layout that's recommended, and the warnings."""
+    source = write_program(rng)
+    options = choose_options(rng, source)
     report = report_of(source, options, cores=rng.randint(1, 4))
     assert report_of(source + FORCE_REPLAY, options, cores=rng.randint(1, 4)) == report, "a replay agrees"
 
@@ -174,15 +198,25 @@ def check(rng, write_program):
     assert followed < ignored or chosen == as_declared, "following all of the advice is a gain"
     saving = f"\nFollowing all of the advice saves {ignored - followed:,} of {ignored:,} lines ("
     assert saving in report if len(winners) > 1 else "Following" not in report, "the total saving"
-    return winners
+
+    warnings = list(warnings_of(run.uses, as_declared, chosen, options))
+    assert report.partition(saving)[2].splitlines()[1:] == warnings, "the warnings end the report"
+    assert report.count("Warning") == len(warnings), "there are no others"
+    return winners, warnings
+
+
+def check_many(write_program, choose_options, count):
+    for seed in range(count):
+        print(write_program.__name__, "seed", seed)
+        yield check(random.Random(seed), write_program, choose_options)
 
 
 for write_program, count in [(programs.straight_line, 500), (programs.with_loops, 300)]:
-    outcomes = []
-    for seed in range(count):
-        print(write_program.__name__, "seed", seed)
-        outcomes.append(check(random.Random(seed), write_program))
+    outcomes = [winners for winners, _ in check_many(write_program, any_options, count)]
     kinds = {name for winners in outcomes for name in winners}
     assert kinds == {"declared", "packed", "line-aligned", "split"}, "each kind wins sometimes"
 
 assert any(len(winners) == 3 and "declared" not in winners for winners in outcomes), "advice adds up"
+
+given = [warning for _, warnings in check_many(programs.rivals, tight_cache, 150) for warning in warnings]
+assert given, "a warning is given sometimes"

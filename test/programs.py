@@ -52,6 +52,21 @@ def with_loops(rng):
     return "\n".join(lines) + "\n"
 
 
+def rivals(rng):
+    """Two to seven types of record, whose small arrays are scanned again and again."""
+    lines, scans = [], []
+    for name in rng.sample("ABCDEFG", rng.randint(2, 7)):
+        fields = [f"f{i}" for i in range(rng.randint(2, 4))]
+        lines += [f"record {name}", *(f"u64[{rng.randint(1, 7)}] {field}" for field in fields), "end"]
+        lines.append(f"array all_{name} {name} 12")
+        for _ in range(rng.choice([0, 1, 1, 2, 2, 3])):
+            used = rng.sample(fields, rng.randint(1, 2))
+            loads = [f"load u64 all_{name} + i * sizeof({name}) + {name}.{field}" for field in used]
+            scans.append("\n".join([f"for i {rng.choice([6, 12])}", *loads, "end"]))
+    rng.shuffle(scans)
+    return "\n".join([*lines, "for round 4", *scans, "end"]) + "\n"
+
+
 def visit(rng, array, record, counter):
     step = rng.choice([1, 1, 1, 2, 3, 7])
     lines = rng.choice([
