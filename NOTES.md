@@ -4,7 +4,6 @@
 - **When does a memory line count as touched again?** The spec doesn't say. Here a line counts each time that it's touched while it isn't in the machine's cache, so a second scan of a large array costs as much as the first. With a cache that holds all the data, that's the number of distinct lines.
 - **What does a load through a split record's pointer cost?** Here it costs the lines that it touches, like any other access: the pointer's, and then the field's. The time spent waiting for one load before the next can start isn't counted.
 - **Where does the trace come from?** The spec gives no format. Here the command runs a small program on its own machine, since a trace of billions of records is too large to keep in a file.
-- **Should one type's advice be safe to follow alone?** Types of record share the cache, so here each type's advice is measured with all the others' followed. Following only some of it isn't measured, and can touch more lines than following none. The alternative is to hold back a change unless it also wins alone, which would give up some savings.
 - **What does a split have to beat?** Here it's the unsplit layouts that were tried, since there are too many to try them all. An order of the fields that wasn't tried sometimes beats a recommended split. The alternative is to search more orders first, at the cost of measuring each.
 
 ## Rules that must always hold
@@ -16,6 +15,8 @@
 6. An access is credited to the fields whose bytes it touched, and two fields count as used together only on the same record.
 7. Every layout is measured on the same trace.
 8. A report is the same whether its trace was summarized or replayed, on any number of cores.
+9. If I follow any one type's advice, or the first few types', my program touches no more lines than as written, unless the report warns of exactly that choice.
+10. Every warning's counts are true.
 
 ## Other rules
 - Loads and stores count alike. An access needn't be aligned.
@@ -25,6 +26,7 @@
 - Cold records form a second array, in the same order. Every use of a cold field loads the pointer again.
 - A proposal that's the same as an earlier one isn't shown. Among layouts that tie, the first one listed is recommended.
 - Types of record are compared in the order declared, and then again until no recommendation changes. So a different order can give different advice.
+- A change needn't win alone. It's still recommended, and the report warns if it does harm alone.
 - A record that's never used gets no proposals.
 - A name has to be defined above its use, and is then known to the end of the program. A register is 0 until it's set, and a finished loop leaves its count in its register.
 - After a fault, no report is printed.

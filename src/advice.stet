@@ -181,7 +181,11 @@ pub fn advise(program: Program, settings: Settings) -> Findings {
     splits_win(program, settings, trace, all_advice)
   }
 
-  Findings { all_advice, declared_lines, warnings: [] }
+  as_written = declared_lines else return Findings { all_advice, declared_lines, warnings: [] }
+  chosen = all_advice.map(advice => advice.best_layout())
+  prove chosen == followed(program, all_advice)
+  found = warnings.find(chosen, as_written, edit measurements)
+  Findings { all_advice, declared_lines, warnings: found }
 }
 
 // Compares one type's proposals, with the others as they're now recommended. Returns whether that

@@ -6,6 +6,7 @@ import ./clusters { Cluster }
 import ./layout { Layout }
 import ./proposals { Proposal, Strategy }
 import ./records { Field, Record }
+import ./warnings { Warning }
 
 const pairs_shown = 10
 
@@ -17,7 +18,8 @@ pub fn render(findings: Findings) -> Text {
     each => each.comparison.map(compared => compared.costs[compared.recommended].lines)
   )
   if advised_lines.size > 1 and findings.declared_lines is some(declared_lines) {
-    reports.push(conclusion(declared_lines, advised_lines[0]))
+    warned = findings.warnings.map(each => warning_line(each, findings.all_advice, declared_lines))
+    reports.push(conclusion(declared_lines, advised_lines[0]) + warned.join(""))
   }
 
   reports.join("\n")
@@ -30,6 +32,16 @@ fn conclusion(declared_lines: Int, advised_lines: Int) -> Text {
     Following all of the advice {saving(declared_lines, advised_lines)}.
 
     """
+}
+
+fn warning_line(warning: Warning, all_advice: [Advice], declared_lines: Int) -> Text {
+  types = match warning.choice {
+    :only(at) => all_advice[at].record.name
+    :up_to(at) => "the types up to {all_advice[at].record.name}"
+  }
+
+  (after, before) = (warning.lines.with_commas(), declared_lines.with_commas())
+  "Warning: changing only {types} touches {after} lines, against {before} as declared.\n"
 }
 
 fn record_report(about: Advice) -> Text {
