@@ -1,11 +1,5 @@
 # Notes
 
-## Open questions
-- **When does a memory line count as touched again?** The spec doesn't say. Here a line counts each time that it's touched while it isn't in the machine's cache, so a second scan of a large array costs as much as the first. With a cache that holds all the data, that's the number of distinct lines.
-- **What does a load through a split record's pointer cost?** Here it costs the lines that it touches, like any other access: the pointer's, and then the field's. The time spent waiting for one load before the next can start isn't counted.
-- **Where does the trace come from?** The spec gives no format. Here the command runs a small program on its own machine, since a trace of billions of records is too large to keep in a file.
-- **What does a split have to beat?** Here it's the unsplit layouts that were tried, since there are too many to try them all. An order of the fields that wasn't tried sometimes beats a recommended split. The alternative is to search more orders first, at the cost of measuring each.
-
 ## Rules that must always hold
 1. Every field appears exactly once in a proposal.
 2. In a proposal, every field is aligned, lies inside its record, and overlaps neither another field nor the pointer.
@@ -17,8 +11,13 @@
 8. A report is the same whether its trace was summarized or replayed, on any number of cores.
 9. If I follow any one type's advice, or the first few types', my program touches no more lines than as written, unless the report warns of exactly that choice.
 10. Every warning's counts are true.
+11. A long replay always tells me so near its start: once, by the time that it has made more than 1,000,000 loads and stores, and before any later fault's message.
 
 ## Other rules
+- A line counts at each miss, so a second scan of a large array costs as much as the first.
+- A load through a split record's pointer costs only the lines that it touches: the pointer's, and then the field's. Waiting for one load before the next can start isn't counted.
+- The trace always comes from running a program in the small language. There's no format for a recorded one.
+- A split has to beat only the unsplit layouts that were tried.
 - Loads and stores count alike. An access needn't be aligned.
 - An access that spans several fields or records is one use of each field, in order of address. Padding is ignored, in every layout.
 - There's one window for the whole trace, so uses of other records take up room in it.
@@ -30,3 +29,5 @@
 - A record that's never used gets no proposals.
 - A name has to be defined above its use, and is then known to the end of the program. A register is 0 until it's set, and a finished loop leaves its count in its register.
 - After a fault, no report is printed.
+- Toward a long replay's million, each load or store counts once, even if it spans several fields or only padding. One that faults doesn't count.
+- Standard output and the exit code are the same whether or not the notice of a replay can be written.
