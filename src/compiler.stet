@@ -1,8 +1,9 @@
 // Turns a program into a plan, by running its code once with sums in place of numbers.
 import ./draws { Odds, Range }
-import ./machine { Program, Register, Sum, Term }
+import ./irregular { Flaw, Irregular }
+import ./machine { Instruction, Program, Register, Sum, Term }
 import ./memory { Access, Use }
-import ./plan { Body, Branch, Irregular, Loop, Plan, Site, Step, Target }
+import ./plan { Body, Branch, Loop, Plan, Site, Step, Target }
 import ./records { ByteCount }
 import ./variables { Variables }
 
@@ -21,10 +22,13 @@ type Compiler {
   work_left: Int = max_work,
 }
 
-// Returns none unless the program can't fault, and each access always falls on the same fields.
-pub fn compile(program: Program) -> Plan? {
+// Fails unless the program can't fault, and each access always falls on the same fields.
+pub fn compile(program: Program) -> Plan fails Irregular {
   var compiler = Compiler { program, registers: List<Sum?>.filled(program.register_count, Sum {}) }
-  steps = compiler.block(0, program.code.size, runs: 1) catch _ { return none }
+  steps = compiler.block(0, program.code.size, runs: 1) catch TooDeep(_) {
+    fail Irregular.deep_nesting
+  }
+
   Plan { sites: compiler.sites, steps, variable_count: compiler.variables.count() }
 }
 
@@ -37,26 +41,30 @@ fn Compiler.block(edit self, start: Size, end: Size, runs: Int) -> List<Step> {
 
   var steps = List<Step>(), visits = List<OpenVisit>(), at = start
   while at < end {
-    operation = @program.code[at].operation
+    Instruction { operation, line } = @program.code[at]
     at += 1
     _ = @spend(runs, 1)
     if operation is not (:set(_, _) | :access(_, _)) { @close(edit visits, edit steps) }
-    match operation {
-      :set(register, sum) => @registers[register] = @evaluate(sum)
-      :access(address, size) => {
-        _ = @spend(runs, size)
-        @access(@evaluate(address), size, edit visits)
+    {
+      match operation {
+        :set(register, sum) => @registers[register] = @evaluate(sum)
+        :access(address, size) => {
+          _ = @spend(runs, size)
+          @access(@evaluate(address), size, edit visits)
+        }
+        :draw(register, bound) => steps.push(@draw(register, @evaluate(bound)))
+        :begin_loop(register, count, exit) => {
+          steps.append(@repeat(register, @evaluate(count), at, exit - 1, runs))
+          at = exit
+        }
+        :chance(times, out_of, exit) => {
+          steps.append(@chance(times, out_of, at, exit, runs))
+          at = exit
+        }
+        :end_loop(_, _) => panic("a loop's end is skipped along with its body")
       }
-      :draw(register, bound) => steps.push(@draw(register, @evaluate(bound)))
-      :begin_loop(register, count, exit) => {
-        steps.append(@repeat(register, @evaluate(count), at, exit - 1, runs))
-        at = exit
-      }
-      :chance(times, out_of, exit) => {
-        steps.append(@chance(times, out_of, at, exit, runs))
-        at = exit
-      }
-      :end_loop(_, _) => panic("a loop's end is skipped along with its body")
+    } catch Flaw(flaw) {
+      fail Irregular.statement(line, flaw)
     }
   }
 
@@ -65,7 +73,7 @@ fn Compiler.block(edit self, start: Size, end: Size, runs: Int) -> List<Step> {
 }
 
 fn Compiler.spend(edit self, runs: Int, each: Int) -> Int {
-  if each > @work_left / runs { fail Irregular {} }
+  if each > @work_left / runs { fail Irregular.too_much_work }
   @work_left -= runs * each
   runs * each
 }
@@ -75,7 +83,7 @@ fn Compiler.evaluate(self, sum: Sum) -> Sum {
 
   var total = Sum { constant: sum.constant }
   for term in sum.terms {
-    value = @registers[term.register] else fail Irregular {}
+    value = @registers[term.register] else fail Flaw.not_a_short_sum
     total = @variables.combine(total, term.scale, value)
   }
 
@@ -87,11 +95,11 @@ fn Compiler.access(self, address: Sum, size: ByteCount, edit visits: List<OpenVi
   memory = @program.memory
   (low, high) = @variables.bounds(address)
   array = memory.arrays.get(memory.arrays.partition_point(each => each.end <= low))
-    else fail Irregular {}
+    else fail Flaw.might_fault
   stride = memory.records[array.record].size
-  if low < array.base or high > array.end - size { fail Irregular {} }
-  if size / stride > max_records_spanned { fail Irregular {} }
-  if address.terms.any(term => term.scale % stride != 0) { fail Irregular {} }
+  if low < array.base or high > array.end - size { fail Flaw.might_fault }
+  if size / stride > max_records_spanned { fail Irregular.wide_access }
+  if address.terms.any(term => term.scale % stride != 0) { fail Flaw.varying_fields }
 
   var found = List<Use>(), left: Access? = Access { address: low, size }
   while left is some(rest) {
@@ -131,7 +139,7 @@ fn Compiler.number_of(edit self, site: Site) -> Size {
 
 fn Compiler.draw(edit self, register: Register, bound: Sum) -> Step {
   (low, high) = @variables.bounds(bound)
-  if low < 1 { fail Irregular {} }
+  if low < 1 { fail Flaw.might_fault }
 
   (variable, choice) = @variables.add(high - 1, is_random: true)
   @registers[register] = choice
@@ -166,7 +174,7 @@ fn Compiler.repeat(
   runs: Int,
 ) -> List<Step> {
   (low, high) = @variables.bounds(count)
-  if low < 0 { fail Irregular {} }
+  if low < 0 { fail Flaw.might_fault }
   if high == 0 {
     @registers[counter] = count
     return []
@@ -175,8 +183,12 @@ fn Compiler.repeat(
   (variable, index) = @variables.add(high - 1, is_random: false)
   var afterward = Map<Register, Sum?>()
   for register, change in @changes(start, end) {
-    afterward[register] = @advanced(register, change, count)
-    @registers[register] = @advanced(register, change, index)
+    {
+      afterward[register] = @advanced(register, change, count)
+      @registers[register] = @advanced(register, change, index)
+    } catch flaw {
+      fail Irregular.statement(@line_advancing(register, start, end), flaw)
+    }
   }
 
   afterward[counter] = count
@@ -212,6 +224,16 @@ fn Compiler.as_scan(edit self, target: Target, variable: Size) -> Target? {
 
 fn Compiler.advanced(self, register: Register, change: Int?, passes: Sum) -> Sum? {
   @variables.combine(try @registers[register], try change, passes)
+}
+
+// Returns the line of the statement in a block that adds the most to a register.
+fn Compiler.line_advancing(self, register: Register, start: Size, end: Size) -> Int {
+  largest = @program.code[start..end].max_by(instruction => match instruction.operation {
+    :set(target, sum) if target == register => i128(sum.constant).abs()
+    else => -1
+  })
+
+  largest?.line else panic("a block that changes a register isn't empty")
 }
 
 // Returns each register that a block sets, with the constant that the block adds to it if that's

@@ -21,7 +21,7 @@ Recorder is Visitor {
 // Returns whether the program compiles. If so, it checks that the machine makes the same uses.
 fn compiles(source: Str, seed: Int = 1) -> Bool {
   program = parser.parse(source)
-  compiled = compile(program) else return false
+  compiled = compile(program) catch _ { return false }
 
   var expected = List<Use>(), recorder = Recorder { sites: compiled.sites }
   program.trace(seed, batch => expected.extend(batch))

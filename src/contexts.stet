@@ -1,7 +1,7 @@
 // A state machine for visits that go up through an array, which is built as it's needed. A state is
 // all of the past that can affect the next visit, so counting its transitions summarizes them.
 import ./footprint { Clocks, Footprint }
-import ./plan { Irregular }
+import ./irregular { Irregular }
 import ./replay { Geometry }
 import ./summary { Meeting, Pattern, Summary, Visit }
 
@@ -112,7 +112,7 @@ fn Contexts.add(edit self, sites: [Footprint], move: Move) -> u16 {
 
 fn Contexts.grow(edit self, words: Int) {
   @size += words
-  if @size > max_size { fail Irregular {} }
+  if @size > max_size { fail Irregular.many_patterns }
 }
 
 fn Contexts.single(edit self, about: Footprint, move: Move) -> (Transition, Meaning) {

@@ -33,7 +33,7 @@ test "a machine is given up before its ids outgrow 16 bits" {
   var machine = Contexts(8, Geometry { line_size: 8, cache_lines: 100 })
   for gap in 0..1 << 16 {
     move = Move { state: empty_state, site: 0, ahead: 0, gap: u16(gap), count: 1 }
-    id = machine.find([about], move) catch Irregular {} { break }
+    id = machine.find([about], move) catch :many_patterns { break }
     expect id == gap + 1
   }
 

@@ -2,7 +2,7 @@
 // have filled both the cache and the window, so nothing before it can matter again.
 import ./excerpt { Excerpt }
 import ./footprint { Clocks, Footprint, full_line }
-import ./plan { Irregular }
+import ./irregular { Irregular }
 import ./summary { Visit }
 
 // Far more than these are left only if the trace keeps to a few records, or the cache is huge.
@@ -64,7 +64,7 @@ pub fn History.update_horizon(edit self) {
   @horizon_pick_count = @entries[@horizon].pick_count
 
   left = @entries.size - @horizon
-  if left > max_entries or @recent_picks().size > max_picks { fail Irregular {} }
+  if left > max_entries or @recent_picks().size > max_picks { fail Irregular.long_history }
   if @horizon > left {
     @entries.remove_range(0, @horizon)
     @picks.remove_range(0, @horizon_pick_count - @picks_dropped)

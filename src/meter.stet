@@ -83,7 +83,14 @@ pub fn Meter.new(program: Program, settings: Settings) -> Meter {
       and every trace: Trace { result.remembers_rightly(trace) }
   }
 
-  shortcut = summarize(program, settings, List.filled(program.memory.records.size, 0))
+  shortcut: Shortcut? = summarize(
+    program,
+    settings,
+    List.filled(program.memory.records.size, 0),
+  ) catch _ {
+    none
+  }
+
   profiles = if shortcut is some(found) {
     found.total.counts.profiles(program.memory, found.sites, settings.window)
   } else {
@@ -127,7 +134,9 @@ fn Meter.measure_afresh(edit self, choices: [List<Layout>]) -> List<Cost> {
 
   if @shortcut is some(found) {
     needed = List.filled_by(found.reaches.size, at => max(found.reaches[at], @reach(choices, at)))
-    if needed != found.reaches { @shortcut = summarize(@program, @settings, needed) }
+    if needed != found.reaches {
+      @shortcut = summarize(@program, @settings, needed) catch _ { none }
+    }
   }
 
   if @shortcut is some(found) {
@@ -148,23 +157,23 @@ fn Meter.price(self, shortcut: Shortcut, choices: [List<Layout>]) -> List<Cost> 
   })
 }
 
-fn summarize(program: Program, settings: Settings, min_reaches: [Int]) -> Shortcut? {
-  claim if result is some(found) {
-    found.reaches.size == min_reaches.size
-      and every at, reach in min_reaches { found.reaches[at] >= reach }
+fn summarize(program: Program, settings: Settings, min_reaches: [Int]) -> Shortcut {
+  claim if succeeds {
+    result.reaches.size == min_reaches.size
+      and every at, reach in min_reaches { result.reaches[at] >= reach }
   }
 
   // The survey is told the same reaches that the shortcut is said to hold for.
-  claim if result is some(found) {
+  claim if succeeds {
     every Survey.new(told, _, _) returned _ {
       every about in told {
         program.memory.arrays.get(about.array) is some(array)
-          and found.reaches.get(array.record) == about.reach
+          and result.reaches.get(array.record) == about.reach
       }
     }
   }
 
-  compiled = try compiler.compile(program)
+  compiled = compiler.compile(program)
   reaches = List.filled_by(min_reaches.size, record => {
     sites = compiled.sites.filter(site => program.memory.arrays[site.array].record == record)
     size = likely_smallest_part(program.memory.records[record], sites)
@@ -181,9 +190,7 @@ fn summarize(program: Program, settings: Settings, min_reaches: [Int]) -> Shortc
     settings.seed,
     Survey(footprints, settings.window, settings.geometry),
     settings.min_segment_time,
-  ) catch _ {
-    return none
-  }
+  )
 
   Shortcut { sites: compiled.sites, reaches, total }
 }

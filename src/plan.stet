@@ -7,9 +7,6 @@ import ./draws { Odds, Range }
 import ./machine { Sum }
 import ./memory { Use }
 
-// The program, or its trace, is too irregular for a shortcut, and has to be run a use at a time.
-pub data Irregular {}
-
 // Some consecutive uses of one record of an array, written as if it were record 0.
 pub data Site {
   array: Size,

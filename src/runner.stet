@@ -1,7 +1,8 @@
 // Runs a plan, and tells a visitor which records it visits.
 import ./draws { Draws, Range }
+import ./irregular { Irregular }
 import ./machine { Sum, Term }
-import ./plan { Branch, Irregular, Loop, Plan, Step, Target }
+import ./plan { Branch, Loop, Plan, Step, Target }
 
 const max_picks = 64
 

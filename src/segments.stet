@@ -3,7 +3,8 @@
 // Each segment has a survey of its own, which starts some passes early and knows nothing of the
 // trace before that. Once its horizon has passed its start, that makes no difference.
 import parallel
-import ./plan { Irregular, Loop, Plan, Step }
+import ./irregular { Irregular }
+import ./plan { Loop, Plan, Step }
 import ./runner { Runner }
 import ./scout
 import ./summary { Summary, Total }
@@ -39,7 +40,7 @@ pub fn summarize(compiled: Plan, seed: Int, take blank: Survey, min_segment_time
 }
 
 fn Driver.collect(edit self) {
-  if not @total.try_add(@current.surveyed.take_summary()) { fail Irregular {} }
+  if not @total.try_add(@current.surveyed.take_summary()) { fail Irregular.many_excerpts }
 }
 
 fn Driver.run(edit self, steps: [Step]) {

@@ -18,7 +18,7 @@ fn loop_with(statement: Str) -> (Loop, Runner, Survey) {
     end
     """
   program = parser.parse(source.replace(";", "\n"))
-  compiled = compiler.compile(program) else panic("the program is regular")
+  compiled = compiler.compile(program)
   [:repeat(repeated)] = compiled.steps else panic("the program is one loop")
   sites = compiled.sites.map(site => Footprint(site, program.memory, 3, 64))
   (repeated, Runner(compiled, 1), Survey(sites, 4, Geometry { line_size: 64, cache_lines: 6 }))

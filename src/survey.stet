@@ -8,7 +8,7 @@ import ./affinity { Window }
 import ./excerpt { Excerpt }
 import ./footprint { Footprint }
 import ./history { History, PastVisit }
-import ./plan { Irregular }
+import ./irregular { Irregular }
 import ./replay { Geometry }
 import ./runner { Visitor }
 import ./sieve { Sieve, has_near }
@@ -45,10 +45,11 @@ pub type Survey {
 }
 
 pub fn Survey.new(sites: [Footprint], window: Window, geometry: Geometry) -> Survey {
-  if window > max_window or sites.size > max_site_phases / geometry.line_size { fail Irregular {} }
+  if window > max_window { fail Irregular.long_window }
+  if sites.size > max_site_phases / geometry.line_size { fail Irregular.many_sites }
 
   scattered = Map.of(sites.filter(each => each.is_scattered), each => (each.array, each))
-  if scattered.size > max_scattered_arrays { fail Irregular {} }
+  if scattered.size > max_scattered_arrays { fail Irregular.many_scattered_arrays }
 
   var sieves = List<Sieve>()
   for array, about in scattered {
@@ -158,7 +159,9 @@ fn Survey.begin_search(edit self) {
 
 fn Survey.spend(edit self, effort: Int) {
   @effort += effort
-  if @effort > free_effort + effort_allowed_per_time * @history.now.time { fail Irregular {} }
+  if @effort > free_effort + effort_allowed_per_time * @history.now.time {
+    fail Irregular.many_searches
+  }
 }
 
 // Counts a visit, in an excerpt if it has any neighbors. Returns true if it has none.
@@ -211,7 +214,7 @@ fn Survey.add_to_excerpt(edit self, visit: Visit, neighbors: [PastVisit]) {
   @excerpt_end = @history.now.time + about.time
   @excerpt_bytes += excerpt.size_in_bytes() - size_before
   if @excerpt_bytes > excerpt_allowance(@history.now.use_count - @uses_summarized) {
-    fail Irregular {}
+    fail Irregular.many_excerpts
   }
 }
 

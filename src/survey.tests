@@ -25,5 +25,5 @@ test "a survey gives up when its own excerpts outgrow the limit, until they've b
   expect surveyed.take_summary().excerpts.size == 30_000
 
   doubt_often(edit surveyed, 30_000, 60_000)
-  expect doubt_often(edit surveyed, 60_000, 90_000) fails Irregular {}
+  expect doubt_often(edit surveyed, 60_000, 90_000) fails :many_excerpts
 }

@@ -1,6 +1,6 @@
 // What's known about a plan's variables, and so about any sum of them.
+import ./irregular { Flaw }
 import ./machine { Sum, Term }
-import ./plan { Irregular }
 
 // A sum whose parts add up to no more than this, ignoring their signs, can't overflow in any order.
 const max_magnitude = 1 << 62
@@ -33,7 +33,9 @@ pub fn Variables.combine(self, take base: Sum, scale: Int, other: Sum) -> Sum {
   // Every register's value is built here. So however long a program is, its sums stay short.
   claim if succeeds { result.terms.size <= 64 }
 
-  if @magnitude(base) + i128(scale).abs() * @magnitude(other) > max_magnitude { fail Irregular {} }
+  if @magnitude(base) + i128(scale).abs() * @magnitude(other) > max_magnitude {
+    fail Flaw.might_fault
+  }
 
   base.constant += scale * other.constant
   for term in other.terms {
@@ -45,7 +47,7 @@ pub fn Variables.combine(self, take base: Sum, scale: Int, other: Sum) -> Sum {
   }
 
   base.terms.retain(term => term.scale != 0)
-  if base.terms.size > max_terms { fail Irregular {} }
+  if base.terms.size > max_terms { fail Flaw.not_a_short_sum }
   base
 }
 
