@@ -24,7 +24,7 @@ fn compiles(source: Str, seed: Int = 1) -> Bool {
   compiled = compile(program) catch _ { return false }
 
   var expected = List<Use>(), recorder = Recorder { sites: compiled.sites }
-  program.trace(seed, batch => expected.extend(batch))
+  program.trace(seed, () => {}, batch => expected.extend(batch))
   var running = Runner(compiled, seed)
   running.run(compiled.steps, edit recorder)
   expect recorder.found == expected

@@ -8,6 +8,9 @@ import ./records { ByteCount }
 // A trace is passed on in batches of about this many uses, and is never kept whole.
 const batch_size = 32_768
 
+// A trace is *long* if it has more loads and stores than this.
+const max_short_accesses = 1_000_000
+
 pub type Register = Size
 
 // A constant plus multiples of registers.
@@ -82,17 +85,23 @@ spec fn Run.goes_on_to(self, program: Program, rest: [Use]) -> Bool {
 // Only proofs call this, since they can't edit a run.
 fn Run.next_batch(self, program: Program) -> (Run, List<Use>)? {
   var run = copy self, batch = List<Use>()
-  run.fill(program, edit batch) catch _ { return none }
+  {
+    if run.fill(program, edit batch) is :became_long { _ = run.fill(program, edit batch) }
+  } catch _ {
+    return none
+  }
+
   (run, batch)
 }
 
 // Runs the program, and passes each use of a field to `consume`, in order.
-pub fn Program.trace(self, seed: Int, consume: nonblocking fn([Use])) uses nothing {
-  var tracer = Tracer(self, seed)
-  while not tracer.ready.is_empty() { tracer.advance(self, consume) }
+pub fn Program.trace(self, seed: Int, on_long: fn(), consume: nonblocking fn([Use])) uses nothing {
+  var tracer = Tracer(self, seed, on_long)
+  while not tracer.ready.is_empty() { tracer.advance(self, on_long, consume) }
 }
 
-// Hands out a trace in batches. It reads nothing but the program and the seed.
+// Hands out a trace in batches. It reads nothing but the program and the seed. Its methods call
+// `on_long` at the moment that the trace becomes long.
 pub type Tracer {
   run: Box<Run>,  // On the stack, it could share a cache line with what the consumer writes.
   pub readonly ready: List<Use>,  // the next batch, which is empty only at the end
@@ -105,7 +114,7 @@ pub spec fn Tracer.has_left(self, program: Program, rest: [Use]) -> Bool {
   @ready.is_prefix_of(rest) and @run.goes_on_to(program, rest[@ready.size..])
 }
 
-pub fn Tracer.new(program: Program, seed: Int) -> Tracer uses nothing {
+pub fn Tracer.new(program: Program, seed: Int, on_long: fn()) -> Tracer uses nothing {
   claim if succeeds {
     every trace: Trace {
       result.has_left(program, trace.uses) == program.has_trace(seed, trace.uses)
@@ -113,13 +122,21 @@ pub fn Tracer.new(program: Program, seed: Int) -> Tracer uses nothing {
   }
 
   var run = Run(program, seed), ready = List<Use>()
-  run.fill(program, edit ready)
+  if run.fill(program, edit ready) is :became_long {
+    on_long()
+    _ = run.fill(program, edit ready)
+  }
+
   Tracer { run: Box.of(run), ready }
 }
 
 // Consumes the batch that's ready, while another core makes the next.
-pub inline fn Tracer.advance(edit self, program: Program, consume: nonblocking fn([Use]))
-    uses nothing {
+pub inline fn Tracer.advance(
+  edit self,
+  program: Program,
+  on_long: fn(),
+  consume: nonblocking fn([Use]),
+) uses nothing {
   require not @ready.is_empty()
   claim if succeeds {
     every rest: Trace {
@@ -130,7 +147,13 @@ pub inline fn Tracer.advance(edit self, program: Program, consume: nonblocking f
   }
 
   @upcoming.clear()
-  _ = parallel.both_complete(() => consume(@ready), () => @run.fill(program, edit @upcoming))
+  (_, pause) =
+    parallel.both_complete(() => consume(@ready), () => @run.fill(program, edit @upcoming))
+  if pause is :became_long {
+    on_long()
+    _ = @run.fill(program, edit @upcoming)
+  }
+
   swap(edit @ready, edit @upcoming)
 }
 
@@ -142,6 +165,7 @@ type Run {
   loops: List<Loop> = [],
   next: Size = 0,
   unfinished: Access? = none,  // One access may span more records than a batch can hold.
+  access_count: Int = 0,       // It stops once the trace is long.
 }
 
 fn Run.new(program: Program, seed: Int) -> Run {
@@ -152,22 +176,52 @@ fn Run.new(program: Program, seed: Int) -> Run {
   }
 }
 
-// Fills an empty batch with the trace's next uses. It's left empty only if the program has ended.
-fn Run.fill(edit self, program: Program, edit batch: List<Use>) {
+type Pause = finished_batch | became_long
+
+// Fills a batch with the trace's next uses. A finished one is empty only if the program has ended.
+//
+// It stops partway when the trace becomes long, and has to be called again. That news can't wait
+// for the batch, since the run may fault first, or go on and on touching only padding.
+fn Run.fill(edit self, program: Program, edit batch: List<Use>) -> Pause {
+  // That happens just as the count passes a million, and so only once.
+  claim @access_count >= old @access_count
+  claim (old @access_count <= 1_000_000 < @access_count) == (succeeds and result == :became_long)
+
+  // Counting slows a replay by several percent, so a long trace gets its own copy of the loop.
+  if @access_count <= max_short_accesses {
+    @fill_in_steps(program, edit batch, is_counting: true)
+  } else {
+    @fill_in_steps(program, edit batch, is_counting: false)
+  }
+}
+
+inline fn Run.fill_in_steps(
+  edit self,
+  program: Program,
+  edit batch: List<Use>,
+  is_counting: Bool,
+) -> Pause {
   while batch.size < batch_size {
     if @unfinished is some(rest) {
       @unfinished = program.memory.add_uses(rest, edit batch) catch _ {
         panic("the whole access was checked when it began")
       }
     } else if @next < program.code.size {
-      @step(program, edit batch)
+      was_access = @step(program, edit batch)
+      if is_counting and was_access {
+        @access_count += 1
+        if @access_count > max_short_accesses { return :became_long }
+      }
     } else {
       break
     }
   }
+
+  :finished_batch
 }
 
-inline fn Run.step(edit self, program: Program, edit batch: List<Use>) {
+// Runs one instruction, and returns whether it was an access.
+inline fn Run.step(edit self, program: Program, edit batch: List<Use>) -> Bool {
   at = @next
   Instruction { operation, line } = program.code[at]
   @next += 1
@@ -183,6 +237,8 @@ inline fn Run.step(edit self, program: Program, edit batch: List<Use>) {
       @begin_access(program.memory, at, Access { address, size }, edit batch) catch _ {
         fail Fault { line, reason: :unmapped(address) }
       }
+
+      return true
     }
     :begin_loop(register, sum, exit) => {
       count = sum.value(@registers, line)
@@ -198,6 +254,8 @@ inline fn Run.step(edit self, program: Program, edit batch: List<Use>) {
     }
     :chance(times, out_of, exit) => if @rng.below(out_of) >= times { @next = exit }
   }
+
+  false
 }
 
 // An instruction nearly always touches the same field as it did last time, so that's tried first.

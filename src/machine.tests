@@ -5,7 +5,7 @@ fn indexes_used(operations: [Operation], seed: Int = 1) -> List<Int> {
   code = List.filled_by(operations.size, i => Instruction { operation: operations[i], line: i + 1 })
   program = Program { memory: memory_of(scalars([8]), [70_000]), code, register_count: 1 }
   var indexes = List<Int>()
-  program.trace(seed, batch => indexes.append(batch.map(use => Int(use.index))))
+  program.trace(seed, () => {}, batch => indexes.append(batch.map(use => Int(use.index))))
   indexes
 }
 
@@ -23,6 +23,13 @@ test "a loop's accesses all arrive, wherever the batches end" {
   if count > 0 {
     expect indexes_used([:access(number(4096), 8 * count)]) == expected
   }
+}
+
+test "no use is lost or repeated where the trace becomes long" {
+  count = max_short_accesses + each(1, 2)
+  indexes =
+    indexes_used([:begin_loop(0, number(count), 3), :access(number(4096), 16), :end_loop(0, 1)])
+  expect indexes == List.filled_by(2 * count, at => Int(at % 2))
 }
 
 test "setting a loop's register doesn't change how often it runs" {

@@ -1,12 +1,13 @@
-// The command: it reads a program, profiles it and prints the report. Nothing else uses a port.
+// The command: it reads a program, profiles it and prints the report. Nothing else does any I/O.
 import cli
 import io
 import system
 import ./advice
 import ./affinity { Window }
 import ./cache { Capacity, LineSize }
+import ./irregular { Irregular }
 import ./machine
-import ./meter { Settings }
+import ./meter { Notices, Settings }
 import ./parser
 import ./replay { Geometry }
 import ./report
@@ -23,10 +24,18 @@ data Options {
 
 Options is cli.Cli { file as "FILE" }
 
+type NoticePrinter {}
+
+NoticePrinter is Notices {
+  fn slow_replay(self, reason: Irregular) {
+    io.print_error("affinity: replaying the trace, which is slow: {reason.message()}")
+  }
+}
+
 fn analyze(source: [u8], options: Options) -> Text {
   Options { window, line_size, cache_lines, seed, .. } = options
   settings = Settings { window, geometry: Geometry { line_size, cache_lines }, seed }
-  report.render(advice.advise(parser.parse(source), settings))
+  with Notices = NoticePrinter {} { report.render(advice.advise(parser.parse(source), settings)) }
 }
 
 fn report_error(exit_code: u8, message: Str) -> u8 {

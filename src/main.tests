@@ -195,6 +195,44 @@ test "warnings come in the order that the types were declared" with scenarios {
   ]))
 }
 
+const notice = "affinity: replaying the trace, which is slow:"
+const particle_saving = "which saves 1,989,798 of 2,500,000 lines (79.6%)\n"
+
+test "reading a field an element at a time says which line made it slow" with scenarios {
+  by_element = "for k 15\nload f32 p + Particle.covariance + 4 * k\nend"
+  source = particles.replace("load f32[15] p + Particle.covariance", by_element)
+  reason = "line 26: this access doesn't always fall on the same fields, or the same part of one"
+  with_tool(() => {
+    ran = run_command("", input: source)
+    expect ran.exit_code == 0 and ran.stdout.ends_with("split at 10%, {particle_saving}")
+    expect ran.stderr == "{notice} {reason}\n"
+  })
+}
+
+test "a backward scan says that it's slow, and a forward one doesn't" with scenarios {
+  source = particles.replace("+ i *", "+ 999_999 * sizeof(Particle) - i *")
+  reason =
+    "the trace often goes backward, or returns to lines that may or may not still be in the cache"
+  with_tool(() => {
+    ran = run_command("", input: source)
+    expect ran.exit_code == 0 and ran.stdout.ends_with("split at 1%, {particle_saving}")
+    expect ran.stderr == "{notice} {reason}\n"
+    expect run_command("", input: particles).stderr == ""
+  })
+}
+
+test "a long replay says so before it faults" with scenarios {
+  stderr = """
+    {notice} line 19: the ranges of the registers don't rule out a fault here
+    affinity: line 19: the access at address 160004216 isn't wholly inside an array
+
+    """
+  with_tool(() => {
+    expect run_command("", input: particles.replace("for i 1_000_000", "for i 1_000_001"))
+      == CommandResult { exit_code: 1, stderr }
+  })
+}
+
 test "each option changes the report" with scenarios {
   with_tool(() => {
     usual = run_command("particles.sim")

@@ -6,6 +6,7 @@ import ./cache { LineSize }
 import ./compiler
 import ./costs { Setup }
 import ./footprint { Footprint, is_enough_reach, reach_of }
+import ./irregular { Irregular }
 import ./layout { Layout }
 import ./machine { Program, Trace, Tracer }
 import ./memory { Use }
@@ -22,6 +23,11 @@ pub data Settings {
   geometry: Geometry,
   seed: Int,
   min_segment_time: Int = 1 << 20,  // about the fewest uses that are worth giving to another core
+}
+
+pub port Notices {
+  // A long trace is being replayed. Only the first replay after a summary is given up says so.
+  slow_replay(reason: Irregular)
 }
 
 // It holds for any layouts in which each type of record has no more than its reach.
@@ -83,20 +89,15 @@ pub fn Meter.new(program: Program, settings: Settings) -> Meter {
       and every trace: Trace { result.remembers_rightly(trace) }
   }
 
-  shortcut: Shortcut? = summarize(
-    program,
-    settings,
-    List.filled(program.memory.records.size, 0),
-  ) catch _ {
-    none
+  claim if succeeds and result.shortcut is not none { Notices.slow_replay never called }
+
+  min_reaches = List.filled(program.memory.records.size, 0)
+  shortcut = summarize(program, settings, min_reaches) catch reason {
+    profiles = traced_profiles(program, settings, reason)
+    return Meter { program, settings, profiles, shortcut: none }
   }
 
-  profiles = if shortcut is some(found) {
-    found.total.counts.profiles(program.memory, found.sites, settings.window)
-  } else {
-    traced_profiles(program, settings)
-  }
-
+  profiles = shortcut.total.counts.profiles(program.memory, shortcut.sites, settings.window)
   Meter { program, settings, profiles, shortcut }
 }
 
@@ -110,6 +111,10 @@ pub fn Meter.measure(edit self, choices: [List<Layout>]) -> List<Cost> {
       are_exact(@program, @settings, trace, choices, result) and @remembers_rightly(trace)
     }
   }
+
+  // There's no notice while there's a summary, and none after the call that gave it up.
+  claim if @shortcut is not none { Notices.slow_replay never called }
+  claim if (old @shortcut) is none { @shortcut is none and Notices.slow_replay never called }
 
   // The first time that a type is compared, its baseline is the winner for the type before it.
   var found = List<Cost>()
@@ -132,17 +137,21 @@ fn Meter.measure_afresh(edit self, choices: [List<Layout>]) -> List<Cost> {
     }
   }
 
+  var new_reason: Irregular? = none
   if @shortcut is some(found) {
     needed = List.filled_by(found.reaches.size, at => max(found.reaches[at], @reach(choices, at)))
     if needed != found.reaches {
-      @shortcut = summarize(@program, @settings, needed) catch _ { none }
+      @shortcut = summarize(@program, @settings, needed) catch reason {
+        new_reason = reason
+        none
+      }
     }
   }
 
   if @shortcut is some(found) {
     @price(found, choices)
   } else {
-    traced_costs(@program, @settings, choices)
+    traced_costs(@program, @settings, choices, new_reason)
   }
 }
 
@@ -277,14 +286,20 @@ fn Meter.count_cold_uses(self, layouts: [Layout]) -> Int {
   count
 }
 
-fn traced_profiles(program: Program, settings: Settings) -> List<Profile> {
+fn traced_profiles(program: Program, settings: Settings, reason: Irregular) -> List<Profile> {
   var profiler = Profiler(program.memory, settings.window)
-  program.trace(settings.seed, batch => profiler.observe(batch))
+  program.trace(settings.seed, () => Notices.slow_replay(reason), batch => profiler.observe(batch))
   profiler.profiles
 }
 
-// One run of the program feeds every choice, so they all see the same trace.
-fn traced_costs(program: Program, settings: Settings, choices: [List<Layout>]) -> List<Cost> {
+// One run of the program feeds every choice, so they all see the same trace. `new_reason` is
+// none if the trace has been replayed before.
+fn traced_costs(
+  program: Program,
+  settings: Settings,
+  choices: [List<Layout>],
+  new_reason: Irregular?,
+) -> List<Cost> {
   claim if succeeds { result.size == choices.size }
   claim every trace: Trace {
     if succeeds and program.has_trace(settings.seed, trace.uses) {
@@ -293,7 +308,7 @@ fn traced_costs(program: Program, settings: Settings, choices: [List<Layout>]) -
   }
 
   var replays = choices.map(layouts => Replay(program.memory, layouts, settings.geometry))
-  var tracer = Tracer(program, settings.seed)
+  var tracer = Tracer(program, settings.seed, () => announce(new_reason))
   spec var seen: List<Use> = []
   while not tracer.ready.is_empty() {
     invariant every at, each in replays {
@@ -307,7 +322,11 @@ fn traced_costs(program: Program, settings: Settings, choices: [List<Layout>]) -
     }
 
     spec batch = tracer.ready
-    tracer.advance(program, ready => observe_in_each(edit replays, ready))
+    tracer.advance(
+      program,
+      () => announce(new_reason),
+      ready => observe_in_each(edit replays, ready),
+    )
     prove every each in replays { each.has_seen(seen + batch) } by {
       costs.uses_add_up(each.setup, each.setup.tally([]), seen, batch)
     }
@@ -316,6 +335,10 @@ fn traced_costs(program: Program, settings: Settings, choices: [List<Layout>]) -
   }
 
   replays.map(each => each.cost())
+}
+
+fn announce(new_reason: Irregular?) {
+  if new_reason is some(reason) { Notices.slow_replay(reason) }
 }
 
 fn observe_in_each(edit replays: [Replay], batch: [Use]) {

@@ -248,3 +248,50 @@ test "each way of giving up on a trace gives its own reason for a replay" {
   maybes = List.filled_by(9, k => "chance 1/2; load u8 rs + 24 * i + {k}; end").join(";")
   expect reason_for("for i 9999; {maybes}; end", line_size: 4096) == :many_patterns
 }
+
+// Repeats a statement, and then has a chance of a fault on line 10, which forces a replay.
+fn repeated(count: Int, statement: Str, odds_of_fault: Str) -> Program {
+  declarations = "record R; u8 a; u32 b; end; array rs R 9"
+  code = "for i {count}; {statement}; end; chance {odds_of_fault}; load u8 0; end"
+  parser.parse("{declarations}; {code}".replace(";", "\n"))
+}
+
+const usual = Settings {
+  window: 8,
+  geometry: Geometry { line_size: 64, cache_lines: 512 },
+  seed: 1,
+}
+
+fn reasons_given() -> List<Irregular> { Notices.slow_replay.calls.map(call => call.args.reason) }
+
+test "there's one notice for more than a million accesses, however many fields each uses" {
+  count = each(1_000_000, 1_000_001, 2_000_002)
+  program = repeated(count, each("load u8 rs", "store u64 rs", "load u8 rs + 1"), "0/1")
+  expected: List<Irregular> = if count > 1_000_000 { [:statement(10, :might_fault)] } else { [] }
+  var measured = Meter(program, usual)
+  expect reasons_given() == expected
+
+  _ = measured.measure([[layout.declared(program.memory.records[0])]])
+  expect reasons_given() == expected
+}
+
+test "a notice comes before a fault in the very next access, which doesn't count itself" {
+  count = each(1_000_000, 1_000_001)
+  program = repeated(count, each("load u8 rs", "load u8 rs + 1"), "1/1")
+  expect Meter(program, usual) fails machine.Fault { line: 10, .. }
+  expect reasons_given().size == count - 1_000_000
+}
+
+test "there's one notice if a summary is only given up for a later layout" {
+  source =
+    "record R; u64[9] a; end; array rs R 9_000_000; for i 1_000_001; load u8 rs + 432 * i; end"
+  program = parser.parse(source.replace(";", "\n"))
+  record = program.memory.records[0]
+  var measured =
+    Meter(program, Settings { ..usual, geometry: Geometry { line_size: 64, cache_lines: 3 } })
+  expect reasons_given().is_empty()
+
+  _ = measured.measure([[Draft(record).finish(:cold)]])
+  expect measured.measure([[layout.declared(record)]])[0].lines == 1_000_001
+  expect reasons_given() == [:many_searches]
+}

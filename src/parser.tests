@@ -12,9 +12,13 @@ const declarations = """
 // Runs the code, and returns each use's index and field.
 fn uses_of(code: Str) -> List<(Int, Int)> {
   var found = List<(Int, Int)>()
-  parse(declarations + code).trace(1, batch => {
-    for use in batch { found.push((use.index, use.field)) }
-  })
+  parse(declarations + code).trace(
+    1,
+    () => {},
+    batch => {
+      for use in batch { found.push((use.index, use.field)) }
+    },
+  )
 
   found
 }
@@ -90,5 +94,5 @@ test "a damaged program is refused or runs to its end" (position: u16, new_byte:
   var source = concat([declarations, code])
   at = Int(position) % source.size
   if new_byte is some(byte) { source[at] = byte } else { source.truncate(at) }
-  parse(source).trace(1, _ => {}) catch _ {}
+  parse(source).trace(1, () => {}, _ => {}) catch _ {}
 }

@@ -8,7 +8,7 @@ import ./replay { Cost, Geometry }
 
 pub fn trace_of(program: Program, seed: Int) -> List<Use> {
   var found = List<Use>()
-  program.trace(seed, batch => found.extend(batch))
+  program.trace(seed, () => {}, batch => found.extend(batch))
   found
 }
 
