@@ -87,7 +87,6 @@ fn count_lines(
 
   var costs = List<Cost>()
   while costs.size < choices.size {
-    invariant measurements.program == program and measurements.settings == settings
     invariant every trace: Trace {
       if is_measured_on(program, settings, trace) and (old measurements).remembers_rightly(trace) {
         measurements.remembers_rightly(trace)

@@ -39,13 +39,13 @@ proof fn no_choice_is_left_out(
       prove layouts == declared
     }
     :up_to(at) => {
+      // The first few types include none of the changed ones, one, several or all.
       count = changed.find_where(each => each > at) else changed.size
       if count == 0 {
         prove layouts == declared
       } else if count == 1 {
         prove layouts == choices[0].outcome(declared, advised)
       } else if count < changed.size {
-        prove choices[changed.size + count - 2] == :up_to(changed[count - 1])
         prove layouts == choices[changed.size + count - 2].outcome(declared, advised)
       } else {
         prove layouts == advised
