@@ -1,10 +1,13 @@
 # Notes
 
+## Open question
+- Does a split have to beat a parallel layout outright? Rule 4 has it beat every *unsplit* layout, but the ticket for parallel arrays gives a tie to any other kind of layout. A parallel layout takes the record apart too, so it isn't counted as unsplit, and the split wins that tie.
+
 ## Rules that must always hold
 1. Every field appears exactly once in a proposal.
-2. In a proposal, every field is aligned, lies inside its record, and overlaps neither another field nor the pointer.
+2. In a proposal, every field is aligned, lies inside its part of the record, and overlaps neither another field nor the pointer.
 3. A field that I marked as fixed keeps its offset, in the main record.
-4. A split is recommended only if it touches fewer lines than every unsplit layout that was tried, after counting the pointer and the loads through it, and with the rest of the advice followed.
+4. A split is recommended only if it touches fewer lines than every unsplit layout that was tried, after counting the pointer and the loads through it, and with the rest of the advice followed. An unsplit layout keeps the record in one piece.
 5. Following all of the advice never makes my program touch more lines.
 6. An access is credited to the fields whose bytes it touched, and two fields count as used together only on the same record.
 7. Every layout is measured on the same trace.
@@ -12,18 +15,24 @@
 9. If I follow any one type's advice, or the first few types', my program touches no more lines than as written, unless the report warns of exactly that choice.
 10. Every warning's counts are true.
 11. A long replay always tells me so near its start: once, by the time that it has made more than 1,000,000 loads and stores, and before any later fault's message.
+12. A parallel proposal's count is just what my program would touch if I rewrote it by hand with an array for each part.
+13. A parallel layout is proposed only for a type that I marked, and within my limit.
+14. A parallel layout is recommended only if it touches fewer lines than every layout of another kind that was tried, with the rest of the advice followed.
 
 ## Other rules
 - A line counts at each miss, so a second scan of a large array costs as much as the first.
 - A load through a split record's pointer costs only the lines that it touches: the pointer's, and then the field's. Waiting for one load before the next can start isn't counted.
 - The trace always comes from running a program in the small language. There's no format for a recorded one.
-- A split has to beat only the unsplit layouts that were tried.
+- A split or a parallel layout has to beat only the layouts that were tried.
 - Loads and stores count alike. An access needn't be aligned.
 - An access that spans several fields or records is one use of each field, in order of address. Padding is ignored, in every layout.
 - There's one window for the whole trace, so uses of other records take up room in it.
 - Two fields join a cluster if their pair's count is more than half of the busier one's uses. A cluster is as hot as its busiest field.
 - Cold records form a second array, in the same order. Every use of a cold field loads the pointer again.
-- A proposal that's the same as an earlier one isn't shown. Among layouts that tie, the first one listed is recommended.
+- A proposal that's the same as an earlier one isn't shown. Nor is a parallel one that has fewer than two parts, or the same parts and sizes as an earlier one in another order.
+- A tie goes to an unsplit layout, then to a split, and last to a parallel one. Within a kind, the first one listed is recommended.
+- In a parallel layout, fixed fields leave their groups and empty groups vanish before the limit is applied. The groups beyond it join the last part.
+- A numbered part's fields go from offset 0 with no gaps, most aligned first and ties as declared. Before any padding for lines, a part's size is the end of its last field, rounded up to its fields' largest alignment. That goes for `main` too, which keeps the gaps before its fixed fields.
 - Types of record are compared in the order declared, and then again until no recommendation changes. So a different order can give different advice.
 - A change needn't win alone. It's still recommended, and the report warns if it does harm alone.
 - A record that's never used gets no proposals.
