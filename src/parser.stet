@@ -2,7 +2,7 @@
 import scan { Scanner }
 import ./machine { Instruction, Operation, Program, Register, Sum, Term }
 import ./memory { Memory }
-import ./records { Record, TooLarge }
+import ./records { PartLimit, Record, TooLarge, no_limit }
 import ./tokens
 
 pub data InvalidProgram { line: Int, message: Text }
@@ -64,6 +64,16 @@ fn define(edit symbols: Map<Text, Symbol>, name: Str, symbol: Symbol, line: Scan
   symbols[name] = symbol
 }
 
+// Reads what may follow a record's name: `parallel`, with or without a number.
+fn read_part_limit(edit line: Scanner) -> PartLimit? {
+  if not tokens.eat_keyword(edit line, "parallel") { return none }
+  if not tokens.is_at_number(edit line) { return no_limit }
+
+  count = tokens.number(edit line)
+  limit = PartLimit.of(count) else fail line.error("a parallel layout needs at least 2 parts")
+  limit
+}
+
 fn read_field(edit line: Scanner, edit record: Record, edit symbols: Map<Text, Symbol>) {
   shape = tokens.shape(edit line)
   name = tokens.name(edit line)
@@ -78,7 +88,7 @@ fn Parser.read_statement(edit self, edit line: Scanner) {
     "record" => {
       name = tokens.name(edit line)
       define(edit @symbols, name, :record(@memory.records.size), line)
-      @open(:record(Record(name)))
+      @open(:record(Record(name, read_part_limit(edit line))))
     }
     "array" => {
       name = tokens.name(edit line)

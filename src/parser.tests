@@ -36,6 +36,31 @@ test "records and arrays are declared" {
   expect declared.arrays[0].end - declared.arrays[0].base == 20_000
 }
 
+test "a record may be marked parallel, with or without a limit" {
+  source = """
+    record A
+      u8 parallel
+    end
+    record B parallel  # 1
+      u8 a
+    end
+    record parallel parallel 2
+      u8 a
+    end
+    array all parallel 1
+    """
+  expect parse(source).memory.records.map(record => record.part_limit) == [none, no_limit, 2]
+  expect parse("record parallel\nu8 a\nend").memory.records[0].part_limit is none
+  expect uses_of("set parallel 20\nload u8 hits + parallel") == [(1, 0)]
+}
+
+test "a wrong mark is reported with its line" {
+  expect error_in("\nrecord R parallel {each(0, 1)}")
+    == "2: a parallel layout needs at least 2 parts"
+  mark = each("parallel -2", "parallel2", "parallel 2 3", "parallel parallel", "2")
+  expect error_in("record R {mark}\nu8 a\nend").starts_with("1: expected")
+}
+
 test "an address is a sum of products" {
   expect uses_of("load u8 4116") == [(1, 0)]
   expect uses_of("set i 2 * 3 - 1\nstore u16 hits + i * sizeof(Hit) + Hit.end") == [(5, 2)]

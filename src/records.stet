@@ -13,8 +13,13 @@ pub data Field { name: Text, shape: Shape, offset: Size, is_fixed: Bool }
 
 pub fn Field.end(self) -> Int { @offset + @shape.size }
 
+// The most parallel arrays that an array of records may be taken apart into.
+pub type PartLimit = Int where it >= 2
+pub const no_limit: PartLimit = Int.max_value()
+
 pub type Record {
   pub readonly name: Text,
+  pub readonly part_limit: PartLimit?,  // none unless it's marked `parallel`
   pub readonly fields: List<Field> = [],
   pub readonly size: Size = 0,  // This includes the padding at the end.
   pub readonly alignment: Alignment = 1,
@@ -32,7 +37,9 @@ pub type Record {
 // A record or an array doesn't fit in the machine's memory.
 pub data TooLarge {}
 
-pub fn Record.new(name: Str) -> Record { Record { name } }
+pub fn Record.new(name: Str, part_limit: PartLimit? = none) -> Record {
+  Record { name, part_limit }
+}
 
 // Adds a field after the others, at the first offset that's aligned for it.
 pub fn Record.add_field(edit self, name: Str, shape: Shape, is_fixed: Bool = false) {
