@@ -1,8 +1,8 @@
 // What it means for a trace to touch some number of lines. Nothing here runs: these are the
 // definitions that the replay is proved to meet, and that the claims about advice are stated in.
 import ./cache { PlainCache }
-import ./layout { Layout, Part }
-import ./memory { Array, Memory, Use, page_size }
+import ./layout { Layout, Slot }
+import ./memory { Memory, Use, page_size }
 import ./replay { Cost, Geometry }
 
 // A machine whose types of record have been given these layouts, one for each.
@@ -37,22 +37,26 @@ pub spec fn Setup.has_fields_for(self, trace: [Use]) -> Bool {
   every use in trace { @has_field(use) }
 }
 
-// A use of a cold field first loads all eight bytes of the pointer, from the main record.
+// A use of a cold field first loads all eight bytes of the pointer, from the main record. Any other
+// use touches only its field's part.
 pub spec fn Setup.after_use(self, before: Tally, use: Use, index: Int) -> Tally {
   array = @memory.arrays.get(use.array) else return before
   chosen = @layouts.get(array.record) else return before
   slot = chosen.slots.get(use.field) else return before
-  main = @start(use.array) + index * chosen.main_size
+  field = @address(use.array, chosen, slot, index) + use.skip
   if slot.part == :cold and chosen.pointer is some(pointer) {
-    cold = @start(use.array) + @room(array, :main) + index * chosen.cold_size
-    with_pointer = @after_bytes(before.cache, main + pointer.offset, 8)
+    with_pointer = @after_bytes(before.cache, @address(use.array, chosen, pointer, index), 8)
     Tally {
-      cache: @after_bytes(with_pointer, cold + slot.offset + use.skip, use.size),
+      cache: @after_bytes(with_pointer, field, use.size),
       pointer_loads: before.pointer_loads + 1,
     }
   } else {
-    Tally { ..before, cache: @after_bytes(before.cache, main + slot.offset + use.skip, use.size) }
+    Tally { ..before, cache: @after_bytes(before.cache, field, use.size) }
   }
+}
+
+pub spec fn Setup.address(self, array: Int, chosen: Layout, slot: Slot, index: Int) -> Int {
+  @start(array) + @room(array, slot.part.position()) + index * chosen.size(slot.part) + slot.offset
 }
 
 pub spec fn Setup.after_bytes(self, before: PlainCache, address: Int, size: Int) -> PlainCache {
@@ -65,21 +69,25 @@ pub spec fn after_lines(before: PlainCache, first: Int, last: Int) -> PlainCache
   if last <= first { before.after(first) } else { after_lines(before, first, last - 1).after(last) }
 }
 
-// Each array's main records have whole pages to themselves, and so do the cold ones after them.
+// Each part of each array is an array of its own, with whole pages to itself.
 pub spec fn Setup.start(self, array: Int) -> Int {
   claim result >= 0 and result % page_size == 0
 
   if not 0 < array <= @memory.arrays.size { return 0 }
-  previous = @memory.arrays[array - 1]
-  @start(array - 1) + @room(previous, :main) + @room(previous, :cold)
+  numbered_count = @layouts.get(@memory.arrays[array - 1].record)?.numbered_sizes.size else 0
+  @start(array - 1) + @room(array - 1, 2 + numbered_count)
 }
 
-pub spec fn Setup.room(self, array: Array, part: Part) -> Int {
+// The bytes that an array's parts take, up to the one at this position.
+pub spec fn Setup.room(self, array: Int, position: Int) -> Int {
   claim result >= 0 and result % page_size == 0
 
-  chosen = @layouts.get(array.record) else return 0
-  size = array.count * if part == :main { chosen.main_size } else { chosen.cold_size }
-  (size + page_size - 1) / page_size * page_size
+  if position <= 0 { return 0 }
+  about = @memory.arrays.get(array) else return 0
+  chosen = @layouts.get(about.record) else return 0
+  sizes = [chosen.main_size, chosen.cold_size] + chosen.numbered_sizes
+  size = about.count * (sizes.get(position - 1) else 0)
+  @room(array, position - 1) + (size + page_size - 1) / page_size * page_size
 }
 
 pub proof fn uses_add_up(setup: Setup, before: Tally, first: [Use], second: [Use]) {

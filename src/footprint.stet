@@ -102,11 +102,10 @@ pub fn Footprint.new(site: Site, memory: Memory, reach: Size, line_size: LineSiz
   }
 }
 
-// The lines that a use's own bytes are on. An array of either part begins on a line.
+// The lines that a use's own bytes are on. An array of any part begins on a line.
 spec fn lines_spanned(chosen: Layout, use: Use, index: Int, line_size: LineSize) -> Int {
   slot = chosen.slots.get(use.field) else return 0
-  stride = if slot.part == :main { chosen.main_size } else { chosen.cold_size }
-  lines_between(index * stride + slot.offset + use.skip, use.size, line_size)
+  lines_between(index * chosen.size(slot.part) + slot.offset + use.skip, use.size, line_size)
 }
 
 spec fn lines_between(address: Int, size: Int, line_size: LineSize) -> Int {

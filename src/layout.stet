@@ -4,8 +4,19 @@ import ./records { Alignment, Field, Record, Shape }
 
 const pointer_shape = Shape { size: 8, alignment: 8 }
 
-// A split record's rarely used fields are in a cold record, which the main one points to.
-pub type Part = main | cold
+// A split record's rarely used fields are in a cold record, which the main one points to. A
+// parallel layout's parts are numbered from 0, and are found by the record's index alone. A wider
+// number would make every slot larger, which slows a program with many types.
+pub type Part = main | cold | numbered(u32)
+
+// The parts go in this order, in memory and in a report.
+pub fn Part.position(self) -> Int {
+  match self {
+    :main => 0
+    :cold => 1
+    :numbered(number) => 2 + Int(number)
+  }
+}
 
 pub data Slot { part: Part, offset: Size, shape: Shape }
 
@@ -33,21 +44,20 @@ pub type Layout {
   pub readonly pointer: Slot?,
   pub readonly main_size: Size,
   pub readonly cold_size: Size,
+  pub readonly numbered_sizes: List<Size> = [],
 }
   // Every field has one slot, and a fixed field's is where it was declared.
   claim @slots.size == @fields.size
   claim every i, slot in @slots { can_hold(slot, @fields[i]) }
 
-  // The slots are aligned, inside their records, and don't overlap.
-  claim every slot in @slots {
-    is_aligned(slot) and fits(slot, if slot.part == :main { @main_size } else { @cold_size })
-  }
+  // The slots are aligned, inside their parts, and don't overlap.
+  claim every slot in @slots { is_aligned(slot) and fits(slot, @size(slot.part)) }
   claim every i, a in @slots {
     every j, b in @slots { i == j or are_apart(a, b) }
   }
 
   // Exactly the split layouts have a pointer, and it has eight bytes to itself in the main record.
-  claim (@pointer is none) == every slot in @slots { slot.part == :main }
+  claim (@pointer is none) == every slot in @slots { slot.part != :cold }
   claim if @pointer is some(pointer) {
     pointer.part == :main
       and pointer.shape == Shape { size: 8, alignment: 8 }
@@ -74,6 +84,18 @@ pub fn Layout.is_split(self) -> Bool {
 
   @pointer is not none
 }
+
+// A part that holds nothing has a size of 0.
+pub fn Layout.size(self, part: Part) -> Size {
+  match part {
+    :main => @main_size
+    :cold => @cold_size
+    :numbered(number) => @numbered_sizes.get(number) else 0
+  }
+}
+
+// Every part's size, by its position.
+pub fn Layout.sizes(self) -> List<Size> { [@main_size, @cold_size] + @numbered_sizes }
 
 // Adds padding to the end of the main record.
 pub fn Layout.pad_to(edit self, size: Size) {
@@ -189,11 +211,17 @@ pub fn Draft.finish(take self, rest: Part) -> Layout {
     occupied.push(slot)
   }
 
+  numbered_count =
+    slots.map(slot => if slot.part is :numbered(number) { Int(number) + 1 } else { 0 }).max() else 0
   Layout {
     fields: @fields,
     slots,
     pointer,
     main_size: size_needed(occupied, :main),
     cold_size: size_needed(occupied, :cold),
+    numbered_sizes: List.filled_by(
+      numbered_count,
+      number => size_needed(slots, :numbered(u32(number))),
+    ),
   }
 }

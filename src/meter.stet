@@ -236,12 +236,12 @@ spec fn Meter.are_within(self, reaches: [Int], choices: [List<Layout>]) -> Bool 
   }
 }
 
-// Any use touches the main record, if only for its pointer.
+// A use touches its field's part, and for a cold field the main record too.
 spec fn is_within(chosen: Layout, profile: Profile, reach: Int, line_size: Int) -> Bool {
   every field, slot in chosen.slots {
     if profile.uses.get(field) != 0 {
-      is_enough_reach(reach, chosen.main_size, line_size)
-        and if slot.part == :cold { is_enough_reach(reach, chosen.cold_size, line_size) }
+      is_enough_reach(reach, chosen.size(slot.part), line_size)
+        and if slot.part == :cold { is_enough_reach(reach, chosen.main_size, line_size) }
     }
   }
 }
@@ -266,9 +266,9 @@ fn layout_reach(chosen: Layout, profile: Profile, line_size: LineSize) -> Int {
   var farthest = 0
   for field, slot in chosen.slots {
     if profile.uses[field] == 0 { continue }
-    farthest = max(farthest, reach_of(chosen.main_size, line_size))
+    farthest = max(farthest, reach_of(chosen.size(slot.part), line_size))
     if slot.part is :cold {
-      farthest = max(farthest, reach_of(chosen.cold_size, line_size))
+      farthest = max(farthest, reach_of(chosen.main_size, line_size))
     }
   }
 

@@ -1,21 +1,17 @@
 import sim
 import ./irregular { Flaw, Irregular }
-import ./layout { Draft }
+import ./layout { Draft, Part }
 import ./parser
 import ./plain
 import ./programs { any_program }
 
-fn any_layout(record: Record) -> Layout {
+fn any_layout(record: Record, parts: [Part]) -> Layout {
   var draft = Draft(record)
   for _ in 0..Sim.below(5) {
-    _ = draft.place(
-      Sim.below(record.fields.size),
-      sim.one_of(layout.Part.all),
-      sim.one_of([0, 0, 30]),
-    )
+    _ = draft.place(Sim.below(record.fields.size), sim.one_of(parts), sim.one_of([0, 0, 30]))
   }
 
-  draft.finish(sim.one_of(layout.Part.all))
+  draft.finish(sim.one_of(parts))
 }
 
 // Compares every measurement with the plain one, and returns whether they came from a summary.
@@ -32,7 +28,7 @@ fn agrees(program: Program, settings: Settings, choices: [List<Layout>]) -> Bool
   measured.shortcut is not none
 }
 
-test "measurements agree with the plain ones, for any program, machine and layouts" (seed: Int) {
+fn compare_any_program(seed: Int, parts: [Part]) {
   source = any_program(sim.one_of([30, 300, 2000]))
   geometry = Geometry {
     line_size: sim.one_of([8, 16, 64, 64, 64, 256]),
@@ -53,8 +49,16 @@ test "measurements agree with the plain ones, for any program, machine and layou
   _ = agrees(
     program,
     settings,
-    List.filled_by(3, _ => program.memory.records.map(record => any_layout(record))),
+    List.filled_by(3, _ => program.memory.records.map(record => any_layout(record, parts))),
   )
+}
+
+test "measurements agree with the plain ones, for any program, machine and layouts" (seed: Int) {
+  compare_any_program(seed, [:main, :cold])
+}
+
+test "measurements agree with the plain ones for parallel layouts too" (seed: Int) {
+  compare_any_program(seed, List.filled_by(5, number => Part.numbered(u32(number))))
 }
 
 // The statements are separated by semicolons.
@@ -133,6 +137,18 @@ test "main records that hold only a pointer can share a line with far neighbors"
   program = parser.parse("record R\nu64[9] a\nend\narray rs R 8\nload u8 rs\nload u8 rs + 7 * 72")
   settings = Settings { window: 8, geometry: Geometry { line_size: 64, cache_lines: 64 }, seed: 1 }
   expect agrees(program, settings, [[Draft(program.memory.records[0]).finish(:cold)]])
+}
+
+test "a parallel layout's smallest used part sets how far apart neighbors can be" {
+  source =
+    "record R; u64[9] a; u8 b; end; array rs R 64; load u8 rs + R.b; load u8 rs + 63 * 80 + R.b"
+  program = parser.parse(source.replace(";", "\n"))
+  record = program.memory.records[0]
+  var draft = Draft(record)
+  _ = draft.place(0, :numbered(0), 0)
+  var measured = Meter(program, usual)
+  expect measured.measure([[draft.finish(:numbered(1))]]) == [Cost { lines: 1, pointer_loads: 0 }]
+  expect measured.shortcut is not none
 }
 
 // Each pass leaves an excerpt of a few bytes. No segment has many, but they add up.

@@ -45,9 +45,10 @@ pub fn cost(memory: Memory, all: [Use], layouts: [Layout], geometry: Geometry) -
 
 // Each part of each array has a region of its own.
 fn touch(edit lines: Cache, geometry: Geometry, chosen: Layout, slot: Slot, use: Use) {
-  stride = if slot.part is :cold { chosen.cold_size } else { chosen.main_size }
-  start =
-    ((2 * use.array + Int(slot.part is :cold)) << 52) + use.index * stride + slot.offset + use.skip
+  require slot.part.position() < 16
+
+  region = 16 * use.array + slot.part.position()
+  start = (region << 52) + use.index * chosen.size(slot.part) + slot.offset + use.skip
   for line in start / geometry.line_size..=(start + use.size - 1) / geometry.line_size {
     lines.touch(line)
   }

@@ -1,7 +1,7 @@
 // Works out from a summary how many lines its trace touches.
 import ./cache { LineSize }
 import ./excerpt { Excerpt }
-import ./layout { Layout }
+import ./layout { Layout, Part }
 import ./memory { Memory }
 import ./plan { Site }
 import ./replay { Geometry, Replay }
@@ -31,11 +31,14 @@ pub fn count_lines(
 // Records that are this far apart begin at the same place in a line.
 fn period_of(layout: Layout, line_size: LineSize) -> Size {
   claim result > 0 and line_size % result == 0
-  claim result * layout.main_size % line_size == 0 and result * layout.cold_size % line_size == 0
+  claim every part: Part { result * layout.size(part) % line_size == 0 }
 
-  with_main = line_size.gcd(layout.main_size)
-  common = with_main.gcd(layout.cold_size)
-  proof divides_multiples(common, with_main, line_size)
+  var common: Int = line_size
+  for size in layout.sizes() {
+    proof divides_multiples(common.gcd(size), common, line_size)
+    common = common.gcd(size)
+  }
+
   line_size / common
 }
 

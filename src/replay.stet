@@ -1,7 +1,7 @@
 // Counts the lines that a trace would touch if its records had other layouts.
 import ./cache { Cache, Capacity, LineSize }
 import ./costs { Setup, Tally, after_lines }
-import ./layout { Layout }
+import ./layout { Layout, Part }
 import ./memory { Memory, Use, page_size }
 
 pub data Geometry { line_size: LineSize, cache_lines: Capacity }
@@ -12,14 +12,21 @@ pub data Cost { lines: Int, pointer_loads: Int }
 // Where each of an array's records would be.
 data Records { base: Int, stride: Size }
 
-// Its cold records, if it has any, form a second array in the same order.
-data MovedArray { first_field: Size, main: Records, cold: Records, pointer_offset: Size }
+// Each of its parts is an array of its own, in the same order.
+data MovedArray {
+  first_field: Size,
+  main: Records,
+  cold: Records,
+  first_numbered: Size,
+  pointer_offset: Size,
+}
 
-data MovedField { offset: Size, is_cold: Bool }
+data MovedField { offset: Size, part: Part }
 
 pub type Replay {
   arrays: List<MovedArray>,
   fields: List<MovedField>,  // of every type of record
+  numbered: List<Records>,   // the numbered parts of every array
   line_bits: Int where 0 <= it < 64,
   cache: Cache,
   pointer_loads: Int = 0,
@@ -27,22 +34,33 @@ pub type Replay {
 }
   claim 1 << @line_bits == @setup.geometry.line_size
   claim @arrays.size == @setup.memory.arrays.size
-  claim every at, array in @arrays { array.is_moved(@setup, at, @fields) }
+  claim every at, array in @arrays { array.is_moved(@setup, at, @fields, @numbered) }
 
-spec fn MovedArray.is_moved(self, setup: Setup, at: Int, fields: [MovedField]) -> Bool {
+spec fn MovedArray.is_moved(
+  self,
+  setup: Setup,
+  at: Int,
+  fields: [MovedField],
+  numbered: [Records],
+) -> Bool {
   array = setup.memory.arrays.get(at) else return false
   chosen = setup.layouts.get(array.record) else return false
   has_slots_at(fields, @first_field, chosen)
     and @main.base == setup.start(at)
     and @main.stride == chosen.main_size
-    and @cold.base == setup.start(at) + setup.room(array, :main)
+    and @cold.base == setup.start(at) + setup.room(at, 1)
     and @cold.stride == chosen.cold_size
+    and @first_numbered + chosen.numbered_sizes.size <= numbered.size
+    and (every k, size in chosen.numbered_sizes {
+      numbered[@first_numbered + k].base == setup.start(at) + setup.room(at, 2 + k)
+        and numbered[@first_numbered + k].stride == size
+    })
     and if chosen.pointer is some(pointer) { @pointer_offset == pointer.offset }
 }
 
 spec fn has_slots_at(fields: [MovedField], first: Int, chosen: Layout) -> Bool {
   0 <= first <= fields.size - chosen.slots.size and every at, slot in chosen.slots {
-    fields[first + at] == MovedField { offset: slot.offset, is_cold: slot.part == :cold }
+    fields[first + at] == MovedField { offset: slot.offset, part: slot.part }
   }
 }
 
@@ -72,31 +90,34 @@ pub fn Replay.new(memory: Memory, layouts: [Layout], geometry: Geometry) -> Repl
     invariant every done, first in first_fields { has_slots_at(fields, first, layouts[done]) }
 
     first_fields.push(fields.size)
-    fields.append(layout.slots.map(slot => MovedField {
-      offset: slot.offset,
-      is_cold: slot.part is :cold,
-    }))
+    fields.append(layout.slots.map(slot => MovedField { offset: slot.offset, part: slot.part }))
   }
 
-  var arrays = List<MovedArray>(), main_base = 0
+  var arrays = List<MovedArray>(), numbered = List<Records>(), base = 0
   for at, array in memory.arrays {
-    invariant main_base == setup.start(at) and arrays.size == at
+    invariant base == setup.start(at) and arrays.size == at
 
     layout = layouts[array.record]
-    cold_base = main_base + (array.count * layout.main_size).round_up(page_size)
+    cold_base = base + (array.count * layout.main_size).round_up(page_size)
     arrays.push(MovedArray {
       first_field: first_fields[array.record],
-      main: Records { base: main_base, stride: layout.main_size },
+      main: Records { base, stride: layout.main_size },
       cold: Records { base: cold_base, stride: layout.cold_size },
+      first_numbered: numbered.size,
       pointer_offset: layout.pointer?.offset else 0,
     })
 
-    main_base = cold_base + (array.count * layout.cold_size).round_up(page_size)
+    base = cold_base + (array.count * layout.cold_size).round_up(page_size)
+    for size in layout.numbered_sizes {
+      numbered.push(Records { base, stride: size })
+      base += (array.count * size).round_up(page_size)
+    }
   }
 
   Replay {
     arrays,
     fields,
+    numbered,
     line_bits: u64(geometry.line_size).trailing_zeros(),
     cache: Cache(geometry.cache_lines),
     setup: proof_only(setup),
@@ -131,7 +152,7 @@ inline fn Replay.touch(edit self, use: Use, index: Size) {
   array = @arrays[use.array]
   field = @fields[array.first_field + use.field]
   var record_address = array.main.base + index * array.main.stride
-  if field.is_cold {
+  if field.part is :cold {
     // The pointer is aligned, so it's on one line.
     pointer = record_address + array.pointer_offset
     prove if @setup.has_field(use) {
@@ -147,6 +168,9 @@ inline fn Replay.touch(edit self, use: Use, index: Size) {
     }
 
     record_address = array.cold.base + index * array.cold.stride
+  } else if field.part is :numbered(number) {
+    records = @numbered[array.first_numbered + number]
+    record_address = records.base + index * records.stride
   }
 
   address = record_address + field.offset + use.skip

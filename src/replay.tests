@@ -36,3 +36,14 @@ test "a split pays for the pointer's room, and for loading it" {
   expect scan_cost(record, split, [1]) == Cost { lines: 16 + 64, pointer_loads: 64 }
   expect scan_cost(record, split, [0, 1, 2]) == Cost { lines: 16 + 64, pointer_loads: 128 }
 }
+
+test "each part of a parallel layout is an array of its own, and needs no pointer" {
+  record = scalars([8; 9], fixed: [0])
+  var draft = Draft(record)
+  _ = draft.place(1, :numbered(0), 0)
+  apart = draft.finish(:numbered(1))
+
+  // The parts take 8, 8 and 56 bytes.
+  expect scan_cost(record, apart, [each(0, 1)]) == Cost { lines: 8, pointer_loads: 0 }
+  expect scan_cost(record, apart, [0, 1, 2]) == Cost { lines: 8 + 8 + 56, pointer_loads: 0 }
+}

@@ -3,7 +3,7 @@ import unicode { Align }
 import ./advice { Advice, Comparison, Findings }
 import ./affinity { Profile }
 import ./clusters { Cluster }
-import ./layout { Layout }
+import ./layout { Layout, Part }
 import ./proposals { Proposal, Strategy }
 import ./records { Field, Record }
 import ./warnings { Warning }
@@ -102,11 +102,11 @@ fn layout_section(proposal: Proposal) -> Text {
   Layout { fields, slots, pointer, .. } = proposal.layout
   var entries = List.filled_by(slots.size, i => (slots[i], label(fields[i])))
   if pointer is some(slot) { entries.push((slot, "(pointer to cold)")) }
-  entries.sort_by(((slot, _)) => (slot.part is :cold, slot.offset))
+  entries.sort_by(((slot, _)) => (slot.part.position(), slot.offset))
 
   var rows: List<List<Text>> = [["part", "offset", "size", "field"]]
   for (slot, name) in entries {
-    rows.push([slot.part.name, "{slot.offset}", "{slot.shape.size}", name])
+    rows.push([part_name(slot.part), "{slot.offset}", "{slot.shape.size}", name])
   }
 
   title = "Proposal: {strategy_name(proposal.strategy)}, size {size_text(proposal.layout)}"
@@ -129,7 +129,15 @@ fn costs_section(comparison: Comparison) -> Text {
 }
 
 fn size_text(layout: Layout) -> Text {
-  if layout.is_split() { "{layout.main_size} + {layout.cold_size}" } else { "{layout.main_size}" }
+  layout.sizes().filter(size => size > 0).map(size => "{size}").join(" + ")
+}
+
+fn part_name(part: Part) -> Text {
+  match part {
+    :main => "main"
+    :cold => "cold"
+    :numbered(number) => "p{number + 1}"
+  }
 }
 
 fn verdict(comparison: Comparison) -> Text {
