@@ -34,18 +34,30 @@ pub type Comparison {
   claim every cost in @costs { @costs[@recommended].lines <= cost.lines }
   claim @recommended == 0 or @costs[@recommended].lines < @costs[0].lines
 
-  // A split has to beat every unsplit layout outright.
+  // A split has to beat every layout that keeps the record in one piece outright.
   claim if @proposals[@recommended].layout.is_split() {
     every i, other in @proposals {
-      other.layout.is_split() or @costs[@recommended].lines < @costs[i].lines
+      other.layout.is_split()
+        or other.layout.is_parallel()
+        or @costs[@recommended].lines < @costs[i].lines
+    }
+  }
+
+  // A parallel layout has to beat every layout of another kind outright.
+  claim if @proposals[@recommended].layout.is_parallel() {
+    every i, other in @proposals {
+      other.layout.is_parallel() or @costs[@recommended].lines < @costs[i].lines
     }
   }
 
 fn Comparison.new(take candidates: List<Proposal>, take costs: List<Cost>) -> Comparison {
   require costs.size == candidates.size and candidates.size > 0
-  require not candidates[0].layout.is_split()
+  require not candidates[0].layout.is_split() and not candidates[0].layout.is_parallel()
 
-  ranks = List.filled_by(costs.size, i => (costs[i].lines, candidates[i].layout.is_split()))
+  ranks = List.filled_by(
+    costs.size,
+    i => (costs[i].lines, candidates[i].layout.is_parallel(), candidates[i].layout.is_split()),
+  )
   recommended = ranks.find_min_by(rank => rank) else never
   Comparison { proposals: candidates, costs, recommended }
 }
@@ -251,7 +263,7 @@ fn Advice.best_layout(self) -> Layout {
 }
 
 fn Advice.candidates(self, line_size: LineSize) -> List<Proposal> {
-  @comparison?.proposals else proposals.propose(@record, @clusters, line_size)
+  @comparison?.proposals else proposals.propose(@record, @profile.uses, @clusters, line_size)
 }
 
 spec fn is_about(program: Program, all_advice: [Advice]) -> Bool {
@@ -312,6 +324,7 @@ spec fn has_only_winning_splits(
     if advice.comparison is some(compared) and advised[at].is_split() {
       every other in compared.proposals {
         other.layout.is_split()
+          or other.layout.is_parallel()
           or lines_with(program, settings, trace, advised)
             < lines_with(program, settings, trace, advised.with_item_at(at, other.layout))
       }

@@ -123,3 +123,26 @@ test "a split isn't recommended if it loses once the rest of the advice is follo
   expect plain.cost(program.memory, all, without_a, geometry).lines == 24 + 8
   expect plain.cost(program.memory, all, advised, geometry).lines == 24 + 8
 }
+
+// Reads one field in each of 8 records of a marked type.
+fn marked_scan(fields: Str) -> Comparison {
+  scan = "array rs R 8; for i 8; load u8 rs + i * sizeof(R) + R.hot; end"
+  comparisons("record R parallel; {fields}; end; {scan}".replace(";", "\n"))[0]
+}
+
+fn Comparison.tied_for_best(self) -> List<proposals.Strategy> {
+  tied = List.filled_by(@costs.size, i => i).filter(i => @costs[i] == @costs[@recommended])
+  tied.map(i => @proposals[i].strategy)
+}
+
+test "a parallel layout loses a tie with a split, whose pointer fits in a gap" {
+  compared = marked_scan("u64 unused; u64 hot fixed; u64[14] more")
+  expect compared.tied_for_best() == [:split(0), :parallel(:by_cluster), :parallel(:line_aligned)]
+  expect compared.winner() == :split(0)
+}
+
+test "among parallel layouts that tie, the first wins" {
+  compared = marked_scan("u64 hot; u64[15] unused")
+  expect compared.tied_for_best() == [:parallel(:by_cluster), :parallel(:line_aligned)]
+  expect compared.winner() == :parallel(:by_cluster)
+}

@@ -85,6 +85,8 @@ pub fn Layout.is_split(self) -> Bool {
   @pointer is not none
 }
 
+pub fn Layout.is_parallel(self) -> Bool { not @numbered_sizes.is_empty() }
+
 // A part that holds nothing has a size of 0.
 pub fn Layout.size(self, part: Part) -> Size {
   match part {
@@ -94,14 +96,20 @@ pub fn Layout.size(self, part: Part) -> Size {
   }
 }
 
-// Every part's size, by its position.
-pub fn Layout.sizes(self) -> List<Size> { [@main_size, @cold_size] + @numbered_sizes }
+// The sizes of the parts that hold anything, in order.
+pub fn Layout.sizes(self) -> List<Size> {
+  ([@main_size, @cold_size] + @numbered_sizes).filter(size => size > 0)
+}
 
-// Adds padding to the end of the main record.
-pub fn Layout.pad_to(edit self, size: Size) {
-  require size >= @main_size and size % 8 == 0
+// Adds padding to the end of a part.
+pub fn Layout.pad_to(edit self, part: Part, size: Size) {
+  require size >= @size(part) and (size % 8 == 0 or size is 1 | 2 | 4)
 
-  @main_size = size
+  match part {
+    :main => @main_size = size
+    :cold => @cold_size = size
+    :numbered(number) => @numbered_sizes[number] = size
+  }
 }
 
 // A layout in which some fields have no slot yet.

@@ -2,20 +2,29 @@
 import ./cache { LineSize }
 import ./clusters { Cluster }
 import ./layout { Draft, Layout, Part }
-import ./records { Record }
+import ./records { PartLimit, Record }
 
 const cold_percents = [0, 1, 10, 50]
 
 // `packed` keeps a record small. `line_aligned` spends padding to keep clusters within lines.
 pub type Style = packed | line_aligned
 
+// `line_aligned` has the same parts as `by_cluster`, with padding.
+pub type Grouping = by_cluster | line_aligned | by_field
+
 // A split moves each cluster whose heat is at most `cold_percent` of the hottest one's.
-pub type Strategy = declared | reordered(Style) | split(cold_percent: Int)
+pub type Strategy = declared | reordered(Style) | split(cold_percent: Int) | parallel(Grouping)
 
 pub data Proposal { strategy: Strategy, layout: Layout }
 
 // Returns the declared layout, and then each different one, from the least change to the most.
-pub fn propose(record: Record, found: [Cluster], line_size: LineSize) -> List<Proposal> {
+// `uses` has each field's.
+pub fn propose(
+  record: Record,
+  uses: [Int],
+  found: [Cluster],
+  line_size: LineSize,
+) -> List<Proposal> {
   claim result.size > 0 and result[0].layout == layout.declared(record)
   claim every proposal in result { proposal.layout.fields == record.fields }
 
@@ -35,6 +44,10 @@ pub fn propose(record: Record, found: [Cluster], line_size: LineSize) -> List<Pr
     if arranged.is_split() {
       add_if_new(edit proposals, Proposal { strategy: :split(percent), layout: arranged })
     }
+  }
+
+  if record.part_limit is some(limit) {
+    proposals.append(propose_parallel(record, limit, uses, found, line_size))
   }
 
   proposals
@@ -58,16 +71,16 @@ fn Planner.arrange(self, record: Record, in_order: [Cluster], cold_heat: Int?) -
 
   var arranged = draft.finish(rest: if cold_heat is none { :main } else { :cold })
   if @style is :line_aligned and arranged.main_size > 8 {
-    arranged.pad_to(@aligned_size(arranged.main_size))
+    arranged.pad_to(:main, aligned_size(arranged.main_size, @line_size))
   }
 
   arranged
 }
 
 // The next size at which a record is a whole number of lines, or a line a whole number of records.
-fn Planner.aligned_size(self, size: Size) -> Size {
-  var step = 8
-  while step < min(size, @line_size) { step *= 2 }
+fn aligned_size(size: Size, line_size: LineSize) -> Size {
+  var step = 1
+  while step < min(size, line_size) { step *= 2 }
   size.round_up(step)
 }
 
@@ -122,4 +135,69 @@ fn Planner.score(
   // A packed record can begin anywhere in a line, so only the cluster's length matters there.
   into_line = if @style is :line_aligned { low % @line_size } else { 0 }
   ((into_line + high - low).ceil_div(@line_size), trial.size(part), high - low)
+}
+
+fn propose_parallel(
+  record: Record,
+  limit: PartLimit,
+  uses: [Int],
+  found: [Cluster],
+  line_size: LineSize,
+) -> List<Proposal> {
+  by_cluster = take_apart(record, limit, found.map(cluster => cluster.fields))
+  used = List.filled_by(uses.size, field => field).filter(field => uses[field] > 0)
+  singles: List<List<Size>> = used.sorted_by(field => -uses[field]).map(field => [field])
+
+  var proposals = List<Proposal>()
+  for grouping in Grouping.all {
+    apart = match grouping {
+      :by_cluster => by_cluster
+      :line_aligned => padded_for_lines(by_cluster, line_size)
+      :by_field => take_apart(record, limit, singles)
+    }
+
+    is_new = proposals.all(earlier => division(earlier.layout) != division(apart))
+    if is_new and apart.sizes().size >= 2 {
+      proposals.push(Proposal { strategy: :parallel(grouping), layout: apart })
+    }
+  }
+
+  proposals
+}
+
+// Gives each group a numbered part, apart from its fixed fields. The last part takes all that's
+// left: the fields that are in no group, and any groups beyond the limit.
+fn take_apart(record: Record, limit: PartLimit, groups: [List<Size>]) -> Layout {
+  numbered_limit = limit - Int(record.fields.any(field => field.is_fixed))
+  var draft = Draft(record), number: u32 = 0
+  for group in groups {
+    if number == numbered_limit - 1 { break }
+
+    var movable = group.filter(field => not record.fields[field].is_fixed)
+    movable.sort_by(field => (-record.fields[field].shape.alignment, field))
+    for field in movable { _ = draft.place(field, :numbered(number), 0) }
+    if not movable.is_empty() { number += 1 }
+  }
+
+  draft.finish(rest: :numbered(number))
+}
+
+fn padded_for_lines(apart: Layout, line_size: LineSize) -> Layout {
+  var padded = copy apart
+  for slot in apart.slots {
+    padded.pad_to(slot.part, aligned_size(apart.size(slot.part), line_size))
+  }
+
+  padded
+}
+
+// For each field, the first field in its part and that part's size. So layouts that have the same
+// parts in any order have the same division.
+fn division(apart: Layout) -> List<(Size, Size)> {
+  var first_fields = Map<Part, Size>(), found = List<(Size, Size)>()
+  for field, slot in apart.slots {
+    found.push((first_fields.get_or_insert(slot.part, field), apart.size(slot.part)))
+  }
+
+  found
 }

@@ -1,10 +1,16 @@
+import ./records { no_limit }
 import ./samples { Visits, profile_of, scalars }
 
 fn visits(records: Int, fields: [Int]) -> Visits { Visits { records, fields } }
 
+fn proposals_for(record: Record, all_visits: [Visits]) -> List<Proposal> {
+  profile = profile_of(record, all_visits)
+  propose(record, profile.uses, clusters.find(profile), 64)
+}
+
 fn proposed(record: Record, all_visits: [Visits], strategy: Strategy) -> Layout {
-  proposals = propose(record, clusters.find(profile_of(record, all_visits)), 64)
-  proposals.first_where(each => each.strategy == strategy)?.layout else panic("it wasn't proposed")
+  proposals_for(record, all_visits).first_where(each => each.strategy == strategy)?.layout
+    else panic("it wasn't proposed")
 }
 
 fn offsets(chosen: Layout, fields: [Int]) -> List<Int> {
@@ -38,7 +44,8 @@ test "a line-aligned layout starts a new line for a cluster that would straddle 
 test "there's nothing to propose for a record that's unused, or that's already ideal" {
   record = scalars([8, 8])
   profile = profile_of(record, [visits(each(0, 9), [0, 1])])
-  expect propose(record, clusters.find(profile), 64).map(proposal => proposal.strategy)
+  expect propose(record, profile.uses, clusters.find(profile), 64)
+      .map(proposal => proposal.strategy)
     == [:declared]
 }
 
@@ -49,4 +56,61 @@ test "each split moves the clusters that are rare enough, apart from fixed field
   for field, slot in proposed(record, passes, :split(percent)).slots {
     expect (slot.part is :cold) == (first_cold <= field < 5)
   }
+}
+
+// Each parallel proposal's grouping, and the sizes of its parts.
+fn parallel_sizes(record: Record, all_visits: [Visits]) -> List<(Grouping, List<Size>)> {
+  proposals_for(record, all_visits).filter_map(proposal => {
+    :parallel(grouping) = proposal.strategy else return none
+    (grouping, proposal.layout.sizes())
+  })
+}
+
+test "only a type that's marked and used gets parallel proposals" {
+  expect parallel_sizes(scalars([8, 4]), [visits(9, [0])]).is_empty()
+  marked = scalars([8, 4], part_limit: no_limit)
+  expect parallel_sizes(marked, []).is_empty()
+  expect parallel_sizes(marked, [visits(9, [0])]) == [(:by_cluster, [8, 4])]
+}
+
+test "parts go by cluster or by use, with the unused fields last" {
+  record = scalars([1, 8, 2, 1, 4, 1, 2], part_limit: no_limit)
+  passes = [visits(9, [0, 1, 4]), visits(2, [4]), visits(5, [3, 5])]
+  expect parallel_sizes(record, passes)
+    == [(:by_cluster, [16, 2, 4]), (:by_field, [4, 1, 8, 1, 1, 4])]
+  expect offsets(proposed(record, passes, :parallel(:by_cluster)), [1, 4, 0, 3, 5, 2, 6])
+    == [0, 8, 12, 0, 1, 0, 2]
+}
+
+test "padding for lines takes each part to the next size that suits them" {
+  (count, padded) = each((3, 4), (5, 8), (33, 64), (65, 128), (129, 192))
+  record = scalars(List.filled(3 + count, 1), fixed: [2], part_limit: 3)
+  expect proposed(record, [visits(9, [0, 1])], :parallel(:line_aligned)).sizes() == [4, 2, padded]
+}
+
+test "main counts toward the limit, but a group of only fixed fields doesn't" {
+  passes = [visits(9, [1]), visits(8, [0]), visits(7, [2]), visits(6, [3])]
+  (limit, sizes): (Int, List<Size>) = each(
+    (2, [16, 16]),
+    (3, [16, 1, 16]),
+    (4, [16, 1, 2, 16]),
+    (5, [16, 1, 2, 4, 8]),
+    (6, [16, 1, 2, 4, 8]),
+  )
+  expect parallel_sizes(scalars([1, 8, 2, 4, 8], fixed: [1], part_limit: limit), passes)
+    == [(:by_cluster, sizes)]
+}
+
+test "a parallel layout with one part is left out" {
+  expect parallel_sizes(scalars([8, 4], fixed: [0, 1], part_limit: 2), [visits(9, [0])]).is_empty()
+  expect parallel_sizes(scalars([8, 4], part_limit: 2), [visits(9, [0, 1])])
+    == [(:by_field, [8, 4])]
+}
+
+test "so is one with an earlier one's parts in another order, but not with just its sizes" {
+  // The last field's cluster comes second, since it's used with the first.
+  passes = [visits(20, [0]), visits(2, [0, 2]), visits(9, [1])]
+  expect parallel_sizes(scalars([8, 4, 2], part_limit: 3), passes) == [(:by_cluster, [8, 2, 4])]
+  expect parallel_sizes(scalars([4; 4], part_limit: 3), passes)
+    == [(:by_cluster, [4, 4, 8]), (:by_field, [4, 4, 8])]
 }

@@ -109,7 +109,7 @@ fn layout_section(proposal: Proposal) -> Text {
     rows.push([part_name(slot.part), "{slot.offset}", "{slot.shape.size}", name])
   }
 
-  title = "Proposal: {strategy_name(proposal.strategy)}, size {size_text(proposal.layout)}"
+  title = "Proposal: {strategy_name(proposal.strategy)}, size {each_size(proposal.layout)}"
   section(title, rows, [:left, :right, :right])
 }
 
@@ -129,8 +129,11 @@ fn costs_section(comparison: Comparison) -> Text {
 }
 
 fn size_text(layout: Layout) -> Text {
-  layout.sizes().filter(size => size > 0).map(size => "{size}").join(" + ")
+  sizes = layout.sizes()
+  if layout.is_parallel() { "{sizes.sum()} in {sizes.size} parts" } else { each_size(layout) }
 }
+
+fn each_size(layout: Layout) -> Text { layout.sizes().map(size => "{size}").join(" + ") }
 
 fn part_name(part: Part) -> Text {
   match part {
@@ -161,6 +164,9 @@ fn strategy_name(strategy: Strategy) -> Text {
     :reordered(:line_aligned) => "line-aligned"
     :split(0) => "split off unused"
     :split(percent) => "split at {percent}%"
+    :parallel(:by_cluster) => "parallel by cluster"
+    :parallel(:line_aligned) => "parallel line-aligned"
+    :parallel(:by_field) => "parallel by field"
   }
 }
 

@@ -1,15 +1,15 @@
 // Small records, memories and profiles for the other tests.
 import ./affinity { Profile, Profiler }
 import ./memory { Memory, Use }
-import ./records { Alignment, Record, Shape }
+import ./records { Alignment, PartLimit, Record, Shape }
 
 pub type Length = Int where 1 <= it <= 5
 pub data FieldSample { alignment: Alignment, length: Length = 1, is_fixed: Bool = false }
 pub type RecordSample = List<FieldSample> where 1 <= it.size <= 12
 
 // The fields are named f0, f1 and so on.
-pub fn record_of(sample: [FieldSample]) -> Record {
-  var record = Record("R")
+pub fn record_of(sample: [FieldSample], part_limit: PartLimit? = none) -> Record {
+  var record = Record("R", part_limit)
   for i, field in sample {
     shape = Shape { size: field.alignment * field.length, alignment: field.alignment }
     record.add_field("f{i}", shape, field.is_fixed)
@@ -19,11 +19,10 @@ pub fn record_of(sample: [FieldSample]) -> Record {
 }
 
 // A record with a scalar of each of these sizes.
-pub fn scalars(sizes: [Int], fixed: [Int] = []) -> Record {
-  record_of(List.filled_by(sizes.size, i => FieldSample {
-    alignment: sizes[i],
-    is_fixed: fixed.has(i),
-  }))
+pub fn scalars(sizes: [Int], fixed: [Int] = [], part_limit: PartLimit? = none) -> Record {
+  fields =
+    List.filled_by(sizes.size, i => FieldSample { alignment: sizes[i], is_fixed: fixed.has(i) })
+  record_of(fields, part_limit)
 }
 
 // A memory with one type of record, and an array of it for each count.
