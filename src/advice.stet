@@ -128,6 +128,8 @@ pub fn advise(program: Program, settings: Settings) -> Findings {
     Advice { record, profile, clusters: clusters.find(profile), comparison: none }
   })
 
+  anticipate_small_parts(all_advice, edit measurements)
+
   // This ends, since each change saves lines, or else breaks a tie in a way that's never undone.
   var is_settled = List.filled(all_advice.size, false), at = 0, declared_lines: Int? = none
   while is_settled.has(false) {
@@ -198,6 +200,16 @@ pub fn advise(program: Program, settings: Settings) -> Findings {
   prove chosen == followed(program, all_advice)
   found = warnings.find(chosen, as_written, edit measurements)
   Findings { all_advice, declared_lines, warnings: found }
+}
+
+// A parallel layout's parts are usually smaller than the first summary allowed for.
+fn anticipate_small_parts(all_advice: [Advice], edit measurements: Meter) {
+  for at, advice in all_advice {
+    if advice.record.part_limit is none { continue }
+    for candidate in advice.candidates(measurements.settings.geometry.line_size) {
+      measurements.anticipate(at, candidate.layout)
+    }
+  }
 }
 
 // Compares one type's proposals, with the others as they're now recommended. Returns whether that

@@ -38,6 +38,7 @@ pub type Meter {
   pub readonly settings: Settings,
   pub readonly profiles: List<Profile>,  // one for each type of record
   shortcut: Shortcut?,
+  coming_reaches: Map<Size, Int> = Map(),   // what some types' layouts are known to need later
   latest: List<(List<Layout>, Cost)> = [],  // what the last call measured
 }
 
@@ -101,6 +102,13 @@ pub fn Meter.new(program: Program, settings: Settings) -> Meter {
   Meter { program, settings, profiles, shortcut }
 }
 
+// Says that a layout is going to be measured. If several types need the summary to be redone,
+// that's then done once for all of them.
+pub fn Meter.anticipate(edit self, record: Size, coming: Layout) {
+  reach = layout_reach(coming, @profiles[record], @settings.geometry.line_size)
+  @coming_reaches[record] = max(@coming_reaches.get(record) else 0, reach)
+}
+
 // Returns the cost of the whole trace for each choice of a layout for every type of record.
 pub fn Meter.measure(edit self, choices: [List<Layout>]) -> List<Cost> {
   claim @program == old @program and @settings == old @settings
@@ -139,7 +147,10 @@ fn Meter.measure_afresh(edit self, choices: [List<Layout>]) -> List<Cost> {
 
   var new_reason: Irregular? = none
   if @shortcut is some(found) {
-    needed = List.filled_by(found.reaches.size, at => max(found.reaches[at], @reach(choices, at)))
+    needed = List.filled_by(found.reaches.size, at => {
+      max(max(found.reaches[at], @coming_reaches.get(at) else 0), @reach(choices, at))
+    })
+
     if needed != found.reaches {
       @shortcut = summarize(@program, @settings, needed) catch reason {
         new_reason = reason

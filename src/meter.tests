@@ -151,6 +151,21 @@ test "a parallel layout's smallest used part sets how far apart neighbors can be
   expect measured.shortcut is not none
 }
 
+test "a summary is redone for every layout that's anticipated, at the first measurement" {
+  source = "record R; u8 a; u8[63] b; end; record S; u16 a; u8[62] b; end; array rs R 9; array ss S 9; load u8 rs; load u8 ss"
+  program = parser.parse(source.replace(";", "\n"))
+  var measured = Meter(program, usual)
+  for at, record in program.memory.records {
+    var draft = Draft(record)
+    _ = draft.place(0, :numbered(0), 0)
+    measured.anticipate(at, draft.finish(:numbered(1)))
+    measured.anticipate(at, layout.declared(record))
+  }
+
+  _ = measured.measure([program.memory.records.map(record => layout.declared(record))])
+  expect measured.shortcut?.reaches == [63, 32]
+}
+
 // Each pass leaves an excerpt of a few bytes. No segment has many, but they add up.
 fn doubtful_loops(loop_count: Int, passes: Int) -> Shortcut? {
   code = """

@@ -1,6 +1,7 @@
 #!/usr/bin/env python3
 """Checks reports that come from a summary of the trace against replays, on several numbers of cores."""
 import os
+import re
 import subprocess
 from pathlib import Path
 
@@ -18,9 +19,16 @@ def report(source, *options, cores=None, timeout=None):
     return subprocess.check_output(command, input=source, text=True, env=environment, timeout=timeout)
 
 
+def marked(source, mark="parallel"):
+    return re.sub(r"^record \w+", rf"\g<0> {mark}", source, flags=re.M)
+
+
 def verdicts(source):
+    """Returns the recommendations for a long trace, which mustn't be replayed."""
+    ran = subprocess.run([os.environ["PROGRAM"]], input=source, text=True, capture_output=True, check=True)
+    assert ran.stderr == "", ran.stderr
     prefix = "Recommended: "
-    return [line.removeprefix(prefix) for line in report(source).splitlines() if line.startswith(prefix)]
+    return [line.removeprefix(prefix) for line in ran.stdout.splitlines() if line.startswith(prefix)]
 
 
 short = ANALYSIS.replace("for i 1_000_000", "for i 30_000").replace("for i 20_000_000", "for i 600_000")
@@ -30,6 +38,9 @@ for source, options in [
     (short, ["--seed=-5"]),
     (short, ["--line-size=128", "--cache-lines=700", "--window=20"]),
     (with_rejected_draws, []),
+    (marked(PARTICLES), []),
+    (marked(short), []),
+    (marked(short, "parallel 4"), ["--line-size=32", "--seed=7"]),
 ]:
     expected = report(source + FORCE_REPLAY, *options)
     assert report(source, *options) == expected, options
@@ -51,4 +62,12 @@ assert verdicts(ANALYSIS) == [
     "split off unused, which saves 750,005 of 55,254,154 lines (1.4%)",
     "split at 10%, which saves 104,000,889 of 158,505,038 lines (65.6%)",
     "split off unused, which saves 22,008,148 of 76,512,297 lines (28.8%)",
+]
+assert verdicts(marked(PARTICLES.replace("1_000_000", "100_000_000"))) == [
+    "parallel by field, which saves 227,632,490 of 250,000,000 lines (91.1%)"
+]
+assert verdicts(marked(ANALYSIS)) == [
+    "parallel by field, which saves 1,046,891 of 35,104,059 lines (3.0%)",
+    "parallel by cluster, which saves 124,150,940 of 158,208,108 lines (78.5%)",
+    "parallel line-aligned, which saves 22,008,371 of 56,065,539 lines (39.3%)",
 ]
