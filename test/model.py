@@ -9,13 +9,14 @@ import re
 import subprocess
 from collections import Counter, namedtuple
 
+import parts
 import programs
+from parts import POINTER
 from simulator import Field, Run
 
 Slot = namedtuple("Slot", "part offset size")
 Layout = namedtuple("Layout", "slots sizes")
 Options = namedtuple("Options", "window line_size cache_lines seed")
-POINTER = "(pointer to cold)"
 COSTS = "Lines touched by the whole trace"
 
 # This never runs, but a program that might fault is always replayed a use at a time.
@@ -114,20 +115,44 @@ def check_profile(tables, uses, record, window):
     assert sorted(map(sorted, clusters)) == sorted(map(sorted, clusters_of(counts, pairs))), "clusters"
 
 
+def check_parallel(tables, uses, record, line_size):
+    counts = Counter(use.field for use in uses if use.record == record.name)
+    expected = parts.proposals(record, [row[0].split() for row in tables["Clusters"]], counts, line_size)
+    sections, sums = [], []
+    for name, its_parts in expected.items():
+        sizes = [size for size, _ in its_parts.values()]
+        rows = [
+            [part, str(offset), str(field.size), field.name + " (fixed)" * field.fixed]
+            for part, (_, placed) in its_parts.items()
+            for offset, field in placed
+        ]
+        sections.append((f"Proposal: {name}, size {' + '.join(map(str, sizes))}", rows))
+        sums.append([name, f"{sum(sizes)} in {len(sizes)} parts"])
+
+    shown = [(title, rows[1:]) for title, rows in tables.items() if title.startswith("Proposal: ")]
+    others = sum("parallel" not in title for title, _ in shown)
+    assert shown[others:] == sections, "the parallel proposals come last"
+    assert [row[:2] for row in tables[COSTS][2 + others :]] == sums, "their total sizes"
+
+
 def proposals_of(tables, record):
     """Checks one type's proposals and verdict, and returns them by name with the one to follow."""
     layouts, lines_by_name = {}, {}
     for name, size, lines, _ in tables[COSTS][1:]:
-        sizes = dict(zip(["main", "cold"], map(int, size.split(" + "))))
         if name == "declared":
-            assert sizes == {"main": record.size}
+            assert size == str(record.size)
             layouts[name] = declared(record)
         else:
-            rows = tables[f"Proposal: {name}, size {size}"][1:]
+            heading = f"Proposal: {name}, size "
+            if "parallel" in name:
+                [size] = [title.removeprefix(heading) for title in tables if title.startswith(heading)]
+            rows = tables[heading + size][1:]
+            names = dict.fromkeys(row[0] for row in rows) if "parallel" in name else ["main", "cold"]
+            sizes = dict(zip(names, map(int, size.split(" + "))))
             layouts[name] = Layout(checked_slots(record.fields, rows, sizes), sizes)
         lines_by_name[name] = number(lines)
 
-    best = min(lines_by_name, key=lambda name: (lines_by_name[name], "split" in name, name != "declared"))
+    best = min(lines_by_name, key=lambda name: (lines_by_name[name], "parallel" in name, "split" in name, name != "declared"))
     before = lines_by_name["declared"]
     saving = f"{best}, which saves {before - lines_by_name[best]:,} of {before:,} lines ("
     [verdict] = [title for title in tables if title.startswith("Recommended: ")]
@@ -151,6 +176,13 @@ def report_of(source, options, cores):
     flags = [f"--{name.replace('_', '-')}={value}" for name, value in options._asdict().items()]
     environment = os.environ | {"STET_CORES": str(cores)}
     return subprocess.check_output([os.environ["PROGRAM"], *flags], input=source, text=True, env=environment)
+
+
+def lines_as_written(source, options):
+    """The last count that a report compares with is that of the program as it's written."""
+    report = report_of(source, options, cores=1)
+    [*_, count] = re.findall(r"^(?:  declared +\d+ +|Following all .* of )([\d,]+)", report, flags=re.M)
+    return number(count)
 
 
 def any_options(rng, _source):
@@ -186,6 +218,7 @@ def check(rng, write_program, choose_options):
         if "never used" not in text:
             tables = tables_of(text)
             check_profile(tables, run.uses, record, options.window)
+            check_parallel(tables, run.uses, record, options.line_size)
             layouts, best = proposals_of(tables, record)
             chosen[record.name] = layouts[best]
             winners.append(best.split()[0])
@@ -193,6 +226,11 @@ def check(rng, write_program, choose_options):
 
     for change, cost in counted:
         assert tuple(map(number, cost)) == cost_of(run.uses, chosen | change, options), "with the others as advised"
+
+    apart = [(change, cost) for change, cost in counted if any("p1" in each.sizes for each in change.values())]
+    if apart:
+        change, (lines, _) = rng.choice(apart)
+        assert lines_as_written(parts.rewritten(run, chosen | change), options) == number(lines), "as if by hand"
 
     followed, ignored = (cost_of(run.uses, layouts, options)[0] for layouts in (chosen, as_declared))
     assert followed < ignored or chosen == as_declared, "following all of the advice is a gain"
@@ -211,14 +249,15 @@ def check_many(write_program, choose_options, seeds):
         yield check(random.Random(seed), write_program, choose_options)
 
 
-for write_program, count in [(programs.straight_line, 500), (programs.with_loops, 300)]:
-    outcomes = [winners for winners, _ in check_many(write_program, any_options, range(count))]
-    kinds = {name for winners in outcomes for name in winners}
-    assert kinds == {"declared", "packed", "line-aligned", "split"}, "each kind wins sometimes"
+if __name__ == "__main__":
+    for write_program, count in [(programs.straight_line, 500), (programs.with_loops, 300)]:
+        outcomes = [winners for winners, _ in check_many(write_program, any_options, range(count))]
+        kinds = {name for winners in outcomes for name in winners}
+        assert kinds == {"declared", "packed", "line-aligned", "split"}, "each kind wins sometimes"
 
-assert any(len(winners) == 3 and "declared" not in winners for winners in outcomes), "advice adds up"
+    assert any(len(winners) == 3 and "declared" not in winners for winners in outcomes), "advice adds up"
 
-# Few programs get a warning about their first few types, so these seeds add some that change four or more.
-seeds = [*range(150), 961, 5552, 7919]
-given = [warning for _, warnings in check_many(programs.rivals, tight_cache, seeds) for warning in warnings]
-assert {"up to" in warning for warning in given} == {False, True}, "each form of warning is given sometimes"
+    # Few programs get a warning about their first few types, so these seeds add some that change four or more.
+    seeds = [*range(150), 961, 5552, 7919]
+    given = [warning for _, warnings in check_many(programs.rivals, tight_cache, seeds) for warning in warnings]
+    assert {"up to" in warning for warning in given} == {False, True}, "each form of warning is given sometimes"

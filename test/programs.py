@@ -1,4 +1,6 @@
 """Writes random programs for model.py. None of them faults."""
+import re
+
 from simulator import record_of
 
 
@@ -13,7 +15,7 @@ def random_record(rng, name):
 
 def straight_line(rng):
     """One type of record, with a scan or random visits written out, and some stray accesses."""
-    (_, fields, stride), lines = random_record(rng, "R")
+    (_, fields, stride, _), lines = random_record(rng, "R")
     count = rng.randint(3, 60)
     lines += [f"array a0 R {count}", f"array a1 R {count}"]
     odds = [1] + [rng.choice([0, 0, 0.05, 0.4, 1]) for _ in fields[1:]]
@@ -65,6 +67,17 @@ def rivals(rng):
             scans.append("\n".join([f"for i {rng.choice([6, 12])}", *loads, "end"]))
     rng.shuffle(scans)
     return "\n".join([*lines, "for round 4", *scans, "end"]) + "\n"
+
+
+def marked(write_program):
+    """Returns a writer of the same programs, with most of their types marked parallel."""
+
+    def with_marks(rng):
+        marks = ["", " parallel", " parallel", " parallel 2", " parallel 3", " parallel 5"]
+        return re.sub("^record .*", lambda line: line[0] + rng.choice(marks), write_program(rng), flags=re.M)
+
+    with_marks.__name__ = f"marked {write_program.__name__}"
+    return with_marks
 
 
 def visit(rng, array, record, counter):

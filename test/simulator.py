@@ -1,9 +1,10 @@
 """A plain version of the invented machine, for model.py. It knows a program only from its text."""
+import math
 from collections import namedtuple
 from types import SimpleNamespace
 
 Field = namedtuple("Field", "name alignment size offset fixed")
-Record = namedtuple("Record", "name fields size")
+Record = namedtuple("Record", "name fields size part_limit")
 Array = namedtuple("Array", "name record base end")
 
 # `touched` has the offsets of the bytes in the field.
@@ -49,13 +50,14 @@ def shape_of(type_name):
     return alignment, alignment * int(length or 1)
 
 
-def record_of(name, declarations):
+def record_of(name, declarations, mark=()):
+    part_limit = None if not mark else int(mark[1]) if mark[1:] else math.inf
     fields, end = [], 0
     for type_name, field_name, *fixed in declarations:
         alignment, size = shape_of(type_name)
         fields.append(Field(field_name, alignment, size, round_up(end, alignment), bool(fixed)))
         end = fields[-1].offset + size
-    return Record(name, fields, round_up(end, max(field.alignment for field in fields)))
+    return Record(name, fields, round_up(end, max(field.alignment for field in fields)), part_limit)
 
 
 def read_block(lines):
@@ -84,7 +86,7 @@ class Run:
     def execute(self, block):
         for (keyword, first, *rest), inner in block:
             if keyword == "record":
-                record = self.records[first] = record_of(first, [words for words, _ in inner])
+                record = self.records[first] = record_of(first, [words for words, _ in inner], rest)
                 offsets = {field.name: field.offset for field in record.fields}
                 self.names[first] = SimpleNamespace(size_of_record=record.size, **offsets)
             elif keyword == "array":
