@@ -1,7 +1,7 @@
 // Works out from a summary how many lines its trace touches.
 import ./cache { LineSize }
 import ./excerpt { Excerpt }
-import ./layout { Layout, Part }
+import ./layout { Layout }
 import ./memory { Memory }
 import ./plan { Site }
 import ./replay { Geometry, Replay }
@@ -31,12 +31,27 @@ pub fn count_lines(
 // Records that are this far apart begin at the same place in a line.
 fn period_of(layout: Layout, line_size: LineSize) -> Size {
   claim result > 0 and line_size % result == 0
-  claim every part: Part { result * layout.size(part) % line_size == 0 }
+  claim result * layout.main_size % line_size == 0 and result * layout.cold_size % line_size == 0
+  claim every size in layout.numbered_sizes { result * size % line_size == 0 }
 
-  var common: Int = line_size
-  for size in layout.sizes() {
-    proof divides_multiples(common.gcd(size), common, line_size)
-    common = common.gcd(size)
+  with_main = line_size.gcd(layout.main_size)
+  var common = with_main.gcd(layout.cold_size)
+  proof divides_multiples(common, with_main, line_size)
+  proof divides_multiples(common, with_main, layout.main_size)
+  for at, size in layout.numbered_sizes {
+    invariant common > 0 and line_size % common == 0
+    invariant layout.main_size % common == 0 and layout.cold_size % common == 0
+    invariant every done in layout.numbered_sizes[..at] { done % common == 0 }
+
+    smaller = common.gcd(size)
+    proof divides_multiples(smaller, common, line_size)
+    proof divides_multiples(smaller, common, layout.main_size)
+    proof divides_multiples(smaller, common, layout.cold_size)
+    prove every done in layout.numbered_sizes[..at] { done % smaller == 0 } by {
+      divides_multiples(smaller, common, done)
+    }
+
+    common = smaller
   }
 
   line_size / common

@@ -10,7 +10,7 @@ pub data Geometry { line_size: LineSize, cache_lines: Capacity }
 pub data Cost { lines: Int, pointer_loads: Int }
 
 // Where each of an array's records would be.
-data Records { base: Int, stride: Size }
+data Records { base: Int where it >= 0, stride: Size }
 
 // Each of its parts is an array of its own, in the same order.
 data MovedArray {
@@ -50,17 +50,26 @@ spec fn MovedArray.is_moved(
     and @main.stride == chosen.main_size
     and @cold.base == setup.start(at) + setup.room(at, 1)
     and @cold.stride == chosen.cold_size
-    and @first_numbered + chosen.numbered_sizes.size <= numbered.size
-    and (every k, size in chosen.numbered_sizes {
-      numbered[@first_numbered + k].base == setup.start(at) + setup.room(at, 2 + k)
-        and numbered[@first_numbered + k].stride == size
-    })
+    and has_parts_at(numbered, @first_numbered, setup, at, chosen.numbered_sizes)
     and if chosen.pointer is some(pointer) { @pointer_offset == pointer.offset }
 }
 
 spec fn has_slots_at(fields: [MovedField], first: Int, chosen: Layout) -> Bool {
   0 <= first <= fields.size - chosen.slots.size and every at, slot in chosen.slots {
     fields[first + at] == MovedField { offset: slot.offset, part: slot.part }
+  }
+}
+
+spec fn has_parts_at(
+  numbered: [Records],
+  first: Int,
+  setup: Setup,
+  array: Int,
+  sizes: [Size],
+) -> Bool {
+  0 <= first <= numbered.size - sizes.size and every k, size in sizes {
+    numbered[first + k].base == setup.start(array) + setup.room(array, 2 + k)
+      and numbered[first + k].stride == size
   }
 }
 
@@ -96,6 +105,7 @@ pub fn Replay.new(memory: Memory, layouts: [Layout], geometry: Geometry) -> Repl
   var arrays = List<MovedArray>(), numbered = List<Records>(), base = 0
   for at, array in memory.arrays {
     invariant base == setup.start(at) and arrays.size == at
+    invariant every done, moved in arrays { moved.is_moved(setup, done, fields, numbered) }
 
     layout = layouts[array.record]
     cold_base = base + (array.count * layout.main_size).round_up(page_size)
@@ -108,7 +118,12 @@ pub fn Replay.new(memory: Memory, layouts: [Layout], geometry: Geometry) -> Repl
     })
 
     base = cold_base + (array.count * layout.cold_size).round_up(page_size)
-    for size in layout.numbered_sizes {
+    spec earlier = numbered
+    for k, size in layout.numbered_sizes {
+      invariant base == setup.start(at) + setup.room(at, 2 + k)
+      invariant earlier.is_prefix_of(numbered) and numbered.size == earlier.size + k
+      invariant has_parts_at(numbered, earlier.size, setup, at, layout.numbered_sizes[..k])
+
       numbered.push(Records { base, stride: size })
       base += (array.count * size).round_up(page_size)
     }
@@ -174,11 +189,24 @@ inline fn Replay.touch(edit self, use: Use, index: Size) {
   }
 
   address = record_address + field.offset + use.skip
+  prove if @setup.has_field(use) {
+    chosen = @setup.layouts[@setup.memory.arrays[use.array].record]
+    address == @setup.address(use.array, chosen, chosen.slots[use.field], index) + use.skip
+  }
+
+  @touch_bytes(address, use.size)
+}
+
+inline fn Replay.touch_bytes(edit self, address: Int, size: Size) {
+  proved require address >= 0
+  claim @setup == old @setup and @pointer_loads == old @pointer_loads
+  claim @cache.plain == @setup.after_bytes(old @cache.plain, address, size)
+
   proof shift_finds_line(address, @line_bits, @setup.geometry.line_size)
-  proof shift_finds_line(max(address + use.size - 1, 0), @line_bits, @setup.geometry.line_size)
+  proof shift_finds_line(max(address + size - 1, 0), @line_bits, @setup.geometry.line_size)
   spec before = @cache.plain
   var line = address >> @line_bits
-  last = (address + use.size - 1) >> @line_bits
+  last = (address + size - 1) >> @line_bits
   spec first = line
   @cache.touch(line)
   while line < last {
@@ -187,8 +215,6 @@ inline fn Replay.touch(edit self, use: Use, index: Size) {
     line += 1
     @cache.touch(line)
   }
-
-  prove @cache.plain == @setup.after_bytes(before, address, use.size)
 }
 
 proof fn shift_finds_line(address: Int, line_bits: Int, line_size: Int) {
