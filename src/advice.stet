@@ -65,7 +65,8 @@ fn Comparison.new(take candidates: List<Proposal>, take costs: List<Cost>) -> Co
 // Types of record compete for one cache, so a change to one can change what's best for another.
 // They're compared in turn, until each has been measured with all the others as recommended.
 pub fn advise(program: Program, settings: Settings) -> Findings {
-  // Every proposal is a layout of its own record's fields, and the baseline is the declared one.
+  // Every proposal is a layout of its own record's fields, and is parallel only as far as that's
+  // marked. The baseline is the declared one.
   claim if succeeds { is_about(program, result.all_advice) }
 
   // No type that has clusters goes without advice.
@@ -103,12 +104,14 @@ pub fn advise(program: Program, settings: Settings) -> Findings {
     }
   }
 
-  // Someone who has followed all of the advice would be worse off without any one of its splits.
+  // Someone who has followed all of the advice would be worse off without any one of its splits
+  // or parallel layouts.
   claim every trace: Trace {
     if succeeds
         and is_measured_on(program, settings, trace)
         and program.memory.has_fields_for(trace.uses) {
       has_only_winning_splits(program, settings, trace, result.all_advice)
+        and has_only_winning_parallels(program, settings, trace, result.all_advice)
     }
   }
 
@@ -190,9 +193,10 @@ pub fn advise(program: Program, settings: Settings) -> Findings {
   prove every trace: Trace {
     if is_measured_on(program, settings, trace) and program.memory.has_fields_for(trace.uses) {
       has_only_winning_splits(program, settings, trace, all_advice)
+        and has_only_winning_parallels(program, settings, trace, all_advice)
     }
   } by {
-    splits_win(program, settings, trace, all_advice)
+    big_changes_win(program, settings, trace, all_advice)
   }
 
   as_written = declared_lines else return Findings { all_advice, declared_lines, warnings: [] }
@@ -286,7 +290,10 @@ spec fn is_about(program: Program, all_advice: [Advice]) -> Bool {
 spec fn is_about_its_record(advice: Advice) -> Bool {
   comparison = advice.comparison else return true
   comparison.proposals[0].layout == layout.declared(advice.record)
-    and every proposal in comparison.proposals { proposal.layout.fields == advice.record.fields }
+    and every proposal in comparison.proposals {
+      proposal.layout.fields == advice.record.fields
+        and proposals.respects_mark(advice.record, proposal.layout)
+    }
 }
 
 // Every type's layout, once the advice has been followed.
@@ -337,6 +344,24 @@ spec fn has_only_winning_splits(
       every other in compared.proposals {
         other.layout.is_split()
           or other.layout.is_parallel()
+          or lines_with(program, settings, trace, advised)
+            < lines_with(program, settings, trace, advised.with_item_at(at, other.layout))
+      }
+    }
+  }
+}
+
+spec fn has_only_winning_parallels(
+  program: Program,
+  settings: Settings,
+  trace: Trace,
+  all_advice: [Advice],
+) -> Bool {
+  advised = followed(program, all_advice)
+  all_advice.size == advised.size and every at, advice in all_advice {
+    if advice.comparison is some(compared) and advised[at].is_parallel() {
+      every other in compared.proposals {
+        other.layout.is_parallel()
           or lines_with(program, settings, trace, advised)
             < lines_with(program, settings, trace, advised.with_item_at(at, other.layout))
       }

@@ -66,8 +66,11 @@ pub type Layout {
       and every slot in @slots { are_apart(slot, pointer) }
   }
 
+  // Exactly the parallel layouts have numbered parts.
+  claim @numbered_sizes.is_empty() == every slot in @slots { slot.part is not :numbered(_) }
+
 pub fn declared(record: Record) -> Layout {
-  claim result.fields == record.fields and not result.is_split()
+  claim result.fields == record.fields and not result.is_split() and not result.is_parallel()
   claim result.main_size == record.size
   claim every i, field in record.fields { result.slots[i].offset == field.offset }
 
@@ -85,7 +88,11 @@ pub fn Layout.is_split(self) -> Bool {
   @pointer is not none
 }
 
-pub fn Layout.is_parallel(self) -> Bool { not @numbered_sizes.is_empty() }
+pub fn Layout.is_parallel(self) -> Bool {
+  claim result == any slot in @slots { slot.part is :numbered(_) }
+
+  not @numbered_sizes.is_empty()
+}
 
 // A part that holds nothing has a size of 0.
 pub fn Layout.size(self, part: Part) -> Size {
@@ -142,6 +149,7 @@ spec fn is_in_order(slots: [Slot]) -> Bool {
 // Starts with just the fixed fields.
 pub fn Draft.new(record: Record) -> Draft {
   claim result.fields == record.fields
+  claim every i, field in record.fields { field.is_fixed or result.slots[i] is none }
 
   slots = record.fields.map(field => if field.is_fixed { some(declared_slot(field)) } else { none })
   Draft {
@@ -155,6 +163,7 @@ pub fn Draft.new(record: Record) -> Draft {
 pub fn Draft.place(edit self, field: Size, part: Part, from: Size) -> Slot {
   claim @fields == old @fields and @slots[field] == result
   claim every i, slot in old @slots { i == field or @slots[i] == slot }
+  claim if (old @slots)[field] is some(placed) { result == placed } else { result.part == part }
 
   if @slots[field] is some(placed) { return placed }
 
@@ -203,10 +212,18 @@ fn size_needed(slots: [Slot], part: Part) -> Size {
 // and adds the pointer if any field is cold.
 pub fn Draft.finish(take self, rest: Part) -> Layout {
   claim result.fields == old @fields
+  claim every i, slot in result.slots { slot.part == ((old @slots)[i]?.part else rest) }
 
   order = List.filled_by(@fields.size, i => i).sorted_by(i => -@fields[i].shape.alignment)
   for at, field in order {
     invariant @fields == old @fields and every done in order[..at] { @slots[done] is not none }
+    invariant every i, placed in @slots {
+      if placed is some(slot) {
+        slot.part == ((old @slots)[i]?.part else rest)
+      } else {
+        (old @slots)[i] is none
+      }
+    }
 
     _ = @place(field, rest, 0)
   }

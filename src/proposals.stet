@@ -27,6 +27,7 @@ pub fn propose(
 ) -> List<Proposal> {
   claim result.size > 0 and result[0].layout == layout.declared(record)
   claim every proposal in result { proposal.layout.fields == record.fields }
+  claim every proposal in result { respects_mark(record, proposal.layout) }
 
   var proposals: List<Proposal> = [
     Proposal { strategy: :declared, layout: layout.declared(record) },
@@ -53,6 +54,25 @@ pub fn propose(
   proposals
 }
 
+// Only a marked type is taken apart. Then just its fixed fields are in `main`, the others are in
+// numbered parts, and all of those together are within its limit.
+pub spec fn respects_mark(record: Record, proposed: Layout) -> Bool {
+  if not proposed.is_parallel() { return true }
+  limit = record.part_limit else return false
+  is_apart_within(proposed, limit)
+}
+
+spec fn is_apart_within(proposed: Layout, limit: Int) -> Bool {
+  has_main = any slot in proposed.slots { slot.part == :main }
+  every i, slot in proposed.slots {
+    match slot.part {
+      :main => proposed.fields[i].is_fixed
+      :cold => false
+      :numbered(number) => Int(has_main) + number + 1 <= limit
+    }
+  }
+}
+
 fn add_if_new(edit proposals: List<Proposal>, take proposal: Proposal) {
   if not proposals.any(earlier => earlier.layout == proposal.layout) { proposals.push(proposal) }
 }
@@ -61,10 +81,13 @@ data Planner { style: Style, line_size: LineSize }
 
 // With a `cold_heat`, unused fields and the clusters that are no hotter go in a cold record.
 fn Planner.arrange(self, record: Record, in_order: [Cluster], cold_heat: Int?) -> Layout {
-  claim result.fields == record.fields
+  claim result.fields == record.fields and not result.is_parallel()
 
   var draft = Draft(record)
   for cluster in in_order {
+    invariant draft.fields == record.fields
+    invariant every placed in draft.slots { placed?.part is not some(:numbered(_)) }
+
     is_cold = cold_heat is some(limit) and cluster.heat <= limit
     @place_cluster(edit draft, cluster, if is_cold { :cold } else { :main })
   }
@@ -87,6 +110,7 @@ fn aligned_size(size: Size, line_size: LineSize) -> Size {
 // Tries the cluster at each promising offset, and keeps the best.
 fn Planner.place_cluster(self, edit draft: Draft, cluster: Cluster, part: Part) {
   claim draft.fields == old draft.fields
+  claim every i, placed in draft.slots { placed == (old draft.slots)[i] or placed?.part == part }
 
   // A cold cluster leaves its fixed fields behind.
   var fields = cluster.fields.filter(field => part is :main or not draft.fields[field].is_fixed)
@@ -144,6 +168,10 @@ fn propose_parallel(
   found: [Cluster],
   line_size: LineSize,
 ) -> List<Proposal> {
+  claim every proposal in result {
+    proposal.layout.fields == record.fields and is_apart_within(proposal.layout, limit)
+  }
+
   by_cluster = take_apart(record, limit, found.map(cluster => cluster.fields))
   used = List.filled_by(uses.size, field => field).filter(field => uses[field] > 0)
   singles: List<List<Size>> = used.sorted_by(field => -uses[field]).map(field => [field])
@@ -168,21 +196,40 @@ fn propose_parallel(
 // Gives each group a numbered part, apart from its fixed fields. The last part takes all that's
 // left: the fields that are in no group, and any groups beyond the limit.
 fn take_apart(record: Record, limit: PartLimit, groups: [List<Size>]) -> Layout {
+  claim result.fields == record.fields and is_apart_within(result, limit)
+
   numbered_limit = limit - Int(record.fields.any(field => field.is_fixed))
   var draft = Draft(record), number: u32 = 0
   for group in groups {
+    invariant draft.fields == record.fields and number < numbered_limit
+    invariant has_parts_up_to(draft, number)
+
     if number == numbered_limit - 1 { break }
 
     var movable = group.filter(field => not record.fields[field].is_fixed)
     movable.sort_by(field => (-record.fields[field].shape.alignment, field))
-    for field in movable { _ = draft.place(field, :numbered(number), 0) }
+    for field in movable {
+      invariant draft.fields == record.fields and has_parts_up_to(draft, number)
+
+      _ = draft.place(field, :numbered(number), 0)
+    }
+
     if not movable.is_empty() { number += 1 }
   }
 
   draft.finish(rest: :numbered(number))
 }
 
+spec fn has_parts_up_to(draft: Draft, last: Int) -> Bool {
+  every i, field in draft.fields {
+    field.is_fixed
+      or if draft.slots[i] is some(slot) { slot.part is :numbered(number) and number <= last }
+  }
+}
+
 fn padded_for_lines(apart: Layout, line_size: LineSize) -> Layout {
+  claim result.fields == apart.fields and result.slots == apart.slots
+
   var padded = copy apart
   for slot in apart.slots {
     padded.pad_to(slot.part, aligned_size(apart.size(slot.part), line_size))

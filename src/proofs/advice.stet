@@ -1,10 +1,11 @@
 // Why advice for several types of record can all be followed.
 part of advice
 
-proof fn splits_win(program: Program, settings: Settings, trace: Trace, all_advice: [Advice]) {
+proof fn big_changes_win(program: Program, settings: Settings, trace: Trace, all_advice: [Advice]) {
   require is_about(program, all_advice), program.memory.has_fields_for(trace.uses)
   require every at in 0..all_advice.size { is_up_to_date(program, settings, trace, all_advice, at) }
   claim has_only_winning_splits(program, settings, trace, all_advice)
+  claim has_only_winning_parallels(program, settings, trace, all_advice)
 
   prove every at in 0..all_advice.size {
     has_lines_for_costs(program, settings, trace, all_advice, at)
