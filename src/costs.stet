@@ -1,6 +1,8 @@
 // What it means for a trace to touch some number of lines. Nothing here runs: these are the
 // definitions that the replay is proved to meet, and that the claims about advice are stated in.
-import ./cache { PlainCache }
+part proofs/costs
+
+import ./cache { LineSize, PlainCache }
 import ./layout { Layout, Slot }
 import ./memory { Memory, Use, page_size }
 import ./replay { Cost, Geometry }
@@ -88,6 +90,37 @@ pub spec fn Setup.room(self, array: Int, position: Int) -> Int {
   sizes = [chosen.main_size, chosen.cold_size] + chosen.numbered_sizes
   size = about.count * (sizes.get(position - 1) else 0)
   @room(array, position - 1) + (size + page_size - 1) / page_size * page_size
+}
+
+// One byte of one field of one record.
+pub spec data Byte { array: Int, index: Int, chosen: Layout, slot: Slot, skip: Int }
+
+pub spec fn Setup.has_byte(self, byte: Byte) -> Bool {
+  array = @memory.arrays.get(byte.array) else return false
+  @layouts.get(array.record) == byte.chosen
+    and byte.chosen.slots.has(byte.slot)
+    and 0 <= byte.index < array.count
+    and 0 <= byte.skip < byte.slot.shape.size
+}
+
+pub spec fn Setup.address_of(self, byte: Byte) -> Int {
+  @address(byte.array, byte.chosen, byte.slot, byte.index) + byte.skip
+}
+
+// Different parts never share a line, any more than the arrays of a program that's rewritten by
+// hand would.
+pub proof fn parts_share_no_line(setup: Setup, one: Byte, other: Byte) {
+  require setup.has_byte(one), setup.has_byte(other)
+  require one.array != other.array or one.slot.part != other.slot.part
+  claim setup.address_of(one) / setup.geometry.line_size
+    != setup.address_of(other) / setup.geometry.line_size
+
+  if one.array < other.array
+      or (one.array == other.array and one.slot.part.position() < other.slot.part.position()) {
+    is_on_an_earlier_line(setup, one, other)
+  } else {
+    is_on_an_earlier_line(setup, other, one)
+  }
 }
 
 pub proof fn uses_add_up(setup: Setup, before: Tally, first: [Use], second: [Use]) {
