@@ -115,6 +115,7 @@ pub proof fn parts_share_no_line(setup: Setup, one: Byte, other: Byte) {
   claim setup.address_of(one) / setup.geometry.line_size
     != setup.address_of(other) / setup.geometry.line_size
 
+  // Whichever part comes first in memory ends before the other's first line.
   if one.array < other.array
       or (one.array == other.array and one.slot.part.position() < other.slot.part.position()) {
     is_on_an_earlier_line(setup, one, other)

@@ -215,8 +215,7 @@ pub fn Draft.finish(take self, rest: Part) -> Layout {
   claim every i, slot in result.slots { slot.part == ((old @slots)[i]?.part else rest) }
 
   order = List.filled_by(@fields.size, i => i).sorted_by(i => -@fields[i].shape.alignment)
-  for at, field in order {
-    invariant @fields == old @fields and every done in order[..at] { @slots[done] is not none }
+  for field in order {
     invariant every i, placed in @slots {
       if placed is some(slot) {
         slot.part == ((old @slots)[i]?.part else rest)

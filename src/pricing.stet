@@ -34,32 +34,16 @@ fn period_of(layout: Layout, line_size: LineSize) -> Size {
   claim result * layout.main_size % line_size == 0 and result * layout.cold_size % line_size == 0
   claim every size in layout.numbered_sizes { result * size % line_size == 0 }
 
-  with_main = line_size.gcd(layout.main_size)
-  var common = with_main.gcd(layout.cold_size)
-  proof divides_multiples(common, with_main, line_size)
-  proof divides_multiples(common, with_main, layout.main_size)
+  var common = line_size.gcd(layout.main_size).gcd(layout.cold_size)
   for at, size in layout.numbered_sizes {
     invariant common > 0 and line_size % common == 0
     invariant layout.main_size % common == 0 and layout.cold_size % common == 0
     invariant every done in layout.numbered_sizes[..at] { done % common == 0 }
 
-    smaller = common.gcd(size)
-    proof divides_multiples(smaller, common, line_size)
-    proof divides_multiples(smaller, common, layout.main_size)
-    proof divides_multiples(smaller, common, layout.cold_size)
-    prove every done in layout.numbered_sizes[..at] { done % smaller == 0 } by {
-      divides_multiples(smaller, common, done)
-    }
-
-    common = smaller
+    common = common.gcd(size)
   }
 
   line_size / common
-}
-
-proof fn divides_multiples(small: Int, middle: Int, large: Int) {
-  require small > 0, middle > 0, large >= 0, middle % small == 0, large % middle == 0
-  claim large % small == 0
 }
 
 fn Pricer.pattern_lines(edit self, pattern: Pattern, by_phase: [Int], period: Size) -> Int {

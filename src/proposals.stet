@@ -85,7 +85,6 @@ fn Planner.arrange(self, record: Record, in_order: [Cluster], cold_heat: Int?) -
 
   var draft = Draft(record)
   for cluster in in_order {
-    invariant draft.fields == record.fields
     invariant every placed in draft.slots { placed?.part is not some(:numbered(_)) }
 
     is_cold = cold_heat is some(limit) and cluster.heat <= limit
@@ -202,7 +201,6 @@ fn take_apart(record: Record, limit: PartLimit, groups: [List<Size>]) -> Layout 
   var draft = Draft(record), number: u32 = 0
   for group in groups {
     invariant draft.fields == record.fields and number < numbered_limit
-    invariant has_parts_up_to(draft, number)
 
     if number == numbered_limit - 1 { break }
 

@@ -105,7 +105,6 @@ pub fn Replay.new(memory: Memory, layouts: [Layout], geometry: Geometry) -> Repl
   var arrays = List<MovedArray>(), numbered = List<Records>(), base = 0
   for at, array in memory.arrays {
     invariant base == setup.start(at) and arrays.size == at
-    invariant every done, moved in arrays { moved.is_moved(setup, done, fields, numbered) }
 
     layout = layouts[array.record]
     cold_base = base + (array.count * layout.main_size).round_up(page_size)

@@ -18,7 +18,6 @@ proof fn is_on_an_earlier_line(setup: Setup, low: Byte, high: Byte) {
     starts_grow(setup, low.array + 1, high.array)
   }
 
-  prove high.index * high.chosen.size(high.slot.part) >= 0
   a_page_begins_a_line(
     setup.address_of(low),
     boundary,
@@ -33,10 +32,6 @@ proof fn stays_in_its_room(setup: Setup, byte: Byte) {
   claim 0
     <= setup.address_of(byte)
     < setup.start(byte.array) + setup.room(byte.array, byte.slot.part.position() + 1)
-
-  size = byte.chosen.size(byte.slot.part)
-  prove byte.slot.offset + byte.skip < size
-  prove byte.index * size + size <= setup.memory.arrays[byte.array].count * size
 }
 
 proof fn rooms_grow(setup: Setup, array: Int, low: Int, high: Int) {
