@@ -7,7 +7,7 @@ import ./meter { Meter, Settings, is_measured_on, lines_with, setup_for }
 import ./replay { Cost }
 
 // Each choice that's being measured has its own cache, and its own copy of every type's layout. So
-// this is no more than the proposals that one type can have.
+// this is no more than the proposals that even an unmarked type can have.
 const choices_at_once = 7
 
 // Which types of record have their advice followed. Each case has a position in `Memory.records`.
