@@ -1,13 +1,13 @@
 # Notes
 
 ## Open question
-- Does a split have to beat a parallel layout outright? Rule 4 has it beat every *unsplit* layout, but the ticket for parallel arrays gives a tie to any other kind of layout. A parallel layout takes the record apart too, so it isn't counted as unsplit, and the split wins that tie.
+- Should `--declare` print padding? The ticket doesn't mention any, but a proposal can have gaps that its fields alone wouldn't leave. Without them a pasted record would move a fixed field (rule 3), or have another layout than the one that was counted, which can touch more lines than mine (rules 5 and 12). So just those gaps are filled, by fields such as `u8[28] pad1`.
 
 ## Rules that must always hold
 1. Every field appears exactly once in a proposal.
 2. In a proposal, every field is aligned, lies inside its part of the record, and overlaps neither another field nor the pointer.
 3. A field that I marked as fixed keeps its offset, in the main record.
-4. A split is recommended only if it touches fewer lines than every unsplit layout that was tried, after counting the pointer and the loads through it, and with the rest of the advice followed. An unsplit layout keeps the record in one piece.
+4. A split is recommended only if it touches fewer lines than every unsplit layout that was tried, after counting the pointer and the loads through it, and with the rest of the advice followed. An unsplit layout keeps the record in one piece, so a split wins a tie with a parallel one.
 5. Following all of the advice never makes my program touch more lines.
 6. An access is credited to the fields whose bytes it touched, and two fields count as used together only on the same record.
 7. Every layout is measured on the same trace.
@@ -18,6 +18,8 @@
 12. A parallel proposal's count is just what my program would touch if I rewrote it by hand with an array for each part.
 13. A parallel layout is proposed only for a type that I marked, and within my limit.
 14. A parallel layout is recommended only if it touches fewer lines than every layout of another kind that was tried, with the rest of the advice followed.
+15. The declarations that `--declare` prints are a valid program by themselves, and have each field of a changed type exactly once, with its own type.
+16. The report is the same with `--declare` as without it.
 
 ## Other rules
 - A line counts at each miss, so a second scan of a large array costs as much as the first.
@@ -40,3 +42,7 @@
 - After a fault, no report is printed.
 - Toward a long replay's million, each load or store counts once, even if it spans several fields or only padding. One that faults doesn't count.
 - Standard output and the exit code are the same whether or not the notice of a replay can be written.
+- A declaration keeps a length of 1 if I wrote one, as in `u8[1]`.
+- Padding is numbered through all of a type's parts, and a name for it that's taken gets underscores like any other.
+- A name is taken wherever my program defines it, even below the record or in code that never runs.
+- If a recommended part is larger than the machine's memory, no record can have its layout. `--declare` then prints a comment that says so, and the type's fields as I declared them.
