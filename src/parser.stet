@@ -75,9 +75,9 @@ fn read_part_limit(edit line: Scanner) -> PartLimit? {
 }
 
 fn read_field(edit line: Scanner, edit record: Record, edit symbols: Map<Text, Symbol>) {
-  shape = tokens.shape(edit line)
+  value_type = tokens.value_type(edit line)
   name = tokens.name(edit line)
-  record.add_field(name, shape, is_fixed: tokens.eat_keyword(edit line, "fixed"))
+  record.add_field(name, value_type, is_fixed: tokens.eat_keyword(edit line, "fixed"))
   offset = record.fields[record.fields.size - 1].offset
   define(edit symbols, "{record.name}.{name}", :constant(offset), line)
 }
@@ -97,7 +97,7 @@ fn Parser.read_statement(edit self, edit line: Scanner) {
       define(edit @symbols, name, :constant(@memory.arrays[@memory.arrays.size - 1].base), line)
     }
     "load" | "store" => {
-      shape = tokens.shape(edit line)
+      shape = tokens.value_type(edit line).shape()
       @emit(:access(@read_sum(edit line), shape.size))
     }
     "set" => {

@@ -36,6 +36,23 @@ test "records and arrays are declared" {
   expect declared.arrays[0].end - declared.arrays[0].base == 20_000
 }
 
+test "a field keeps its type, with any length in plain digits" {
+  (written, kept, size) = each(
+    ("u8", "u8", 1),
+    ("i8[1]", "i8[1]", 1),
+    ("u16[1_000]", "u16[1000]", 2000),
+    ("i16 [ 007 ]", "i16[7]", 14),
+    ("u32", "u32", 4),
+    ("i32", "i32", 4),
+    ("f32[3]", "f32[3]", 12),
+    ("u64", "u64", 8),
+    ("i64", "i64", 8),
+    ("f64[2]", "f64[2]", 16),
+  )
+  field = parse("record R\n{written} a\nend").memory.records[0].fields[0]
+  expect field.value_type.text() == kept and field.shape.size == size
+}
+
 test "a record may be marked parallel, with or without a limit" {
   source = """
     record A

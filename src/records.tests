@@ -9,6 +9,6 @@ test "fields are padded as in C" {
 
 test "a record can't outgrow the machine" {
   var record = Record("Huge")
-  record.add_field("all", Shape { size: memory_size, alignment: 1 })
-  expect record.add_field("more", Shape { size: 1, alignment: 1 }) fails TooLarge {}
+  record.add_field("all", ValueType.array(:u8, memory_size))
+  expect record.add_field("more", ValueType { scalar: :u8 }) fails TooLarge {}
 }

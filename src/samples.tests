@@ -1,7 +1,7 @@
 // Small records, memories and profiles for the other tests.
 import ./affinity { Profile, Profiler }
 import ./memory { Memory, Use }
-import ./records { Alignment, PartLimit, Record, Shape }
+import ./records { Alignment, PartLimit, Record, Scalar, ValueType }
 
 pub type Length = Int where 1 <= it <= 5
 pub data FieldSample { alignment: Alignment, length: Length = 1, is_fixed: Bool = false }
@@ -11,8 +11,8 @@ pub type RecordSample = List<FieldSample> where 1 <= it.size <= 12
 pub fn record_of(sample: [FieldSample], part_limit: PartLimit? = none) -> Record {
   var record = Record("R", part_limit)
   for i, field in sample {
-    shape = Shape { size: field.alignment * field.length, alignment: field.alignment }
-    record.add_field("f{i}", shape, field.is_fixed)
+    scalar = Scalar.all.first_where(each => each.size == field.alignment) else panic("no such size")
+    record.add_field("f{i}", ValueType.array(scalar, field.length), field.is_fixed)
   }
 
   record

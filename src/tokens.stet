@@ -1,16 +1,8 @@
 // The words of a program's text: names, numbers and types.
 import scan { Scanner }
-import ./records { Alignment, Shape, TooLarge, memory_size }
+import ./records { Scalar, ValueType }
 
 const word_bytes = ascii_set_where(c => c is 'a'..='z' | 'A'..='Z' | '0'..='9' | '_')
-
-table scalar_size(name: Str) -> Alignment? {
-  "u8" or "i8"            => 1
-  "u16" or "i16"          => 2
-  "u32" or "i32" or "f32" => 4
-  "u64" or "i64" or "f64" => 8
-  else                    => none
-}
 
 pub fn eat_keyword(edit line: Scanner, keyword: Str) -> Bool {
   line.eat_keyword(keyword, word_bytes)
@@ -34,14 +26,13 @@ pub fn number(edit line: Scanner) -> Int {
 }
 
 // Reads a type, such as `u8` or `f32[15]`.
-pub fn shape(edit line: Scanner) -> Shape {
-  scalar = name(edit line, "a type")
-  alignment = scalar_size(scalar) else fail line.error("{scalar} isn't a type")
-  if not line.eat_token("[") { return Shape { size: alignment, alignment } }
+pub fn value_type(edit line: Scanner) -> ValueType {
+  word = name(edit line, "a type")
+  scalar = Scalar.from_name(word) else fail line.error("{word} isn't a type")
+  if not line.eat_token("[") { return ValueType { scalar } }
 
   length = number(edit line)
   line.expect_token("]")
   if length == 0 { fail line.error("a type's length has to be at least 1") }
-  if length > memory_size / alignment { fail TooLarge {} }
-  Shape { size: length * alignment, alignment }
+  ValueType.array(scalar, length)
 }
