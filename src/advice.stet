@@ -278,6 +278,12 @@ fn Advice.best_layout(self) -> Layout {
   compared.proposals[compared.recommended].layout
 }
 
+// Returns none if the type is to stay as it was declared.
+pub fn Advice.changed_layout(self) -> Layout? {
+  compared = try @comparison
+  if compared.recommended == 0 { none } else { @best_layout() }
+}
+
 fn Advice.candidates(self, line_size: LineSize) -> List<Proposal> {
   @comparison?.proposals else proposals.propose(@record, @profile.uses, @clusters, line_size)
 }

@@ -24,7 +24,11 @@ type Compiler {
 
 // Fails unless the program can't fault, and each access always falls on the same fields.
 pub fn compile(program: Program) -> Plan fails Irregular {
-  var compiler = Compiler { program, registers: List<Sum?>.filled(program.register_count, Sum {}) }
+  var compiler = Compiler {
+    program,
+    registers: List<Sum?>.filled(program.register_names.size, Sum {}),
+  }
+
   steps = compiler.block(0, program.code.size, runs: 1) catch TooDeep(_) {
     fail Irregular.deep_nesting
   }

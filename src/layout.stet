@@ -18,6 +18,14 @@ pub fn Part.position(self) -> Int {
   }
 }
 
+pub fn Part.name(self) -> Text {
+  match self {
+    :main => "main"
+    :cold => "cold"
+    :numbered(number) => "p{number + 1}"
+  }
+}
+
 pub data Slot { part: Part, offset: Size, shape: Shape }
 
 pub fn Slot.end(self) -> Int { @offset + @shape.size }
@@ -103,10 +111,14 @@ pub fn Layout.size(self, part: Part) -> Size {
   }
 }
 
-// The sizes of the parts that hold anything, in order.
-pub fn Layout.sizes(self) -> List<Size> {
-  ([@main_size, @cold_size] + @numbered_sizes).filter(size => size > 0)
+// The parts that hold anything, in order.
+pub fn Layout.parts(self) -> List<Part> {
+  var all: List<Part> = [:main, :cold]
+  for number in 0..@numbered_sizes.size { all.push(:numbered(u32(number))) }
+  all.filter(part => @size(part) > 0)
 }
+
+pub fn Layout.sizes(self) -> List<Size> { @parts().map(part => @size(part)) }
 
 // Adds padding to the end of a part.
 pub fn Layout.pad_to(edit self, part: Part, size: Size) {

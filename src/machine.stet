@@ -35,7 +35,13 @@ pub type Operation =
   | chance(times: Int, out_of: Int, exit: Size)
 
 pub data Instruction { operation: Operation, line: Int }
-pub data Program { memory: Memory, code: List<Instruction>, register_count: Size }
+pub data Program { memory: Memory, code: List<Instruction>, register_names: List<Text> }
+
+// The names of all of its records, arrays and registers.
+pub fn Program.names(self) -> Set<Text> {
+  record_names = @memory.records.map(record => record.name)
+  Set.of(record_names + @memory.arrays.map(array => array.name) + @register_names)
+}
 
 pub data Fault { line: Int, reason: FaultReason }
 pub type FaultReason = overflow | negative_count(Int) | empty_range(Int) | unmapped(address: Int)
@@ -170,7 +176,7 @@ type Run {
 
 fn Run.new(program: Program, seed: Int) -> Run {
   Run {
-    registers: List.filled(program.register_count, 0),
+    registers: List.filled(program.register_names.size, 0),
     guesses: List<Guess?>.filled(program.code.size, none),
     rng: random.new(seed),
   }

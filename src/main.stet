@@ -5,6 +5,7 @@ import system
 import ./advice
 import ./affinity { Window }
 import ./cache { Capacity, LineSize }
+import ./declarations
 import ./irregular { Irregular }
 import ./machine
 import ./meter { Notices, Settings }
@@ -20,6 +21,7 @@ data Options {
   line_size: LineSize = 64,     // the bytes in a memory line
   cache_lines: Capacity = 512,  // the lines that the cache holds
   seed: Int = 1,                // the seed for the program's random choices
+  declare: Bool,                // also print the recommended layouts as records, to paste in
 }
 
 Options is cli.Cli { file as "FILE" }
@@ -35,7 +37,11 @@ NoticePrinter is Notices {
 fn analyze(source: [u8], options: Options) -> Text {
   Options { window, line_size, cache_lines, seed, .. } = options
   settings = Settings { window, geometry: Geometry { line_size, cache_lines }, seed }
-  with Notices = NoticePrinter {} { report.render(advice.advise(parser.parse(source), settings)) }
+  program = parser.parse(source)
+  findings = with Notices = NoticePrinter {} { advice.advise(program, settings) }
+  var text = report.render(findings)
+  if options.declare { text.add(declarations.render(program, findings.all_advice)) }
+  text
 }
 
 fn report_error(exit_code: u8, message: Str) -> u8 {

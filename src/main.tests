@@ -592,3 +592,231 @@ test "small parts can force a replay, which gets the usual notice" with scenario
     )
   })
 }
+
+// Checks that --declare adds these records to the report, and changes nothing else.
+fn expect_declarations(source: Str, expected: Str) {
+  usual = run_command("", input: source)
+  stdout = "{usual.stdout}\n# Recommended declarations\n{expected}\n"
+  expect run_command("--declare", input: source) == CommandResult { stdout }
+}
+
+test "a split is declared as two records, with a pointer" with scenarios {
+  expected = """
+    record Particle
+      u64 id fixed
+      f32 px
+      f32 py
+      f32 pz
+      i8 charge
+      u64 cold
+    end
+
+    record Particle_cold
+      f64[3] vertex
+      f64 weight
+      f32[15] covariance
+      f64 time
+      u8[20] detector_hits
+    end
+    """
+  with_tool(() => expect_declarations(particles, expected))
+}
+
+test "a parallel layout is declared as a record for each part, without its mark" with scenarios {
+  source = """
+    record Track parallel 3
+      u64 id fixed
+      f32 pt
+      f64[6] fit
+      i32 charge
+      u16[3] layers
+    end
+    array tracks Track 2_000
+    for i 2000
+      load f32 tracks + i * sizeof(Track) + Track.pt
+      load i32 tracks + i * sizeof(Track) + Track.charge
+    end
+    """
+  expected = """
+    record Track
+      u64 id fixed
+    end
+
+    record Track_p1
+      f32 pt
+      i32 charge
+    end
+
+    record Track_p2
+      f64[6] fit
+      u16[3] layers
+    end
+    """
+  with_tool(() => expect_declarations(source, expected))
+}
+
+test "a declaration keeps each length, in plain digits" with scenarios {
+  source = """
+    record Wave
+      i16 peak
+      u8[1_000] samples
+      u8[1] flag
+      f32 area
+    end
+    array waves Wave 50
+    for i 50
+      load i16 waves + i * sizeof(Wave) + Wave.peak
+      load u8 waves + i * sizeof(Wave) + Wave.flag
+      load f32 waves + i * sizeof(Wave) + Wave.area
+    end
+    """
+  expected = """
+    record Wave
+      f32 area
+      i16 peak
+      u8[1] flag
+      u64 cold
+    end
+
+    record Wave_cold
+      u8[1000] samples
+    end
+    """
+  with_tool(() => expect_declarations(source, expected))
+}
+
+test "only the types that change are declared, in order" with scenarios {
+  source = """
+    record Idle
+      u8 a
+      u64 b
+    end
+    record Point parallel
+      f32 x
+      f64 mass
+      f32 y
+    end
+    record Tight
+      u32 a
+      i32 b
+    end
+    record Loose parallel
+      u8 a
+      i64 b
+      i8 c
+      u16[3] d
+    end
+    array loose Loose 400
+    array tight Tight 400
+    array points Point 400
+    for i 400
+      load u8 loose + i * sizeof(Loose) + Loose.a
+      load i64 loose + i * sizeof(Loose) + Loose.b
+      load i8 loose + i * sizeof(Loose) + Loose.c
+      load u16[3] loose + i * sizeof(Loose) + Loose.d
+    end
+    for i 400
+      load u32 tight + i * sizeof(Tight) + Tight.a
+      load i32 tight + i * sizeof(Tight) + Tight.b
+    end
+    for i 400
+      load f32 points + i * sizeof(Point) + Point.x
+      load f32 points + i * sizeof(Point) + Point.y
+    end
+    """
+  expected = """
+    record Point_p1
+      f32 x
+      f32 y
+    end
+
+    record Point_p2
+      f64 mass
+    end
+
+    record Loose
+      i64 b
+      u16[3] d
+      u8 a
+      i8 c
+    end
+    """
+  with_tool(() => expect_declarations(source, expected))
+}
+
+test "a new name that's taken gets underscores" with scenarios {
+  source = """
+    record Hit
+      u32 cold
+      u8[200] raw
+      f32 energy
+      u8 cold_
+    end
+    record Hit_cold
+      u8 a
+    end
+    array Hit_cold_ Hit 1_000
+    for i 1000
+      load u32 Hit_cold_ + i * sizeof(Hit) + Hit.cold
+      load f32 Hit_cold_ + i * sizeof(Hit) + Hit.energy
+    end
+    """
+  expected = """
+    record Hit
+      u32 cold
+      f32 energy
+      u64 cold__
+    end
+
+    record Hit_cold__
+      u8[200] raw
+      u8 cold_
+    end
+    """
+  with_tool(() => expect_declarations(source, expected))
+}
+
+test "a register's name is taken too, even if it's never set" with scenarios {
+  source = "{pair_scan}\nchance 0/1\nset R_cold 1\nrandom R_cold_ 2\nfor R_cold__ 1\nend\nend"
+  expected = """
+    record R
+      u32 a fixed
+      u32 b
+      u64 cold
+    end
+
+    record R_cold___
+      u8[120] unused
+    end
+    """
+  with_tool(() => expect_declarations(source, expected))
+}
+
+test "nothing is declared if no type changes, or after a mistake or a fault" with scenarios {
+  ideal = """
+    record Pair
+      f64 a
+      f64 b
+    end
+    array pairs Pair 100
+    for i 100
+      load f64 pairs + i * sizeof(Pair) + Pair.a
+      load f64 pairs + i * sizeof(Pair) + Pair.b
+    end
+    """
+  faulty = """
+    record Hit
+      f32 x
+      u8[200] raw
+    end
+    array hits Hit 100
+    for i 101
+      load f32 hits + i * sizeof(Hit) + Hit.x
+    end
+    """
+  (source, exit_code): (Str, u8) = each((ideal, 0), ("", 0), (faulty, 1), ("jump", 1))
+  with_tool(() => {
+    ran = run_command("--declare", input: source)
+    expect ran.exit_code == exit_code and ran == run_command("", input: source)
+  })
+}

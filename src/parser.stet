@@ -17,7 +17,7 @@ data OpenBlock { block: Block, line: Int }
 type Parser {
   memory: Memory = Memory(),
   code: List<Instruction> = [],
-  register_count: Size = 0,
+  register_names: List<Text> = [],
   symbols: Map<Text, Symbol> = Map(),
   open_blocks: List<OpenBlock> = [],
   line_number: Int = 0,
@@ -40,7 +40,7 @@ pub fn parse(source: [u8]) -> Program {
     fail InvalidProgram { line: open.line, message: "this block has no end" }
   }
 
-  Program { memory: parser.memory, code: parser.code, register_count: parser.register_count }
+  Program { memory: parser.memory, code: parser.code, register_names: parser.register_names }
 }
 
 fn Parser.read_line(edit self, text: Str) {
@@ -167,9 +167,9 @@ fn Parser.read_assignment(edit self, edit line: Scanner) -> (Register, Sum) {
   sum = @read_sum(edit line)
   if @symbols.get(name) is some(:register(known)) { return (known, sum) }
 
-  register = @register_count
+  register = @register_names.size
   define(edit @symbols, name, :register(register), line)
-  @register_count += 1
+  @register_names.push(name)
   (register, sum)
 }
 

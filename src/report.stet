@@ -3,7 +3,7 @@ import unicode { Align }
 import ./advice { Advice, Comparison, Findings }
 import ./affinity { Profile }
 import ./clusters { Cluster }
-import ./layout { Layout, Part }
+import ./layout { Layout }
 import ./proposals { Proposal, Strategy }
 import ./records { Field, Record }
 import ./warnings { Warning }
@@ -106,7 +106,7 @@ fn layout_section(proposal: Proposal) -> Text {
 
   var rows: List<List<Text>> = [["part", "offset", "size", "field"]]
   for (slot, name) in entries {
-    rows.push([part_name(slot.part), "{slot.offset}", "{slot.shape.size}", name])
+    rows.push([slot.part.name(), "{slot.offset}", "{slot.shape.size}", name])
   }
 
   title = "Proposal: {strategy_name(proposal.strategy)}, size {each_size(proposal.layout)}"
@@ -134,14 +134,6 @@ fn size_text(layout: Layout) -> Text {
 }
 
 fn each_size(layout: Layout) -> Text { layout.sizes().map(size => "{size}").join(" + ") }
-
-fn part_name(part: Part) -> Text {
-  match part {
-    :main => "main"
-    :cold => "cold"
-    :numbered(number) => "p{number + 1}"
-  }
-}
 
 fn verdict(comparison: Comparison) -> Text {
   if comparison.recommended == 0 { return "keep the declared layout" }
