@@ -820,3 +820,87 @@ test "nothing is declared if no type changes, or after a mistake or a fault" wit
     expect ran.exit_code == exit_code and ran == run_command("", input: source)
   })
 }
+
+test "padding keeps a fixed field at its offset" with scenarios {
+  source = """
+    record T
+      u8[40] pad1
+      u32 id fixed
+      f32 x
+      u8[100] raw
+    end
+    array ts T 1000
+    for i 1000
+      load f32 ts + i * sizeof(T) + T.x
+      load u32 ts + i * sizeof(T) + T.id
+    end
+    """
+  split = """
+    record T
+      u64 cold
+      u8[28] pad1_
+      f32 x
+      u32 id fixed
+    end
+
+    record T_cold
+      u8[40] pad1
+      u8[100] raw
+    end
+    """
+  with_tool(() => expect_declarations(source, split))
+}
+
+test "padding gives each part the size that was counted" with scenarios {
+  source = """
+    record Hit parallel
+      f64 x
+      u64 id fixed
+      f32[24] samples
+      f64 y
+      u8[40] raw
+      f64 z
+    end
+    array hits Hit 5_000
+    for step 50_000
+      random i 5_000
+      load f64 hits + i * sizeof(Hit) + Hit.x
+      load f64 hits + i * sizeof(Hit) + Hit.y
+      load f64 hits + i * sizeof(Hit) + Hit.z
+    end
+    """
+  expected = """
+    record Hit
+      u8[8] pad1
+      u64 id fixed
+    end
+
+    record Hit_p1
+      f64 x
+      f64 y
+      f64 z
+      u8[8] pad2
+    end
+
+    record Hit_p2
+      f32[24] samples
+      u8[40] raw
+      u8[56] pad3
+    end
+    """
+  with_tool(() => expect_declarations(source, expected))
+}
+
+test "a layout that's too large for the machine leaves its type as declared" with scenarios {
+  record = """
+    record R
+      u8 a
+      u8[150000000000000] big
+      u8 key fixed
+      u8 b
+    end
+    """
+  source = "{record}\narray rs R 1\nload u8 rs + R.a\nload u8 rs + R.b"
+  reason = "its recommended layout doesn't fit in the machine's 48-bit address space"
+  with_tool(() => expect_declarations(source, "# R is unchanged, since {reason}.\n{record}"))
+}

@@ -74,11 +74,15 @@ pub fn Record.new(name: Str, part_limit: PartLimit? = none) -> Record {
   Record { name, part_limit }
 }
 
+// Where the last field ends.
+pub fn Record.end(self) -> Int {
+  if @fields.last() is some(last) { last.end() } else { 0 }
+}
+
 // Adds a field after the others, at the first offset that's aligned for it.
 pub fn Record.add_field(edit self, name: Str, value_type: ValueType, is_fixed: Bool = false) {
   shape = value_type.shape()
-  end = if @fields.last() is some(last) { last.end() } else { 0 }
-  offset = end.round_up(shape.alignment)
+  offset = @end().round_up(shape.alignment)
   alignment: Alignment = max(@alignment, shape.alignment)
   size = (offset + shape.size).round_up(alignment)
   if size > memory_size { fail TooLarge {} }
