@@ -172,8 +172,8 @@ def warnings_of(uses, as_declared, chosen, options):
             yield f"Warning: changing only {words} touches {lines:,} lines, against {before:,} as declared."
 
 
-def report_of(source, options, cores):
-    flags = [f"--{name.replace('_', '-')}={value}" for name, value in options._asdict().items()]
+def report_of(source, options, cores, flags=()):
+    flags = [*flags, *(f"--{name.replace('_', '-')}={value}" for name, value in options._asdict().items())]
     environment = os.environ | {"STET_CORES": str(cores)}
     return subprocess.check_output([os.environ["PROGRAM"], *flags], input=source, text=True, env=environment)
 
