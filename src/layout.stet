@@ -113,8 +113,15 @@ pub fn Layout.size(self, part: Part) -> Size {
 
 // The parts that hold anything, in order.
 pub fn Layout.parts(self) -> List<Part> {
+  claim every slot in @slots { result.has(slot.part) }
+  claim if @is_split() { result.has(:main) }
+  claim every i in 0..result.size {
+    every j in 0..i { result[j].position() < result[i].position() }
+  }
+
   var all: List<Part> = [:main, :cold]
-  for number in 0..@numbered_sizes.size { all.push(:numbered(u32(number))) }
+  all.append(List.filled_by(@numbered_sizes.size, number => Part.numbered(u32(number))))
+  prove every slot in @slots { all.get(slot.part.position()) == slot.part }
   all.filter(part => @size(part) > 0)
 }
 
