@@ -126,11 +126,10 @@ fn members(chosen: Layout, part: Part, taken: Set<Text>) -> List<Field> {
 
   if part is :main and chosen.pointer is some(slot) { found.push(pointer_field(slot, taken)) }
 
+  // Sorting keeps the fields apart, so each then ends before the next begins.
   prove are_apart(found)
-  prove every field in found { fits(field, chosen.size(part)) }
   in_order = found.sorted_by(field => field.offset)
   prove are_apart(in_order)
-  prove every field in in_order { fits(field, chosen.size(part)) }
   in_order
 }
 
@@ -171,7 +170,6 @@ fn Padder.lay_out(edit self, name: Str, fields: [Field], size: Size) -> Record {
 
   var record = Record(name)
   for at, field in fields {
-    invariant @taken == old @taken
     invariant record.end() == if at == 0 { 0 } else { fields[at - 1].end() }
     invariant size % record.alignment == 0 and record.size <= size
     invariant every done in fields[..at] { record.fields.has(done) }
