@@ -69,3 +69,86 @@ README.md or NOTES.md names each of these gaps, so none is a bug. The most harmf
 5. **The order of the declarations can change the result.** I reversed the types in 4,000 programs from `rivals` in test/programs.py, with caches of 8 to 60 lines. In 21, following all of the advice then touched a different number of lines, by up to 3.1 times.
 
 I also tried a layout that's too large to declare, and a program that touches only padding. Both do as NOTES.md says, and seem harmless.
+
+## 2027-01-08, at b69eab4
+
+**Two bugs found. In both, a summary takes minutes where seconds would do, and prints no notice.** I found no wrong count and no panic. The last review compared counts, so I mostly timed programs. Times are for four cores. I tried:
+- Programs with several phases, rare but heavy branches, other seeds, and loops that seldom access anything.
+- 1,800 random programs that begin with a scan of 10 billion records, with lines of 8 to 4,096 bytes, caches of 1 to 8,192 lines, windows up to 1,024, and 1 to 9 cores. The 764 that were summarized within 4 s all matched a forced replay with a short scan in its place. I didn't compare the rest: 727 gave notice of a replay, and 309 were still running.
+- 50 types with a cache of up to 4 million lines (13 s), and 100 types in a replay of under a million loads (9 s).
+- Malformed numbers and statements, a loop that reuses its register, and a marked record whose fields are all fixed.
+
+### Bugs
+
+1. **A short loop over a small table, after a long scan, takes minutes.** This is a simulation that scans its particles and then iterates a fit over 100 bins, five times:
+
+       record P parallel
+         f32 x
+         f32 y
+         f32 z
+         u8 q
+         f32[20] rest
+       end
+       record Bin
+         f64 sum
+         f64 count
+       end
+       array p P 20_000_000
+       array bins Bin 100
+       for step 5
+         for i 20_000_000
+           load f32[3] p + i * sizeof(P) + P.x
+           load u8 p + i * sizeof(P) + P.q
+         end
+         for pass 400
+           for j 100
+             load f64 bins + j * sizeof(Bin)
+           end
+         end
+       end
+
+   - **Right:** seconds, and at worst about as long as a replay, which README.md gives as the slow way. The scans alone (`for pass 0`) and the 200,000 loads of bins alone (`for i 0`) each take 0.03 s or less. Forcing a replay of the whole program, by adding `chance 0/1`, `load u8 0` and `end`, prints the same report in 31 s.
+   - **Seen:** 216 s, with nothing on standard error.
+   - It needs no mark. With unmarked records, one scan of 10 million and 25,000 loads of bins took 6.5 s, against 2.3 s for a replay. After a scan of 100 million, 60,000 such loads took 40 s.
+
+2. **The seed alone turns 3 seconds into more than 3 minutes.** One particle in 100 is checked against a whole table:
+
+       record P parallel
+         u8 flag
+         f32[20] rest
+       end
+       record C
+         u8 mask
+       end
+       array p P 800_000_000
+       array c C 100_000
+       for i 800_000_000
+         load u8 p + i * sizeof(P)
+         chance 1/100
+           for j 100_000
+             load u8 c + j
+           end
+         end
+       end
+
+   - **Right:** a few seconds with any seed, since the traces are alike: their counts differ by about 0.1%. Seeds 1, 2 and 3 take 2.7, 6.1 and 5.8 s.
+   - **Seen:** 203 s with `--seed 9`, with nothing on standard error.
+   - A similar unmarked program, with 200 million records, took 0.3 to 0.6 s with seeds 1 to 3, but 21 s with seed 9, 19 s with 96 and 7 s with 45. With those three, the chance first succeeds in the loop's first or second pass. Cut to 20,000 passes, such a program matched its replay with all three.
+
+### For the owner to decide
+
+1. **A replay with a rare selection can run for minutes with no notice.** This took 204 s in silence, since it makes only about 300,000 loads. That keeps rule 11 in NOTES.md. The last review's third point was about one wide load, and counting uses of fields wouldn't cover this. Should the million count statements too?
+
+       record P
+         f32[3] x
+       end
+       array p P 10_000_000_000
+       for i 10_000_000_000
+         chance 1/100_000
+           for j 3
+             load f32 p + i * sizeof(P) + 4 * j
+           end
+         end
+       end
+
+2. **A record of under 8 bytes gets no "line-aligned" proposal,** and neither README.md nor NOTES.md says so. With 100,000 random loads of a whole `u16[3]` record, from an array of a million, the advice is to keep the declared layout, at 105,709 lines. Padded to 8 bytes, it touches 99,575. A 12-byte record does get the proposal. Should a small one?
