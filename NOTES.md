@@ -1,8 +1,5 @@
 # Notes
 
-## Open question
-- Should `--declare` print padding? The ticket doesn't mention any, but a proposal can have gaps that its fields alone wouldn't leave. Without them a pasted record would move a fixed field (rule 3), or have another layout than the one that was counted, which can touch more lines than mine (rules 5 and 12). So just those gaps are filled, by fields such as `u8[28] pad1`.
-
 ## Rules that must always hold
 1. Every field appears exactly once in a proposal.
 2. In a proposal, every field is aligned, lies inside its part of the record, and overlaps neither another field nor the pointer.
