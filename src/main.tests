@@ -904,3 +904,40 @@ test "a layout that's too large for the machine leaves its type as declared" wit
   reason = "its recommended layout doesn't fit in the machine's 48-bit address space"
   with_tool(() => expect_declarations(source, "# R is unchanged, since {reason}.\n{record}"))
 }
+
+test "a 6-byte record is padded to 8 if that saves lines" with scenarios {
+  source = """
+    record Point
+      u16[3] xyz
+    end
+    array points Point 100_000
+    for i 1_000
+      load u16[3] points + 97 * i * sizeof(Point)
+    end
+    """
+  ending = """
+    Proposal: line-aligned, size 8
+      part  offset  size  field
+      main       0     6  xyz
+
+    Lines touched by the whole trace
+      layout        size  lines  pointer loads
+      declared         6  1,062              0
+      line-aligned     8  1,000              0
+
+    Recommended: line-aligned, which saves 62 of 1,062 lines (5.8%)
+
+    """
+  losing_ending = """
+      declared         6     94              0
+      line-aligned     8    125              0
+
+    Recommended: keep the declared layout
+
+    """
+  with_tool(() => {
+    expect run_command("", input: source).stdout.ends_with(ending)
+    expect_declarations(source, "record Point\n  u16[3] xyz\n  u8[2] pad1\nend")
+    expect run_command("", input: source.replace("97 * ", "")).stdout.ends_with(losing_ending)
+  })
+}
