@@ -29,6 +29,9 @@ pub fn propose(
   claim every proposal in result { proposal.layout.fields == record.fields }
   claim every proposal in result { respects_mark(record, proposal.layout) }
 
+  // Whatever its size, a record that's used is tried in one piece at a size that suits the lines.
+  claim found.is_empty() or any proposal in result { is_line_aligned(proposal.layout, line_size) }
+
   var proposals: List<Proposal> = [
     Proposal { strategy: :declared, layout: layout.declared(record) },
   ]
@@ -73,6 +76,17 @@ spec fn is_apart_within(proposed: Layout, limit: Int) -> Bool {
   }
 }
 
+spec fn is_line_aligned(proposed: Layout, line_size: Int) -> Bool {
+  not proposed.is_split()
+    and not proposed.is_parallel()
+    and suits_lines(proposed.main_size, line_size)
+}
+
+// Whether a record is a whole number of lines, or a line a whole number of records.
+spec fn suits_lines(size: Int, line_size: Int) -> Bool {
+  size % line_size == 0 or line_size % size == 0
+}
+
 fn add_if_new(edit proposals: List<Proposal>, take proposal: Proposal) {
   if not proposals.any(earlier => earlier.layout == proposal.layout) { proposals.push(proposal) }
 }
@@ -82,10 +96,13 @@ data Planner { style: Style, line_size: LineSize }
 // With a `cold_heat`, unused fields and the clusters that are no hotter go in a cold record.
 fn Planner.arrange(self, record: Record, in_order: [Cluster], cold_heat: Int?) -> Layout {
   claim result.fields == record.fields and not result.is_parallel()
+  claim if @style is :line_aligned and cold_heat is none { is_line_aligned(result, @line_size) }
 
   var draft = Draft(record)
   for cluster in in_order {
     invariant every placed in draft.slots { placed?.part is not some(:numbered(_)) }
+    invariant cold_heat is not none
+      or every placed in draft.slots { placed?.part is not some(:cold) }
 
     is_cold = cold_heat is some(limit) and cluster.heat <= limit
     @place_cluster(edit draft, cluster, if is_cold { :cold } else { :main })
@@ -99,8 +116,10 @@ fn Planner.arrange(self, record: Record, in_order: [Cluster], cold_heat: Int?) -
   arranged
 }
 
-// The next size at which a record is a whole number of lines, or a line a whole number of records.
+// The next size that suits the lines.
 fn aligned_size(size: Size, line_size: LineSize) -> Size {
+  claim result >= size and suits_lines(result, line_size)
+
   var step = 1
   while step < min(size, line_size) { step *= 2 }
   size.round_up(step)

@@ -41,6 +41,18 @@ test "a line-aligned layout starts a new line for a cluster that would straddle 
   expect proposed(scalars([8; 3]), [visits(9, [0])], :reordered(:line_aligned)).main_size == 32
 }
 
+test "a record of any size is padded to the first size that suits the lines" {
+  (size, line_size) = (each(1..=70), each(8, 16, 64))
+  var padded = size
+  while padded % line_size != 0 and line_size % padded != 0 { padded += 1 }
+
+  record = scalars(List.filled(size, 1))
+  profile = profile_of(record, [visits(9, [0])])
+  in_one_piece = propose(record, profile.uses, clusters.find(profile), line_size)
+    .filter(proposal => not proposal.layout.is_split())
+  expect in_one_piece.last()?.layout.main_size == padded
+}
+
 test "there's nothing to propose for a record that's unused, or that's already ideal" {
   record = scalars([8, 8])
   profile = profile_of(record, [visits(each(0, 9), [0, 1])])
