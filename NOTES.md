@@ -17,6 +17,7 @@
 14. A parallel layout is recommended only if it touches fewer lines than every layout of another kind that was tried, with the rest of the advice followed.
 15. The declarations that `--declare` prints are a valid program by themselves, and have each field of a changed type exactly once, with its own type.
 16. The report is the same with `--declare` as without it.
+17. A record that's padded for lines gets the same rule at every size.
 
 ## Other rules
 - A line counts at each miss, so a second scan of a large array costs as much as the first.

@@ -109,7 +109,7 @@ fn Planner.arrange(self, record: Record, in_order: [Cluster], cold_heat: Int?) -
   }
 
   var arranged = draft.finish(rest: if cold_heat is none { :main } else { :cold })
-  if @style is :line_aligned and arranged.main_size > 8 {
+  if @style is :line_aligned {
     arranged.pad_to(:main, aligned_size(arranged.main_size, @line_size))
   }
 
