@@ -221,6 +221,26 @@ test "a backward scan says that it's slow, and a forward one doesn't" with scena
   })
 }
 
+test "a forward scan that's replayed is told that an option may be the cause" with scenarios {
+  source = """
+    record T
+      f64 x
+      u8[90] junk
+      f64 y
+    end
+    array t T 2_000_000
+    for i 2_000_000
+      load f64 t + i * sizeof(T) + T.x
+    end
+    """
+  (option, value, saving) = each(("--cache-lines", 8, "75.0%"), ("--line-size", 4096, "85.7%"))
+  with_tool(() => {
+    ran = run_command("{option} {value}", input: source)
+    expect ran.exit_code == 0 and ran.stdout.ends_with("({saving})\n")
+    expect ran.stderr.starts_with(notice) and ran.stderr.contains(option)
+  })
+}
+
 test "a long replay says so before it faults" with scenarios {
   stderr = """
     {notice} line 19: the ranges of the registers don't rule out a fault here
