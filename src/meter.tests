@@ -280,6 +280,17 @@ test "each way of giving up on a trace gives its own reason for a replay" {
   expect reason_for("for i 9999; {maybes}; end", line_size: 4096) == :many_patterns
 }
 
+test "a forward scan is never replayed for a reason that blames only its trace" {
+  (line_size, cache_lines) = (each(8, 64, 4096), each(1, 8, 512, 100_000))
+  more = each("", "chance 1/2; load u16 rs + 24 * i + R.c; end")
+  code = "for i 70_000; load u32 rs + 24 * i; {more}; end"
+  reason = reason_for(code, line_size: line_size, cache_lines: cache_lines) else return
+  message = reason.message()
+  if message.contains("backward") or message.contains("return") {
+    expect ["--cache-lines", "--line-size", "small parts"].all(cause => message.contains(cause))
+  }
+}
+
 // Repeats a statement, and then has a chance of a fault on line 10, which forces a replay.
 fn repeated(count: Int, statement: Str, odds_of_fault: Str) -> Program {
   declarations = "record R; u8 a; u32 b; end; array rs R 9"
