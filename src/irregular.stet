@@ -21,6 +21,10 @@ pub type Irregular =
   | many_patterns
   | many_excerpts
 
+// A survey can't tell these from a trace that really does go back.
+const other_causes =
+  "The cause may instead be --cache-lines, --line-size or a marked type's very small parts"
+
 pub fn Irregular.message(self) -> Text {
   match self {
     :statement(line, flaw) => "line {line}: {flaw.message}"
@@ -31,9 +35,8 @@ pub fn Irregular.message(self) -> Text {
     :long_window => "the window is over 1,024"
     :many_sites => "there are too many different kinds of visit to records for this line size"
     :many_scattered_arrays => "more than 64 arrays are visited at random"
-    :many_searches =>
-      "the trace often goes backward, or returns to lines that may or may not still be in the cache"
-    :long_history => "the trace keeps returning to lines that may still be in the cache, or the cache is very large"
+    :many_searches => "the trace often goes backward, or returns to lines that may or may not still be in the cache. {other_causes}"
+    :long_history => "the trace keeps returning to lines that may still be in the cache, or the cache is very large. {other_causes}"
     :many_patterns =>
       "the summary outgrows its memory for patterns of visits, as it can with very long lines"
     :many_excerpts =>

@@ -196,6 +196,11 @@ test "warnings come in the order that the types were declared" with scenarios {
 }
 
 const notice = "affinity: replaying the trace, which is slow:"
+
+const going_back =
+  "the trace often goes backward, or returns to lines that may or may not still be in the cache. "
+    + "The cause may instead be --cache-lines, --line-size or a marked type's very small parts"
+
 const particle_saving = "which saves 1,989,798 of 2,500,000 lines (79.6%)\n"
 
 test "reading a field an element at a time says which line made it slow" with scenarios {
@@ -211,12 +216,10 @@ test "reading a field an element at a time says which line made it slow" with sc
 
 test "a backward scan says that it's slow, and a forward one doesn't" with scenarios {
   source = particles.replace("+ i *", "+ 999_999 * sizeof(Particle) - i *")
-  reason =
-    "the trace often goes backward, or returns to lines that may or may not still be in the cache"
   with_tool(() => {
     ran = run_command("", input: source)
     expect ran.exit_code == 0 and ran.stdout.ends_with("split at 1%, {particle_saving}")
-    expect ran.stderr == "{notice} {reason}\n"
+    expect ran.stderr == "{notice} {going_back}\n"
     expect run_command("", input: particles).stderr == ""
   })
 }
@@ -597,8 +600,6 @@ test "a limit of one part is a mistake in the program" with scenarios {
 }
 
 test "small parts can force a replay, which gets the usual notice" with scenarios {
-  reason =
-    "the trace often goes backward, or returns to lines that may or may not still be in the cache"
   source = "record R; u8 a; u8[63] b; end; array rs R 9_000_000; for i 1_000_001; load u8 rs + 384 * i; end".replace(
     ";",
     "\n",
@@ -606,7 +607,7 @@ test "small parts can force a replay, which gets the usual notice" with scenario
   with_tool(() => {
     expect run_command("--cache-lines 3", input: source).stderr == ""
     ran = run_command("--cache-lines 3", input: source.replace("record R", "record R parallel"))
-    expect ran.exit_code == 0 and ran.stderr == "{notice} {reason}\n"
+    expect ran.exit_code == 0 and ran.stderr == "{notice} {going_back}\n"
     expect ran.stdout.ends_with(
       "parallel by cluster, which saves 906,250 of 1,000,001 lines (90.6%)\n"
     )
