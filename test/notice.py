@@ -7,28 +7,57 @@ from pathlib import Path
 from subprocess import PIPE
 
 PROGRAM = os.environ["PROGRAM"]
-NOTICE = "affinity: replaying the trace, which is slow: line 7: "
+NOTICE = "affinity: replaying the trace, which is slow: "
+PARTICLES = (Path(__file__).resolve().parent.parent / "examples/particles.sim").read_text()
 
 
-def write_scan(count):
-    """Writes a program that reads a field's four elements one at a time."""
-    source = f"record R;u8[4] a;end;array rs R {count};for i {count};for k 4;load u8 rs + 4 * i + k;end;end"
+def by_element(count):
+    """Reads a field's four elements one at a time."""
+    return f"record R;u8[4] a;end;array rs R {count};for i {count};for k 4;load u8 rs + 4 * i + k;end;end"
+
+
+def rare_selection(count):
+    loads = "for j 3;load f32 p + i * sizeof(P) + 4 * j;end"
+    return f"record P;f32[3] x;end;array p P {count};for i {count};chance 1/100_000;{loads};end;end"
+
+
+def one_wide_load(count):
+    record = PARTICLES[PARTICLES.index("record") : PARTICLES.index("array")]
+    return f"{record}array particles Particle {count};load u8[{160 * count}] particles"
+
+
+def command_for(source):
     Path("scan.sim").write_text(source.replace(";", "\n"))
+    return [PROGRAM, "scan.sim"]
 
 
-# This replay would take most of an hour.
-write_scan(10_000_000_000)
-with subprocess.Popen([PROGRAM, "scan.sim"], stderr=PIPE, text=True) as running:
-    try:
-        assert select.select([running.stderr], [], [], 30)[0], "the notice comes near the start"
-        assert running.stderr.readline().startswith(NOTICE)
-    finally:
-        running.kill()
+def run(source):
+    return subprocess.run(command_for(source), capture_output=True, text=True)
 
-write_scan(300_000)
-usual = subprocess.run([PROGRAM, "scan.sim"], capture_output=True, text=True, check=True)
-[line] = usual.stderr.splitlines()
-assert line.startswith(NOTICE)
+
+WIDE = NOTICE + "an access spans more than 16 records"
+for write, count, notice, saving in [
+    (rare_selection, 100_000_000, NOTICE + "line 8: ", "line-aligned, which saves 141 of 1,152 lines (12.2%)"),
+    (one_wide_load, 2_000_000, WIDE, "packed, which saves 500,000 of 5,000,000 lines (10.0%)"),
+    (by_element, 300_000, NOTICE + "line 7: ", "keep the declared layout"),
+]:
+    usual = run(write(count))
+    assert usual.returncode == 0 and usual.stdout.endswith(f"Recommended: {saving}\n"), usual.stdout
+    assert [line.startswith(notice) for line in usual.stderr.splitlines()] == [True], write.__name__
+
+    # This replay would take hours.
+    with subprocess.Popen(command_for(write(1_000_000_000_000)), stderr=PIPE, text=True) as running:
+        try:
+            assert select.select([running.stderr], [], [], 30)[0], "the notice comes near the start"
+            assert running.stderr.readline().startswith(notice)
+        finally:
+            running.kill()
+
+faulted = run(one_wide_load(2_000_000) + ";load u8 particles + 320_000_000")
+fault = "affinity: line 16: the access at address 320004096 isn't wholly inside an array"
+assert (faulted.returncode, faulted.stdout, faulted.stderr.splitlines()) == (1, "", [WIDE, fault]), faulted
+
+usual = run(by_element(300_000))
 
 # Standard error is a pipe whose reader has gone, unless it's redirected to a full disk or closed.
 reader, writer = os.pipe()
