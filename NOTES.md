@@ -1,5 +1,8 @@
 # Notes
 
+## Open question
+- Should a replay's notice count anything else? One can be within all three limits of rule 11 and still be slow, if a single field is many gigabytes long, the window is huge or there are hundreds of types. The ticket says that such a replay prints no notice, so it doesn't.
+
 ## Rules that must always hold
 1. Every field appears exactly once in a proposal.
 2. In a proposal, every field is aligned, lies inside its part of the record, and overlaps neither another field nor the pointer.
@@ -11,7 +14,7 @@
 8. A report is the same whether its trace was summarized or replayed, on any number of cores.
 9. If I follow any one type's advice, or the first few types', my program touches no more lines than as written, unless the report warns of exactly that choice.
 10. Every warning's counts are true.
-11. A long replay always tells me so near its start: once, by the time that it has made more than 1,000,000 loads and stores, and before any later fault's message.
+11. A long replay always tells me so near its start, whatever makes it long: once, and before any later fault's message. It's long as soon as the first replay passes 1,000,000 loads and stores, 10,000,000 uses of fields or 100,000,000 statements. One that's within all three limits prints no notice.
 12. A parallel proposal's count is just what my program would touch if I rewrote it by hand with an array for each part.
 13. A parallel layout is proposed only for a type that I marked, and within my limit.
 14. A parallel layout is recommended only if it touches fewer lines than every layout of another kind that was tried, with the rest of the advice followed.
@@ -38,7 +41,7 @@
 - A record that's never used gets no proposals.
 - A name has to be defined above its use, and is then known to the end of the program. A register is 0 until it's set, and a finished loop leaves its count in its register.
 - After a fault, no report is printed.
-- Toward a long replay's million, each load or store counts once, even if it spans several fields or only padding. One that faults doesn't count.
+- Toward a long replay's limits, each load or store counts once, even if it spans several fields or only padding. A `chance` is a statement whether or not it's taken, and a loop's pass counts as it begins. Declarations don't count, and nor does a statement that faults.
 - Standard output and the exit code are the same whether or not the notice of a replay can be written.
 - A declaration keeps a length of 1 if I wrote one, as in `u8[1]`.
 - Padding is numbered through all of a type's parts, and a name for it that's taken gets underscores like any other.

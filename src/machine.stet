@@ -8,8 +8,10 @@ import ./records { ByteCount }
 // A trace is passed on in batches of about this many uses, and is never kept whole.
 const batch_size = 32_768
 
-// A trace is *long* if it has more loads and stores than this.
+// A run is *long* once it has passed any of these.
 const max_short_accesses = 1_000_000
+const max_short_uses = 10_000_000
+const max_short_statements = 100_000_000
 
 pub type Register = Size
 
@@ -107,7 +109,7 @@ pub fn Program.trace(self, seed: Int, on_long: fn(), consume: nonblocking fn([Us
 }
 
 // Hands out a trace in batches. It reads nothing but the program and the seed. Its methods call
-// `on_long` at the moment that the trace becomes long.
+// `on_long` at the moment that the run becomes long.
 pub type Tracer {
   run: Box<Run>,  // On the stack, it could share a cache line with what the consumer writes.
   pub readonly ready: List<Use>,  // the next batch, which is empty only at the end
@@ -171,7 +173,26 @@ type Run {
   loops: List<Loop> = [],
   next: Size = 0,
   unfinished: Access? = none,  // One access may span more records than a batch can hold.
-  access_count: Int = 0,       // It stops once the trace is long.
+  done: Work = Work {},        // It's no longer counted once the run is long.
+}
+
+// An `end` isn't a statement, but each pass of a loop counts as one, as it begins.
+data Work { accesses: Int = 0, use_count: Int = 0, statements: Int = 0 }
+
+inline fn Work.plus(self, other: Work) -> Work {
+  Work {
+    accesses: @accesses + other.accesses,
+    use_count: @use_count + other.use_count,
+    statements: @statements + other.statements,
+  }
+}
+
+inline fn Work.is_long(self) -> Bool {
+  claim result == (@accesses > 1_000_000 or @use_count > 10_000_000 or @statements > 100_000_000)
+
+  @accesses > max_short_accesses
+    or @use_count > max_short_uses
+    or @statements > max_short_statements
 }
 
 fn Run.new(program: Program, seed: Int) -> Run {
@@ -186,18 +207,23 @@ type Pause = finished_batch | became_long
 
 // Fills a batch with the trace's next uses. A finished one is empty only if the program has ended.
 //
-// It stops partway when the trace becomes long, and has to be called again. That news can't wait
+// It stops partway when the run becomes long, and has to be called again. That news can't wait
 // for the batch, since the run may fault first, or go on and on touching only padding.
 fn Run.fill(edit self, program: Program, edit batch: List<Use>) -> Pause {
-  // That happens just as the count passes a million, and so only once.
-  claim @access_count >= old @access_count
-  claim (old @access_count <= 1_000_000 < @access_count) == (succeeds and result == :became_long)
+  // That happens just as a count passes its limit, and so only once.
+  claim if (old @done).is_long() { @done.is_long() }
+  claim (not (old @done).is_long() and @done.is_long()) == (succeeds and result == :became_long)
 
-  // Counting slows a replay by several percent, so a long trace gets its own copy of the loop.
-  if @access_count <= max_short_accesses {
-    @fill_in_steps(program, edit batch, is_counting: true)
-  } else {
+  // Until then, no use goes uncounted.
+  claim if succeeds and not (old @done).is_long() {
+    @done.use_count == old @done.use_count + batch.size - old batch.size
+  }
+
+  // Counting slows a replay by several percent, so a long run gets its own copy of the loop.
+  if @done.is_long() {
     @fill_in_steps(program, edit batch, is_counting: false)
+  } else {
+    @fill_in_steps(program, edit batch, is_counting: true)
   }
 }
 
@@ -208,26 +234,29 @@ inline fn Run.fill_in_steps(
   is_counting: Bool,
 ) -> Pause {
   while batch.size < batch_size {
+    size_before = batch.size
+    var work = Work {}
     if @unfinished is some(rest) {
       @unfinished = program.memory.add_uses(rest, edit batch) catch _ {
         panic("the whole access was checked when it began")
       }
     } else if @next < program.code.size {
-      was_access = @step(program, edit batch)
-      if is_counting and was_access {
-        @access_count += 1
-        if @access_count > max_short_accesses { return :became_long }
-      }
+      work = @step(program, edit batch)
     } else {
       break
+    }
+
+    if is_counting {
+      @done = @done.plus(Work { ..work, use_count: batch.size - size_before })
+      if @done.is_long() { return :became_long }
     }
   }
 
   :finished_batch
 }
 
-// Runs one instruction, and returns whether it was an access.
-inline fn Run.step(edit self, program: Program, edit batch: List<Use>) -> Bool {
+// Runs one instruction, and returns what it counts for, apart from its uses.
+inline fn Run.step(edit self, program: Program, edit batch: List<Use>) -> Work {
   at = @next
   Instruction { operation, line } = program.code[at]
   @next += 1
@@ -244,24 +273,27 @@ inline fn Run.step(edit self, program: Program, edit batch: List<Use>) -> Bool {
         fail Fault { line, reason: :unmapped(address) }
       }
 
-      return true
+      return Work { accesses: 1, statements: 1 }
     }
     :begin_loop(register, sum, exit) => {
       count = sum.value(@registers, line)
       if count < 0 { fail Fault { line, reason: :negative_count(count) } }
       @registers[register] = 0
       if count == 0 { @next = exit } else { @loops.push(Loop { index: 0, count }) }
+      return Work { statements: 1 + Int(count > 0) }
     }
     :end_loop(register, body) => {
       edit running = @loops[@loops.size - 1]
       running.index += 1
       @registers[register] = running.index
-      if running.index < running.count { @next = body } else { _ = @loops.pop() }
+      is_repeating = running.index < running.count
+      if is_repeating { @next = body } else { _ = @loops.pop() }
+      return Work { statements: Int(is_repeating) }
     }
     :chance(times, out_of, exit) => if @rng.below(out_of) >= times { @next = exit }
   }
 
-  false
+  Work { statements: 1 }
 }
 
 // An instruction nearly always touches the same field as it did last time, so that's tried first.

@@ -32,6 +32,28 @@ test "no use is lost or repeated where the trace becomes long" {
   expect indexes == List.filled_by(2 * count, at => Int(at % 2))
 }
 
+test "nor if that's in the middle of an access" {
+  program = Program {
+    memory: memory_of(scalars([8]), [max_short_uses + 9]),
+    code: [Instruction { operation: :access(number(4096), 8 * (max_short_uses + 9)), line: 1 }],
+    register_names: [],
+  }
+
+  var next_index = 0, is_in_order = true, notices = 0
+  program.trace(
+    1,
+    () => { notices += 1 },
+    batch => {
+      for use in batch {
+        is_in_order = is_in_order and use.index == next_index
+        next_index += 1
+      }
+    },
+  )
+
+  expect is_in_order and next_index == max_short_uses + 9 and notices == 1
+}
+
 test "setting a loop's register doesn't change how often it runs" {
   expect indexes_used([:begin_loop(0, number(3), 4), load(), :set(0, number(0)), :end_loop(0, 1)])
     == [0, 1, 2]
