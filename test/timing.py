@@ -1,0 +1,24 @@
+"""Times the built program. It counts processor time on one core, since scripts run side by side."""
+import os
+import resource
+import subprocess
+from collections import namedtuple
+
+Timed = namedtuple("Timed", "report notice seconds")
+
+
+def timed(source, *options, limit=60):
+    """Runs a program whose statements may be separated by semicolons."""
+    before = resource.getrusage(resource.RUSAGE_CHILDREN).ru_utime
+    ran = subprocess.run(
+        [os.environ["PROGRAM"], *options],
+        input=source.replace(";", "\n"),
+        capture_output=True,
+        text=True,
+        env=os.environ | {"STET_CORES": "1"},
+        preexec_fn=lambda: resource.setrlimit(resource.RLIMIT_CPU, (int(limit) + 1,) * 2),
+    )
+    seconds = resource.getrusage(resource.RUSAGE_CHILDREN).ru_utime - before
+    assert seconds <= limit, f"this took over {limit:.1f} s: {options} {source}"
+    assert ran.returncode == 0, ran.stderr
+    return Timed(ran.stdout, ran.stderr, seconds)
