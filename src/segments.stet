@@ -97,6 +97,9 @@ fn segment_size(count: Size, overlap: Size, time_per_overlap: Int, min_time: Int
   // It's no longer than the loop, and otherwise long enough to be worth its overlap.
   claim min(min_overlaps_per_segment * overlap, count) <= result <= count
 
+  // Each segment takes time to set up. However misleading the overlap's time is, there aren't many.
+  claim result >= count / 1024
+
   longest = i128(overlap) * (max_segment_time / time_per_overlap)
   shortest = i128(overlap) * max(min_overlaps_per_segment, min_time / time_per_overlap)
   Int(min(max(min(i128(count / segments_per_loop), longest), shortest), i128(count)))
