@@ -14,6 +14,7 @@ import ./survey { Survey }
 const min_passes = 128
 
 const segments_per_loop = 48
+const max_segments_per_loop = 1024
 const min_overlaps_per_segment = 8
 const jobs_at_once = 8
 
@@ -65,28 +66,42 @@ fn Driver.run(edit self, steps: [Step]) {
 }
 
 fn Driver.run_long_loop(edit self, repeated: Loop, count: Size) {
-  // The first passes show how many it takes to forget the past.
-  start_time = @current.surveyed.time()
-  var done = 0
-  while done < count and not @current.surveyed.has_forgotten(start_time) {
-    @current.run(repeated, done, min(2 * done + 1, count))
-    done = min(2 * done + 1, count)
-  }
+  var done = 0, min_sample = 1
+  while done < count {
+    cuts = @sample_passes(repeated, count, edit done, min_sample)
+    if count - done < 2 * cuts.size { break }
 
-  if done == count { return }
-
-  overlap = 2 * done
-  time_per_overlap = max(2 * (@current.surveyed.time() - start_time), 1)
-  size = segment_size(count, overlap, time_per_overlap, @min_segment_time)
-  while count - done >= 2 * size {
-    done = @run_segments(repeated, Cuts { count, size, overlap }, done)
+    Outcome { reached, was_overlap_short } = @run_segments(repeated, cuts, done)
+    min_sample = if was_overlap_short { cuts.overlap } else { cuts.overlap / 2 }
 
     // Any segment that wasn't accepted is run again from the right state.
-    @current.run(repeated, done, min(done + size, count))
-    done = min(done + size, count)
+    done = min(reached + cuts.size, count)
+    @current.run(repeated, reached, done)
   }
 
   @current.run(repeated, done, count)
+}
+
+// Runs some passes, to see how many it takes to forget the past. They may be unlike the rest, as
+// when one of them takes a rare branch, so the cuts are only a guess.
+fn Driver.sample_passes(
+  edit self,
+  repeated: Loop,
+  count: Size,
+  edit done: Int,
+  min_sample: Size,
+) -> Cuts {
+  (start, start_time) = (done, @current.surveyed.time())
+  while done < count
+      and (done - start < min_sample or not @current.surveyed.has_forgotten(start_time)) {
+    end = min(done + (done - start) + 1, count)
+    @current.run(repeated, done, end)
+    done = end
+  }
+
+  overlap = 2 * (done - start)
+  time_per_overlap = max(2 * (@current.surveyed.time() - start_time), 1)
+  Cuts { count, size: segment_size(count, overlap, time_per_overlap, @min_segment_time), overlap }
 }
 
 // How many of a loop's `count` passes to put in each segment.
@@ -100,7 +115,8 @@ fn segment_size(count: Size, overlap: Size, time_per_overlap: Int, min_time: Int
   // Each segment takes time to set up. However misleading the overlap's time is, there aren't many.
   claim result >= count / 1024
 
-  longest = i128(overlap) * (max_segment_time / time_per_overlap)
+  longest =
+    max(i128(overlap) * (max_segment_time / time_per_overlap), i128(count / max_segments_per_loop))
   shortest = i128(overlap) * max(min_overlaps_per_segment, min_time / time_per_overlap)
   Int(min(max(min(i128(count / segments_per_loop), longest), shortest), i128(count)))
 }
@@ -135,10 +151,14 @@ type Agenda {
   last_start: Checkpoint? = none,
   last_worker: Worker? = none,
   has_stopped: Bool = false,
+  was_overlap_short: Bool = false,
 }
 
-// Returns the pass that it got to.
-fn Driver.run_segments(edit self, repeated: Loop, cuts: Cuts, start: Size) -> Size {
+// `reached` is the pass that the accepted segments got to. The next one may have failed for want of
+// a longer overlap, in which to forget its start.
+data Outcome { reached: Size, was_overlap_short: Bool }
+
+fn Driver.run_segments(edit self, repeated: Loop, cuts: Cuts, start: Size) -> Outcome {
   var agenda = Agenda { cuts, pass: start, position: @current.running.draws.position() }
   agenda.add(:scouted(Checkpoint { pass: start, running: @current.running.fork() }))
   @current.run(repeated, start, start + cuts.overlap)
@@ -146,13 +166,14 @@ fn Driver.run_segments(edit self, repeated: Loop, cuts: Cuts, start: Size) -> Si
   swap(edit agenda.total, edit @total)
 
   blank = @blank
-  Agenda { pass, total, last_start, last_worker, .. } = take parallel.work_through(
-    agenda,
-    at_once: jobs_at_once,
-    next: (edit left) => left.next_job(),
-    run: job => job.run(repeated, cuts, blank),
-    finish: (edit left, take report) => left.add(report),
-  )
+  Agenda { pass, total, last_start, last_worker, was_overlap_short, .. } =
+    take parallel.work_through(
+      agenda,
+      at_once: jobs_at_once,
+      next: (edit left) => left.next_job(),
+      run: job => job.run(repeated, cuts, blank),
+      finish: (edit left, take report) => left.add(report),
+    )
 
   @total = total
   if take last_worker is some(worker) {
@@ -162,7 +183,7 @@ fn Driver.run_segments(edit self, repeated: Loop, cuts: Cuts, start: Size) -> Si
     _ = @current.survey_segment(repeated, cuts, checkpoint.pass)
   }
 
-  pass + cuts.overlap
+  Outcome { reached: pass + cuts.overlap, was_overlap_short }
 }
 
 fn Job.run(take self, repeated: Loop, cuts: Cuts, blank: Survey) -> Report {
@@ -223,6 +244,7 @@ fn Agenda.add(edit self, take report: Report) {
 
 // A segment counts only if the one before it confirms the scout's guess, and there's room for it.
 fn Agenda.accept(edit self, take finished: Segment?) {
+  @was_overlap_short = finished is none
   if take finished is some(segment)
       and segment.start.running.draws.position() == @position
       and @total.try_add(take segment.counts) {
