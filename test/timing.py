@@ -7,6 +7,10 @@ from collections import namedtuple
 Timed = namedtuple("Timed", "report notice seconds")
 
 
+class TooSlow(AssertionError):
+    pass
+
+
 def timed(source, *options, limit=60):
     """Runs a program whose statements may be separated by semicolons."""
     before = resource.getrusage(resource.RUSAGE_CHILDREN).ru_utime
@@ -19,6 +23,7 @@ def timed(source, *options, limit=60):
         preexec_fn=lambda: resource.setrlimit(resource.RLIMIT_CPU, (int(limit) + 1,) * 2),
     )
     seconds = resource.getrusage(resource.RUSAGE_CHILDREN).ru_utime - before
-    assert seconds <= limit, f"this took over {limit:.1f} s: {options} {source}"
+    if seconds > limit:
+        raise TooSlow(f"this took over {limit:.1f} s: {options} {source}")
     assert ran.returncode == 0, ran.stderr
     return Timed(ran.stdout, ran.stderr, seconds)
