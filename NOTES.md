@@ -21,6 +21,7 @@
 15. The declarations that `--declare` prints are a valid program by themselves, and have each field of a changed type exactly once, with its own type.
 16. The report is the same with `--declare` as without it.
 17. A record that's padded for lines gets the same rule at every size.
+18. A long run never takes much more than twice as long as a forced replay.
 
 ## Other rules
 - A line counts at each miss, so a second scan of a large array costs as much as the first.

@@ -18,6 +18,7 @@ data Entry { site: Size, first: Int, count: Int, time: Int, progress: Int, pick_
 pub type History {
   pub readonly sites: List<Footprint>,
   pub readonly now: Clocks = Clocks {},
+  window: Size,
   progress_to_forget: Int,
 
   entries: List<Entry> = [],
@@ -32,7 +33,7 @@ pub type History {
 
 // A visit's progress is at most one line, so the same measure covers the window.
 pub fn History.new(take sites: List<Footprint>, cache_lines: Size, window: Size) -> History {
-  History { sites, progress_to_forget: max(cache_lines, window) * full_line }
+  History { sites, window, progress_to_forget: max(cache_lines, window) * full_line }
 }
 
 pub inline fn History.pick_count(self) -> Int { @picks_dropped + @picks.size }
@@ -40,6 +41,23 @@ pub inline fn History.pick_count(self) -> Int { @picks_dropped + @picks.size }
 pub inline fn History.add_run(edit self, site: Size, first: Int, count: Int, elapsed: Clocks) {
   @add_entry(site, first, count, elapsed)
   if @entries.size >= @next_update { @update_horizon() }
+}
+
+// Adds a visit that makes no progress. A scan's are kept as one entry, so that a loop over a small
+// table, which the horizon never passes, takes just one for each pass.
+pub fn History.add_stalled(edit self, visit: Visit) {
+  about = @sites[visit.site]
+  if @entries.size - @horizon > 1
+      and edit @entries.last() is some(last)
+      and last.site == visit.site
+      and last.progress == @now.progress
+      and about.step > 0
+      and visit.index == last.first + last.count * about.step {
+    last.count += 1
+    @now = @now.plus(about.ascent(0))
+  } else {
+    @add_run(visit.site, visit.index, 1, about.ascent(0))
+  }
 }
 
 pub inline fn History.add_picks(edit self, site: Size, indexes: [Int], elapsed: Clocks) {
@@ -88,9 +106,6 @@ fn History.trim_first_run(edit self) {
   entry.time += dropped * about.time
 }
 
-// How many entries and picks a search looks at.
-pub fn History.size(self) -> Int { @entries.size - @horizon + @recent_picks().size }
-
 // The indexes of the scattered visits since the horizon, to any array.
 pub fn History.recent_picks(self) -> [Int] { @picks[@horizon_pick_count - @picks_dropped..] }
 
@@ -101,31 +116,41 @@ fn History.picks_of(self, entry: Entry) -> [Int] {
 // `gap` counts the uses since the visit ended.
 pub data PastVisit { visit: Visit, time: Int, gap: Int }
 
-// Returns the visits since the horizon that are within reach of a new one, the oldest first.
-pub fn History.neighbors(self, visit: Visit) -> List<PastVisit> {
+// Returns the visits since the horizon that are within reach of a new one, the oldest first. It
+// leaves out any that can't matter, and adds what the search took to `effort`.
+pub fn History.neighbors(self, visit: Visit, edit effort: Int) -> List<PastVisit> {
   Footprint { array, reach, .. } = @sites[visit.site]
   (low, high) = (visit.index - reach, visit.index + reach)
   var found = List<PastVisit>(), later_uses = 0
   for entry in reverse @entries[@horizon..] {
     about = @sites[entry.site]
+    effort += 1
     later_uses += entry.count * about.use_count
     if about.array != array { continue }
 
+    effort += entry.effort(about)
     if about.is_scattered {
       for k, index in reverse @picks_of(entry) {
         if (index - visit.index).abs() <= reach {
           found.push(entry.past_visit(about, k, index, later_uses))
+          if @hides_earlier(found[found.size - 1], visit) { return found.reversed() }
         }
       }
-    } else {
+    } else if entry.first <= high and entry.last(about.step) >= low {
       for k in reverse entry.count_below(low, about.step)..entry.count_below(high + 1, about.step) {
         found.push(entry.past_visit(about, k, entry.first + k * about.step, later_uses))
+        if @hides_earlier(found[found.size - 1], visit) { return found.reversed() }
       }
     }
   }
 
-  found.reverse()
-  found
+  found.reversed()
+}
+
+// The very same visit touched all of a new one's lines, so what came before it matters only if it's
+// in the window. That keeps each pass over a small table from searching all of the earlier ones.
+fn History.hides_earlier(self, past: PastVisit, visit: Visit) -> Bool {
+  past.visit == visit and past.gap >= @window
 }
 
 fn Entry.past_visit(
@@ -142,27 +167,42 @@ fn Entry.past_visit(
   }
 }
 
-// Returns an array's lowest index, from `low` up, that was visited between the horizon and a time.
-pub fn History.lowest_index(self, array: Size, low: Int, until: Int) -> Int? {
+// Returns the lowest index of a visit's array, from its reach below it up, that was visited between
+// the horizon and a time. It may stop at any that's within reach, since that leaves no room for a
+// streak.
+pub fn History.lowest_index(self, visit: Visit, until: Int, edit effort: Int) -> Int? {
+  Footprint { array, reach, .. } = @sites[visit.site]
+  low = visit.index - reach
+  recent = @entries[@horizon..]
   var lowest: Int? = none
-  for entry in @entries[@horizon..] {
-    if entry.time >= until { break }
+  for entry in reverse recent[..recent.partition_point(each => each.time < until)] {
     about = @sites[entry.site]
+    effort += 1
     if about.array != array { continue }
 
+    effort += entry.effort(about)
     if about.is_scattered {
       for index in @picks_of(entry) {
         if index >= low { lowest = min(lowest else index, index) }
       }
-    } else {
-      below = entry.count_below(low, about.step)
-      index = entry.first + below * about.step
-      if below < entry.count { lowest = min(lowest else index, index) }
+    } else if entry.last(about.step) >= low {
+      index = entry.first + entry.count_below(low, about.step) * about.step
+      lowest = min(lowest else index, index)
     }
+
+    if lowest is some(near) and near <= visit.index + reach { break }
   }
 
   lowest
 }
+
+// A search takes a unit of effort to pass an entry, and this many more if it's of the same array.
+inline fn Entry.effort(self, about: Footprint) -> Int {
+  1 + if about.is_scattered { @count } else { 0 }
+}
+
+// Most entries can be ruled out by this, which is much quicker than counting their visits.
+inline fn Entry.last(self, step: Int) -> Int { @first + (@count - 1) * step }
 
 // How many of an ascending entry's visits are to lower indexes than this.
 fn Entry.count_below(self, index: Int, step: Int) -> Int {

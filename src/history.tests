@@ -1,8 +1,10 @@
+import sim
+
 type Small = Int where 0 <= it <= 12
 type Kind = single | scan | picks | elsewhere
 
 // Some visits by the site that's numbered as its kind is.
-data Group { kind: Kind, first: Small, extra: Small }
+data Group { kind: Kind, first: Small, extra: Small, is_stalled: Bool }
 
 // The plain version keeps every visit, with the clocks as it began.
 data Kept { visit: Visit, began: Clocks }
@@ -28,13 +30,16 @@ fn add_to_both(group: Group, edit past: History, edit all: List<Kept>) {
     group.first + k * about.step
   })
 
-  per_visit = if about.is_scattered { about.isolated(1) } else { about.ascent(about.step) }
+  records = if group.is_stalled { 0 } else { about.step }
+  per_visit = if about.is_scattered { about.isolated(1) } else { about.ascent(records) }
   for k, index in indexes {
     all.push(Kept { visit: Visit { site, index }, began: past.now.plus(per_visit.times(k)) })
   }
 
   if about.is_scattered {
     past.add_picks(site, indexes, per_visit.times(count))
+  } else if group.is_stalled {
+    for index in indexes { past.add_stalled(Visit { site, index }) }
   } else {
     past.add_run(site, group.first, count, per_visit.times(count))
   }
@@ -54,16 +59,26 @@ test "a history agrees with a plain list, and forgets only what's a cacheful ago
     expect left.size == all.size
       or past.now.progress - left[0].began.progress >= cache_lines * full_line
 
-    index = 3 * group.extra
+    visit = Visit { site: Sim.below(3), index: Sim.below(37) }
     same_array = left.filter(kept => past.sites[kept.visit.site].array == 0)
-    near = same_array.filter(kept => (kept.visit.index - index).abs() <= 3)
-    expect past.neighbors(Visit { site: 0, index }) == near.map(kept => PastVisit {
-      visit: kept.visit,
-      time: kept.began.time,
-      gap: past.now.use_count - kept.began.use_count - past.sites[kept.visit.site].use_count,
-    })
+    near = same_array
+      .filter(kept => (kept.visit.index - visit.index).abs() <= 3)
+      .map(kept => PastVisit {
+        visit: kept.visit,
+        time: kept.began.time,
+        gap: past.now.use_count - kept.began.use_count - past.sites[kept.visit.site].use_count,
+      })
 
-    expect past.lowest_index(0, index, past.now.time)
-      == same_array.map(kept => kept.visit.index).filter(other => other >= index).min()
+    var effort = 0
+    oldest = near.find_last_where(each => each.visit == visit and each.gap >= 1) else 0
+    expect past.neighbors(visit, edit effort) == near[oldest..]
+
+    lowest = past.lowest_index(visit, past.now.time, edit effort)
+    if near.is_empty() {
+      expect lowest
+        == same_array.map(kept => kept.visit.index).filter(other => other >= visit.index - 3).min()
+    } else {
+      expect near.any(each => lowest == each.visit.index)
+    }
   }
 }

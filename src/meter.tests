@@ -97,6 +97,20 @@ test "long runs of random visits are summarized, even beside scans of the same a
   expect is_summarized(each(sample, "{scan}; {sample}; {scan}"))
 }
 
+test "many passes over a small table are summarized, whether or not it fits the cache" {
+  (size, window, cache_lines) = (each(3, 50), each(2, 20), each(12, 64))
+  visits = each(
+    "load u32 others + 24 * j",
+    "load u32 others + 24 * j; chance 1/3; load u16 others + 24 * j + R.c; end",
+    "load u32 others + 2400 - 24 * j",
+    "random k {size}; load u32 others + 24 * k",
+  )
+  scan = "for i 60_000; load u32 rs + 24 * i; end"
+  code =
+    "{scan}; for pass {2000 / size}; for j {size}; {visits}; end; end; load u32 rs; load u32 others"
+  expect is_summarized(code, window, cache_lines)
+}
+
 test "a loop is cut into segments, whether or not the scout guesses their draws" {
   draws = each(
     "chance 1/9; for k 3; random j 9_000_000; load u32 others + 24 * j; end; end",

@@ -51,8 +51,9 @@ pub inline fn Streaks.try_visit(edit self, site: Size, index: Int, edit past: Hi
     transition,
     Run { site, first: index, last: index, count: 1, elapsed: transition.elapsed },
     edit @times,
-    edit past,
+    past,
   )
+  past.add_run(site, index, 1, transition.elapsed)
   true
 }
 
@@ -78,7 +79,8 @@ pub inline fn Streaks.try_scan(
   @machine.count(id, first)
   tail.add(first + head * step, last + step, count - head)
   elapsed = transition.elapsed.plus(tail.per_visit.times(count - head))
-  streak.follow(transition, Run { site, first, last, count, elapsed }, edit @times, edit past)
+  streak.follow(transition, Run { site, first, last, count, elapsed }, edit @times, past)
+  past.add_run(site, first, count, elapsed)
   true
 }
 
@@ -89,7 +91,8 @@ pub fn Streaks.add_uncounted(edit self, visit: Visit, edit past: History) {
   edit streak = @by_array[about.array]
   id = @machine.find(past.sites, streak.move(site, index, 1, past, @window))
   run = Run { site, first: index, last: index, count: 1, elapsed: about.ascent(0) }
-  streak.follow(@machine.transitions[id], run, edit @times, edit past)
+  streak.follow(@machine.transitions[id], run, edit @times, past)
+  past.add_stalled(visit)
 }
 
 inline fn Streak.move(
@@ -112,7 +115,7 @@ inline fn Streak.follow(
   transition: Transition,
   run: Run,
   edit times: [Int],
-  edit past: History,
+  past: History,
 ) {
   end = past.now.plus(run.elapsed)
   (@state, @last_index) = (transition.next_state, run.last)
@@ -125,7 +128,6 @@ inline fn Streak.follow(
   times[previous_visit_by(run.site)] =
     before_run + Int(run.count > 1) * (last - visit_time - before_run)
   times[last_visit_by(run.site)] = last
-  past.add_run(run.site, run.first, run.count, run.elapsed)
 }
 
 // Ends an array's streak. Returns whether all of its streaks are past the horizon.
@@ -137,13 +139,13 @@ pub inline fn Streaks.interrupt(edit self, array: Size, past: History) -> Bool {
 
 // Brings an array's streak up to date with the horizon, or starts a new one. Returns how many of
 // the site's visits from this one on are below the ceiling.
-pub fn Streaks.prepare(edit self, visit: Visit, past: History) -> Int {
+pub fn Streaks.prepare(edit self, visit: Visit, past: History, edit effort: Int) -> Int {
   about = past.sites[visit.site]
   edit streak = @by_array[about.array]
   if visit.index < streak.last_index { streak = Streak { start_time: past.now.time } }
 
   streak.state = @machine.forget(streak.state, @times, past.horizon_time)
-  lowest = past.lowest_index(about.array, visit.index - about.reach, streak.start_time)
+  lowest = past.lowest_index(visit, streak.start_time, edit effort)
   streak.ceiling = (lowest else beyond_all) - about.reach
   max(streak.ceiling - visit.index, 0).ceil_div(max(about.step, 1))
 }

@@ -6,7 +6,7 @@
 import masks
 import ./affinity { Window }
 import ./excerpt { Excerpt }
-import ./footprint { Footprint }
+import ./footprint { Clocks, Footprint }
 import ./history { History, PastVisit }
 import ./irregular { Irregular }
 import ./replay { Geometry }
@@ -18,10 +18,16 @@ import ./summary { Meeting, Pattern, Summary, Visit, excerpt_allowance }
 // Looking at an item of the history takes a unit of effort. A survey gives up once it's on course
 // to take more than replaying the whole trace would.
 const effort_per_search = 100
+const effort_per_neighbor = 4
 const effort_per_replayed_time = 16
 const picks_scanned_per_effort = 8
 const free_effort = 1 << 19
 const effort_allowed_per_time = 8
+
+// A wide field adds much to the time, but a replay gets through its lines quickly. So searches have
+// a limit of their own, which goes mostly by the uses.
+const search_effort_allowed_per_use = 16
+const search_effort_allowed_per_time = 2
 
 // A survey's tables grow with these.
 const max_window = 1024
@@ -34,7 +40,8 @@ pub type Survey {
   history: History,
   streaks: Streaks,
   sieves: List<Sieve>,  // by array
-  effort: Int = 0,
+  search_effort: Int = 0,
+  replayed_time: Int = 0,  // how much has been copied to excerpts
 
   isolated: List<List<Int>>,  // the visits that had no neighbors, by site and phase
   found: Summary = Summary {},
@@ -111,7 +118,7 @@ fn Survey.scan_with_care(edit self, site: Size, first: Int, count: Int) {
 // Adds as much of the start of a run as can be added at once, and returns how many visits that is.
 fn Survey.add_some(edit self, first: Visit, count: Int) -> Int {
   @begin_search()
-  size = min(count, @streaks.prepare(first, @history))
+  size = min(count, @streaks.prepare(first, @history, edit @search_effort))
   if size > 1 and @streaks.try_scan(first.site, first.index, size, edit @history) { return size }
 
   if not @streaks.try_visit(first.site, first.index, edit @history) {
@@ -144,6 +151,7 @@ fn Survey.scatter_with_care(edit self, site: Size, indexes: [Int]) {
     if not @streaks.interrupt(about.array, @history)
         or has_near(@history.recent_picks(), index, about.reach) {
       @isolated[site][index % @geometry.line_size] -= 1
+      @spend(@history.recent_picks().size / picks_scanned_per_effort)
       @begin_search()
       if not @count_by_search(Visit { site, index }) { elapsed = about.ascent(0) }
     }
@@ -154,19 +162,20 @@ fn Survey.scatter_with_care(edit self, site: Size, indexes: [Int]) {
 
 fn Survey.begin_search(edit self) {
   @history.update_horizon()
-  @spend(effort_per_search + @history.size())
+  @spend(effort_per_search)
 }
 
 fn Survey.spend(edit self, effort: Int) {
-  @effort += effort
-  if @effort > free_effort + effort_allowed_per_time * @history.now.time {
-    fail Irregular.many_searches
-  }
+  @search_effort += effort
+  Clocks { use_count, time, .. } = @history.now
+  left = effort_allowed_per_time * time - effort_per_replayed_time * @replayed_time
+  for_searches = search_effort_allowed_per_use * use_count + search_effort_allowed_per_time * time
+  if @search_effort > free_effort + min(left, for_searches) { fail Irregular.many_searches }
 }
 
 // Counts a visit, in an excerpt if it has any neighbors. Returns true if it has none.
 fn Survey.count_by_search(edit self, visit: Visit) -> Bool {
-  neighbors = @history.neighbors(visit)
+  neighbors = @history.neighbors(visit, edit @search_effort)
   if neighbors.is_empty() {
     @isolated[visit.site][visit.index % @geometry.line_size] += 1
     return true
@@ -198,7 +207,8 @@ fn Survey.add_to_excerpt(edit self, visit: Visit, neighbors: [PastVisit]) {
     lone_doubt = Pattern { earlier: neighbors.map(past => past.visit), counted: visit }
   }
 
-  @spend(effort_per_replayed_time * (@history.now.time - @excerpt_end))
+  @replayed_time += @history.now.time - @excerpt_end
+  @spend(effort_per_neighbor * neighbors.size)
   edit excerpt = @found.excerpts[@found.excerpts.size - 1]
   size_before = excerpt.size_in_bytes()
   excerpt.lone_doubt = lone_doubt
