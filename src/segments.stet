@@ -66,7 +66,7 @@ fn Driver.run(edit self, steps: [Step]) {
 }
 
 fn Driver.run_long_loop(edit self, repeated: Loop, count: Size) {
-  var done = 0, min_sample = 1
+  var done = 0, min_sample = 1, passes_alone = 0
   while done < count {
     cuts = @sample_passes(repeated, count, edit done, min_sample)
     if count - done < 2 * cuts.size { break }
@@ -74,8 +74,11 @@ fn Driver.run_long_loop(edit self, repeated: Loop, count: Size) {
     Outcome { reached, was_overlap_short } = @run_segments(repeated, cuts, done)
     min_sample = if was_overlap_short { cuts.overlap } else { cuts.overlap / 2 }
 
-    // Any segment that wasn't accepted is run again from the right state.
-    done = min(reached + cuts.size, count)
+    // Any segment that wasn't accepted is run again from the right state. Those after it were
+    // wasted, so while few are accepted, they're tried less and less often.
+    has_gained_little = reached - done < jobs_at_once * cuts.size
+    passes_alone = if has_gained_little { max(2 * passes_alone, cuts.size) } else { cuts.size }
+    done = min(reached + passes_alone, count)
     @current.run(repeated, reached, done)
   }
 
