@@ -111,6 +111,11 @@ test "many passes over a small table are summarized, whether or not it fits the 
   expect is_summarized(code, window, cache_lines)
 }
 
+test "so are those that follow a loop that was cut into segments" {
+  scan = "for i 150_000; load u32 rs + 24 * i; chance 1/50; load u16 rs + 24 * i + R.c; end; end"
+  expect is_summarized("{scan}; for pass 200; for j 50; load u32 others + 24 * j; end; end")
+}
+
 test "a loop is cut into segments, whether or not the scout guesses their draws" {
   draws = each(
     "chance 1/9; for k 3; random j 9_000_000; load u32 others + 24 * j; end; end",

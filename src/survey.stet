@@ -42,6 +42,7 @@ pub type Survey {
   sieves: List<Sieve>,  // by array
   search_effort: Int = 0,
   replayed_time: Int = 0,  // how much has been copied to excerpts
+  inherited_savings: Int = 0,
 
   isolated: List<List<Int>>,  // the visits that had no neighbors, by site and phase
   found: Summary = Summary {},
@@ -167,10 +168,20 @@ fn Survey.begin_search(edit self) {
 
 fn Survey.spend(edit self, effort: Int) {
   @search_effort += effort
+  if @savings() + free_effort < 0 { fail Irregular.many_searches }
+}
+
+// The effort that the trace so far has allowed for, less what's been spent.
+pub fn Survey.savings(self) -> Int {
   Clocks { use_count, time, .. } = @history.now
   left = effort_allowed_per_time * time - effort_per_replayed_time * @replayed_time
   for_searches = search_effort_allowed_per_use * use_count + search_effort_allowed_per_time * time
-  if @search_effort > free_effort + min(left, for_searches) { fail Irregular.many_searches }
+  min(left, for_searches) - @search_effort + @inherited_savings
+}
+
+// A survey that takes over partway through a trace gets what all of it has saved.
+pub fn Survey.take_over(edit self, savings: Int) {
+  @inherited_savings += max(savings - @savings(), 0)
 }
 
 // Counts a visit, in an excerpt if it has any neighbors. Returns true if it has none.
