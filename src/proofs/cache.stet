@@ -169,9 +169,5 @@ proof fn move_keeps_ring(before: Table, after: Table, age: Int) {
 
   prove every i in 1..count { after.entries[after.ring[i]].newer == after.ring[i - 1] }
 
-  prove every i in 0..count - 1 { after.entries[after.ring[i]].older == after.ring[i + 1] } by {
-    if i > age {
-      prove before.entries[before.ring[i]].older == before.ring[i + 1]
-    }
-  }
+  prove every i in 0..count - 1 { after.entries[after.ring[i]].older == after.ring[i + 1] }
 }

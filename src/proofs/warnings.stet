@@ -42,13 +42,13 @@ proof fn no_choice_is_left_out(
       // The first few types include none of the changed ones, one, several or all.
       count = changed.find_where(each => each > at) else changed.size
       if count == 0 {
-        prove layouts == declared
+        prove layouts == declared  // That does no harm.
       } else if count == 1 {
         prove layouts == choices[0].outcome(declared, advised)
       } else if count < changed.size {
         prove layouts == choices[changed.size + count - 2].outcome(declared, advised)
       } else {
-        prove layouts == advised
+        prove layouts == advised  // Nor does all of the advice.
       }
     }
   }
