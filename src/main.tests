@@ -962,3 +962,281 @@ test "a 6-byte record is padded to 8 if that saves lines" with scenarios {
     expect run_command("", input: source.replace("97 * ", "")).stdout.ends_with(losing_ending)
   })
 }
+
+const hit_scan = """
+  record Hit
+    f32 x
+    u8[56] raw
+    f32 y
+    u8[60] more
+    f32 z
+  end
+  array hits Hit 100
+  set p hits
+  for i 100
+    load f32 p + Hit.x
+    load f32 p + Hit.y
+    load f32 p + Hit.z
+    set p p + sizeof(Hit)
+  end
+  """
+
+test "a window of 1 pairs only consecutive uses, in a file that moves a pointer along"
+    with scenarios {
+  stdout = """
+    record Hit: 128 bytes
+
+    Fields as declared
+      offset  size  field  uses
+           0     4  x       100
+           4    56  raw       0
+          60     4  y       100
+          64    60  more      0
+         124     4  z       100
+
+    Used together
+      x  y  100
+      y  z  100
+
+    Clusters
+      x y z
+
+    Proposal: packed, size 128
+      part  offset  size  field
+      main       0     4  x
+      main       4     4  y
+      main       8     4  z
+      main      12    56  raw
+      main      68    60  more
+
+    Proposal: split off unused, size 24 + 116
+      part  offset  size  field
+      main       0     4  x
+      main       4     4  y
+      main       8     4  z
+      main      16     8  (pointer to cold)
+      cold       0    56  raw
+      cold      56    60  more
+
+    Lines touched by the whole trace
+      layout                size  lines  pointer loads
+      declared               128    200              0
+      packed                 128    100              0
+      split off unused  24 + 116     38              0
+
+    Recommended: split off unused, which saves 162 of 200 lines (81.0%)
+
+    """
+  with_tool(() => {
+    scenarios.write_file("hits.sim", hit_scan)
+    expect run_command("--window 1 hits.sim") == CommandResult { stdout }
+  })
+}
+
+test "a fixed field can leave gaps in every proposal, which the declarations fill" with scenarios {
+  source = """
+    record Track
+      u8[40] notes
+      u32 id fixed
+      f32 pt
+      u8[100] raw
+    end
+    array tracks Track 1_000
+    for i 1_000
+      load f32 tracks + i * sizeof(Track) + Track.pt
+      load u32 tracks + i * sizeof(Track) + Track.id
+    end
+    """
+  stdout = """
+    record Track: 148 bytes
+
+    Fields as declared
+      offset  size  field        uses
+           0    40  notes           0
+          40     4  id (fixed)  1,000
+          44     4  pt          1,000
+          48   100  raw             0
+
+    Used together
+      id  pt  1,000
+
+    Clusters
+      id pt
+
+    Proposal: packed, size 184
+      part  offset  size  field
+      main      36     4  pt
+      main      40     4  id (fixed)
+      main      44    40  notes
+      main      84   100  raw
+
+    Proposal: line-aligned, size 192
+      part  offset  size  field
+      main      36     4  pt
+      main      40     4  id (fixed)
+      main      44    40  notes
+      main      84   100  raw
+
+    Proposal: split off unused, size 48 + 140
+      part  offset  size  field
+      main       0     8  (pointer to cold)
+      main      36     4  pt
+      main      40     4  id (fixed)
+      cold       0    40  notes
+      cold      40   100  raw
+
+    Lines touched by the whole trace
+      layout                size  lines  pointer loads
+      declared               148  1,063              0
+      packed                 184  1,125              0
+      line-aligned           192  1,000              0
+      split off unused  48 + 140    750              0
+
+    Recommended: split off unused, which saves 313 of 1,063 lines (29.4%)
+
+    # Recommended declarations
+    record Track
+      u64 cold
+      u8[28] pad1
+      f32 pt
+      u32 id fixed
+    end
+
+    record Track_cold
+      u8[40] notes
+      u8[100] raw
+    end
+
+    """
+  with_tool(() => {
+    expect run_command("--declare", input: source) == CommandResult { stdout }
+  })
+}
+
+test "an access may span two records, and one to padding leaves its type unused" with scenarios {
+  source = """
+    record Cell
+      u8 kind
+      f64 mass
+    end
+    record Gap
+      u8 a
+      u64 b
+    end
+    array cells Cell 10
+    array gaps Gap 10
+    for i 8
+      store f64 cells + i * sizeof(Cell) + Cell.mass
+      load u8[7] gaps + i * sizeof(Gap) + 1
+    end
+    load u8[12] cells + i * sizeof(Cell) + 12
+    """
+  stdout = """
+    record Cell: 16 bytes
+
+    Fields as declared
+      offset  size  field  uses
+           0     1  kind      1
+           8     8  mass      9
+
+    Clusters
+      mass
+      kind
+
+    Proposal: packed, size 16
+      part  offset  size  field
+      main       0     8  mass
+      main       8     1  kind
+
+    Proposal: split at 50%, size 16 + 1
+      part  offset  size  field
+      main       0     8  mass
+      main       8     8  (pointer to cold)
+      cold       0     1  kind
+
+    Lines touched by the whole trace
+      layout          size  lines  pointer loads
+      declared          16     10              0
+      packed            16     10              0
+      split at 50%  16 + 1     11              1
+
+    Recommended: keep the declared layout
+
+    record Gap: 16 bytes, never used
+
+    """
+  with_tool(() => {
+    expect run_command("--line-size 16 --cache-lines 4", input: source) == CommandResult { stdout }
+  })
+}
+
+test "nothing is declared for a program that has no records" with scenarios {
+  with_tool(() => {
+    expect run_command("--declare", input: "# Nothing is declared yet.\nset n 3\n")
+      == CommandResult { stdout: "The program declares no records.\n" }
+  })
+}
+
+test "a loop whose count turns negative is a fault" with scenarios {
+  source = """
+    record R
+      u32 a
+    end
+    array rs R 4
+    for i 4
+      load u32 rs + i * sizeof(R)
+      for j 2 - i
+      end
+    end
+    """
+  stderr = "affinity: line 7: a loop can't run -1 times\n"
+  with_tool(() => {
+    expect run_command("", input: source) == CommandResult { exit_code: 1, stderr }
+  })
+}
+
+test "a line size has to be a power of two" with scenarios {
+  with_tool(() => {
+    ran = run_command("--line-size 48", input: hit_scan)
+    expect ran.exit_code == 2 and ran.stdout == "" and ran.stderr.contains("power of two")
+  })
+}
+
+test "a long window forces a replay, and the notice says so" with scenarios {
+  source = """
+    record R
+      u64 a
+      u64 b
+    end
+    array rs R 600_000
+    for i 600_000
+      load u64 rs + i * sizeof(R) + R.a
+      load u64 rs + i * sizeof(R) + R.b
+    end
+    """
+  stdout = """
+    record R: 16 bytes
+
+    Fields as declared
+      offset  size  field     uses
+           0     8  a      600,000
+           8     8  b      600,000
+
+    Used together
+      a  b  600,000
+
+    Clusters
+      a b
+
+    Lines touched by the whole trace
+      layout    size    lines  pointer loads
+      declared    16  150,000              0
+
+    Recommended: keep the declared layout
+
+    """
+  stderr = "{notice} the window is over 1,024\n"
+  with_tool(() => {
+    expect run_command("--window 1025", input: source) == CommandResult { stdout, stderr }
+  })
+}
