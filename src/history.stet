@@ -1,5 +1,6 @@
 // The latest visits of a trace, back to a *horizon*. Whatever the layouts, the visits since then
 // have filled both the cache and the window, so nothing before it can matter again.
+import ./allowance { Allowance }
 import ./excerpt { Excerpt }
 import ./footprint { Clocks, Footprint, full_line }
 import ./irregular { Irregular }
@@ -117,18 +118,18 @@ fn History.picks_of(self, entry: Entry) -> [Int] {
 pub data PastVisit { visit: Visit, time: Int, gap: Int }
 
 // Returns the visits since the horizon that are within reach of a new one, the oldest first. It
-// leaves out any that can't matter, and adds what the search took to `effort`.
-pub fn History.neighbors(self, visit: Visit, edit effort: Int) -> List<PastVisit> {
+// leaves out any that can't matter.
+pub fn History.neighbors(self, visit: Visit, edit effort: Allowance) -> List<PastVisit> {
   Footprint { array, reach, .. } = @sites[visit.site]
   (low, high) = (visit.index - reach, visit.index + reach)
   var found = List<PastVisit>(), later_uses = 0
   for entry in reverse @entries[@horizon..] {
     about = @sites[entry.site]
-    effort += 1
+    effort.charge_passing_entry()
     later_uses += entry.count * about.use_count
     if about.array != array { continue }
 
-    effort += entry.effort(about)
+    effort.charge_reading_entry(entry.picks_held(about))
     if about.is_scattered {
       for k, index in reverse @picks_of(entry) {
         if (index - visit.index).abs() <= reach {
@@ -170,17 +171,17 @@ fn Entry.past_visit(
 // Returns the lowest index of a visit's array, from its reach below it up, that was visited between
 // the horizon and a time. It may stop at any that's within reach, since that leaves no room for a
 // streak.
-pub fn History.lowest_index(self, visit: Visit, until: Int, edit effort: Int) -> Int? {
+pub fn History.lowest_index(self, visit: Visit, until: Int, edit effort: Allowance) -> Int? {
   Footprint { array, reach, .. } = @sites[visit.site]
   low = visit.index - reach
   recent = @entries[@horizon..]
   var lowest: Int? = none
   for entry in reverse recent[..recent.partition_point(each => each.time < until)] {
     about = @sites[entry.site]
-    effort += 1
+    effort.charge_passing_entry()
     if about.array != array { continue }
 
-    effort += entry.effort(about)
+    effort.charge_reading_entry(entry.picks_held(about))
     if about.is_scattered {
       for index in @picks_of(entry) {
         if index >= low { lowest = min(lowest else index, index) }
@@ -196,9 +197,8 @@ pub fn History.lowest_index(self, visit: Visit, until: Int, edit effort: Int) ->
   lowest
 }
 
-// A search takes a unit of effort to pass an entry, and this many more if it's of the same array.
-inline fn Entry.effort(self, about: Footprint) -> Int {
-  1 + if about.is_scattered { @count } else { 0 }
+inline fn Entry.picks_held(self, about: Footprint) -> Int {
+  if about.is_scattered { @count } else { 0 }
 }
 
 // Most entries can be ruled out by this, which is much quicker than counting their visits.

@@ -69,7 +69,7 @@ test "a history agrees with a plain list, and forgets only what's a cacheful ago
         gap: past.now.use_count - kept.began.use_count - past.sites[kept.visit.site].use_count,
       })
 
-    var effort = 0
+    var effort = Allowance()
     oldest = near.find_last_where(each => each.visit == visit and each.gap >= 1) else 0
     expect past.neighbors(visit, edit effort) == near[oldest..]
 

@@ -136,7 +136,6 @@ data Segment {
   start: Checkpoint,
   next_position: Int,  // the draws that are used before the next segment's overlap
   counts: Summary,
-  savings: Int,
   worker: Worker?,  // Only the last segment's is kept, since they're large.
 }
 
@@ -152,7 +151,6 @@ type Agenda {
   pass: Size,
   position: Int,
   total: Total = Total(),
-  savings: Int = 0,
   last_start: Checkpoint? = none,
   last_worker: Worker? = none,
   has_stopped: Bool = false,
@@ -170,8 +168,8 @@ fn Driver.run_segments(edit self, repeated: Loop, cuts: Cuts, start: Size) -> Ou
   @collect()
   swap(edit agenda.total, edit @total)
 
-  (blank, earlier_savings) = (@blank, @current.surveyed.savings())
-  Agenda { pass, total, savings, last_start, last_worker, was_overlap_short, .. } =
+  blank = @blank
+  Agenda { pass, total, last_start, last_worker, was_overlap_short, .. } =
     take parallel.work_through(
       agenda,
       at_once: jobs_at_once,
@@ -188,7 +186,7 @@ fn Driver.run_segments(edit self, repeated: Loop, cuts: Cuts, start: Size) -> Ou
     _ = @current.survey_segment(repeated, cuts, checkpoint.pass)
   }
 
-  @current.surveyed.take_over(earlier_savings + savings)
+  @current.surveyed.take_over(@total.counts)
   Outcome { reached: pass + cuts.overlap, was_overlap_short }
 }
 
@@ -215,18 +213,11 @@ fn Worker.survey_segment(edit self, repeated: Loop, cuts: Cuts, start: Size) -> 
   @run(repeated, start, first)
   if not @surveyed.has_forgotten(0) { return none }
   _ = @surveyed.take_summary()
-  overlap_savings = @surveyed.savings()
 
   @run(repeated, first, max(first, next))
   next_position = @running.draws.position()
   @run(repeated, max(first, next), next + cuts.overlap)
-  Segment {
-    start: checkpoint,
-    next_position,
-    counts: @surveyed.take_summary(),
-    savings: @surveyed.savings() - overlap_savings,
-    worker: none,
-  }
+  Segment { start: checkpoint, next_position, counts: @surveyed.take_summary(), worker: none }
 }
 
 // Segments that wait for their turn aren't in the total yet, so they mustn't pile up behind a slow
@@ -262,7 +253,6 @@ fn Agenda.accept(edit self, take finished: Segment?) {
       and segment.start.running.draws.position() == @position
       and @total.try_add(take segment.counts) {
     (@pass, @position) = (@cuts.after(@pass), segment.next_position)
-    @savings += segment.savings
     @last_start = take segment.start
     @last_worker = take segment.worker
   } else {

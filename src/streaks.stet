@@ -1,5 +1,6 @@
 // Counts the visits that go up through each array, a whole run of them at a time. A *streak* lasts
 // until the array is visited at a lower index, or at random.
+import ./allowance { Allowance }
 import ./contexts { Contexts, Move, Transition, empty_state, last_visit_by, previous_visit_by }
 import ./footprint { Clocks, Footprint }
 import ./history { History }
@@ -139,7 +140,7 @@ pub inline fn Streaks.interrupt(edit self, array: Size, past: History) -> Bool {
 
 // Brings an array's streak up to date with the horizon, or starts a new one. Returns how many of
 // the site's visits from this one on are below the ceiling.
-pub fn Streaks.prepare(edit self, visit: Visit, past: History, edit effort: Int) -> Int {
+pub fn Streaks.prepare(edit self, visit: Visit, past: History, edit effort: Allowance) -> Int {
   about = past.sites[visit.site]
   edit streak = @by_array[about.array]
   if visit.index < streak.last_index { streak = Streak { start_time: past.now.time } }

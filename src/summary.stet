@@ -18,9 +18,12 @@ pub data Summary {
   // that index modulo the line size, which is its *phase*, so it has a count for each phase.
   patterns: Map<Pattern, List<Int>> = Map(),
   excerpts: List<Excerpt> = [],
-  use_count: Int = 0,
   visits: Map<Size, Int> = Map(),  // by site
   meetings: Map<Meeting, Int> = Map(),
+
+  // These add up to how much more memory and effort the rest of the trace may take.
+  use_count: Int = 0,
+  unspent_effort: Int = 0,
 }
 
 // Excerpts may take more memory for a longer trace, since they save more time.
@@ -58,6 +61,7 @@ fn Summary.add(edit self, take other: Summary) {
   for site, times in other.visits { @visits.get_or_insert(site, 0) += times }
   for meeting, times in other.meetings { @meetings.get_or_insert(meeting, 0) += times }
   @use_count += other.use_count
+  @unspent_effort += other.unspent_effort
   @excerpts.append(take other.excerpts)
 }
 

@@ -5,8 +5,9 @@
 // else, and it's counted as a pattern. Otherwise it's *in doubt*, and goes in an excerpt.
 import masks
 import ./affinity { Window }
+import ./allowance { Allowance }
 import ./excerpt { Excerpt }
-import ./footprint { Clocks, Footprint }
+import ./footprint { Footprint }
 import ./history { History, PastVisit }
 import ./irregular { Irregular }
 import ./replay { Geometry }
@@ -14,20 +15,6 @@ import ./runner { Visitor }
 import ./sieve { Sieve, has_near }
 import ./streaks { Streaks }
 import ./summary { Meeting, Pattern, Summary, Visit, excerpt_allowance }
-
-// Looking at an item of the history takes a unit of effort. A survey gives up once it's on course
-// to take more than replaying the whole trace would.
-const effort_per_search = 100
-const effort_per_neighbor = 4
-const effort_per_replayed_time = 16
-const picks_scanned_per_effort = 8
-const free_effort = 1 << 19
-const effort_allowed_per_time = 8
-
-// A wide field adds much to the time, but a replay gets through its lines quickly. So searches have
-// a limit of their own, which goes mostly by the uses.
-const search_effort_allowed_per_use = 16
-const search_effort_allowed_per_time = 2
 
 // A survey's tables grow with these.
 const max_window = 1024
@@ -40,9 +27,7 @@ pub type Survey {
   history: History,
   streaks: Streaks,
   sieves: List<Sieve>,  // by array
-  search_effort: Int = 0,
-  replayed_time: Int = 0,  // how much has been copied to excerpts
-  inherited_savings: Int = 0,
+  allowance: Allowance = Allowance(),
 
   isolated: List<List<Int>>,  // the visits that had no neighbors, by site and phase
   found: Summary = Summary {},
@@ -119,7 +104,7 @@ fn Survey.scan_with_care(edit self, site: Size, first: Int, count: Int) {
 // Adds as much of the start of a run as can be added at once, and returns how many visits that is.
 fn Survey.add_some(edit self, first: Visit, count: Int) -> Int {
   @begin_search()
-  size = min(count, @streaks.prepare(first, @history, edit @search_effort))
+  size = min(count, @streaks.prepare(first, @history, edit @allowance))
   if size > 1 and @streaks.try_scan(first.site, first.index, size, edit @history) { return size }
 
   if not @streaks.try_visit(first.site, first.index, edit @history) {
@@ -132,7 +117,7 @@ fn Survey.add_some(edit self, first: Visit, count: Int) -> Int {
 
 fn Survey.has_neighbors(edit self, indexes: [Int], take suspects: u64, reach: Size) -> Bool {
   while suspects != 0 {
-    @spend(@history.recent_picks().size / picks_scanned_per_effort)
+    @allowance.charge_picks(@history.recent_picks().size, @history.now)
     at = masks.first_set_bit(suspects)
     for earlier in [@history.recent_picks(), indexes[..at]] {
       if has_near(earlier, indexes[at], reach) { return true }
@@ -152,7 +137,7 @@ fn Survey.scatter_with_care(edit self, site: Size, indexes: [Int]) {
     if not @streaks.interrupt(about.array, @history)
         or has_near(@history.recent_picks(), index, about.reach) {
       @isolated[site][index % @geometry.line_size] -= 1
-      @spend(@history.recent_picks().size / picks_scanned_per_effort)
+      @allowance.charge_picks(@history.recent_picks().size, @history.now)
       @begin_search()
       if not @count_by_search(Visit { site, index }) { elapsed = about.ascent(0) }
     }
@@ -163,30 +148,17 @@ fn Survey.scatter_with_care(edit self, site: Size, indexes: [Int]) {
 
 fn Survey.begin_search(edit self) {
   @history.update_horizon()
-  @spend(effort_per_search)
+  @allowance.charge_search(@history.now)
 }
 
-fn Survey.spend(edit self, effort: Int) {
-  @search_effort += effort
-  if @savings() + free_effort < 0 { fail Irregular.many_searches }
-}
-
-// The effort that the trace so far has allowed for, less what's been spent.
-pub fn Survey.savings(self) -> Int {
-  Clocks { use_count, time, .. } = @history.now
-  left = effort_allowed_per_time * time - effort_per_replayed_time * @replayed_time
-  for_searches = search_effort_allowed_per_use * use_count + search_effort_allowed_per_time * time
-  min(left, for_searches) - @search_effort + @inherited_savings
-}
-
-// A survey that takes over partway through a trace gets what all of it has saved.
-pub fn Survey.take_over(edit self, savings: Int) {
-  @inherited_savings += max(savings - @savings(), 0)
+// Carries on from a trace that other surveys have summarized, with the effort that they left.
+pub fn Survey.take_over(edit self, so_far: Summary) {
+  @allowance.take_over(so_far.unspent_effort, @history.now)
 }
 
 // Counts a visit, in an excerpt if it has any neighbors. Returns true if it has none.
 fn Survey.count_by_search(edit self, visit: Visit) -> Bool {
-  neighbors = @history.neighbors(visit, edit @search_effort)
+  neighbors = @history.neighbors(visit, edit @allowance)
   if neighbors.is_empty() {
     @isolated[visit.site][visit.index % @geometry.line_size] += 1
     return true
@@ -218,8 +190,7 @@ fn Survey.add_to_excerpt(edit self, visit: Visit, neighbors: [PastVisit]) {
     lone_doubt = Pattern { earlier: neighbors.map(past => past.visit), counted: visit }
   }
 
-  @replayed_time += @history.now.time - @excerpt_end
-  @spend(effort_per_neighbor * neighbors.size)
+  @allowance.charge_excerpt(neighbors.size, @history.now.time - @excerpt_end, @history.now)
   edit excerpt = @found.excerpts[@found.excerpts.size - 1]
   size_before = excerpt.size_in_bytes()
   excerpt.lone_doubt = lone_doubt
@@ -243,6 +214,7 @@ fn Survey.add_to_excerpt(edit self, visit: Visit, neighbors: [PastVisit]) {
 pub fn Survey.take_summary(edit self) -> Summary {
   var taken = replace(edit @found, Summary {})
   taken.use_count = @history.now.use_count - @uses_summarized
+  taken.unspent_effort = @allowance.report(@history.now)
   (@uses_summarized, @excerpt_bytes) = (@history.now.use_count, 0)
   @streaks.move_counts(@history.sites, edit taken)
   for site, edit counts in @isolated {
