@@ -160,3 +160,6 @@ proof fn later_credit(about: Footprint, later: [Size]) {
 pub inline fn Footprint.isolated(self, count: Size) -> Clocks {
   Clocks { use_count: @use_count, time: @time, progress: full_line }.times(count)
 }
+
+// The clocks for a visit that may touch no new line at all, and so makes no progress.
+pub inline fn Footprint.stalled(self) -> Clocks { Clocks { use_count: @use_count, time: @time } }

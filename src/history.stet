@@ -55,9 +55,9 @@ pub fn History.add_stalled(edit self, visit: Visit) {
       and about.step > 0
       and visit.index == last.first + last.count * about.step {
     last.count += 1
-    @now = @now.plus(about.ascent(0))
+    @now = @now.plus(about.stalled())
   } else {
-    @add_run(visit.site, visit.index, 1, about.ascent(0))
+    @add_run(visit.site, visit.index, 1, about.stalled())
   }
 }
 

@@ -85,13 +85,13 @@ pub inline fn Streaks.try_scan(
   true
 }
 
-// Adds a visit that's been prepared for, and counted some other way. It makes no progress.
-pub fn Streaks.add_uncounted(edit self, visit: Visit, edit past: History) {
+// Adds a visit that's been prepared for, but that a search had to count. It makes no progress.
+pub fn Streaks.add_already_counted(edit self, visit: Visit, edit past: History) {
   Visit { site, index } = visit
   about = past.sites[site]
   edit streak = @by_array[about.array]
   id = @machine.find(past.sites, streak.move(site, index, 1, past, @window))
-  run = Run { site, first: index, last: index, count: 1, elapsed: about.ascent(0) }
+  run = Run { site, first: index, last: index, count: 1, elapsed: about.stalled() }
   streak.follow(@machine.transitions[id], run, edit @times, past)
   past.add_stalled(visit)
 }

@@ -109,7 +109,7 @@ fn Survey.add_some(edit self, first: Visit, count: Int) -> Int {
 
   if not @streaks.try_visit(first.site, first.index, edit @history) {
     _ = @count_by_search(first)
-    @streaks.add_uncounted(first, edit @history)
+    @streaks.add_already_counted(first, edit @history)
   }
 
   1
@@ -139,7 +139,7 @@ fn Survey.scatter_with_care(edit self, site: Size, indexes: [Int]) {
       @isolated[site][index % @geometry.line_size] -= 1
       @allowance.charge_picks(@history.recent_picks().size, @history.now)
       @begin_search()
-      if not @count_by_search(Visit { site, index }) { elapsed = about.ascent(0) }
+      if not @count_by_search(Visit { site, index }) { elapsed = about.stalled() }
     }
 
     @history.add_picks(site, [index], elapsed)
