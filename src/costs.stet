@@ -76,8 +76,8 @@ pub spec fn Setup.start(self, array: Int) -> Int {
   claim result >= 0 and result % page_size == 0
 
   if not 0 < array <= @memory.arrays.size { return 0 }
-  numbered_count = @layouts.get(@memory.arrays[array - 1].record)?.numbered_sizes.size else 0
-  @start(array - 1) + @room(array - 1, 2 + numbered_count)
+  part_count = @layouts.get(@memory.arrays[array - 1].record)?.part_sizes.size else 0
+  @start(array - 1) + @room(array - 1, part_count)
 }
 
 // The bytes that an array's parts take, up to the one at this position.
@@ -87,8 +87,7 @@ pub spec fn Setup.room(self, array: Int, position: Int) -> Int {
   if position <= 0 { return 0 }
   about = @memory.arrays.get(array) else return 0
   chosen = @layouts.get(about.record) else return 0
-  sizes = [chosen.main_size, chosen.cold_size] + chosen.numbered_sizes
-  size = about.count * (sizes.get(position - 1) else 0)
+  size = about.count * (chosen.part_sizes.get(position - 1) else 0)
   @room(array, position - 1) + (size + page_size - 1) / page_size * page_size
 }
 

@@ -18,6 +18,16 @@ pub fn Part.position(self) -> Int {
   }
 }
 
+pub fn Part.at(position: Size) -> Part {
+  claim result.position() == position
+
+  match position {
+    0 => :main
+    1 => :cold
+    else => :numbered(u32(position - 2))
+  }
+}
+
 pub fn Part.name(self) -> Text {
   match self {
     :main => "main"
@@ -47,12 +57,13 @@ spec fn can_hold(slot: Slot, field: Field) -> Bool {
 }
 
 pub type Layout {
-  pub readonly fields: List<Field>,  // as they were declared
-  pub readonly slots: List<Slot>,    // where each of them is now
+  // As they were declared. They're shared, since each measurement copies every type's layout.
+  pub readonly fields: Frozen<List<Field>>,
+  pub readonly slots: List<Slot>,  // where each of them is now
   pub readonly pointer: Slot?,
-  pub readonly main_size: Size,
-  pub readonly cold_size: Size,
-  pub readonly numbered_sizes: List<Size> = [],
+
+  // By each part's position, as far as the last that holds anything. One that holds nothing has 0.
+  pub readonly part_sizes: List<Size>,
 }
   // Every field has one slot, and a fixed field's is where it was declared.
   claim @slots.size == @fields.size
@@ -70,20 +81,21 @@ pub type Layout {
     pointer.part == :main
       and pointer.shape == Shape { size: 8, alignment: 8 }
       and is_aligned(pointer)
-      and fits(pointer, @main_size)
+      and fits(pointer, @size(:main))
       and every slot in @slots { are_apart(slot, pointer) }
   }
 
   // Exactly the parallel layouts have numbered parts.
-  claim @numbered_sizes.is_empty() == every slot in @slots { slot.part is not :numbered(_) }
+  claim (@part_sizes.size <= Part.numbered(0).position())
+    == every slot in @slots { slot.part is not :numbered(_) }
 
 pub fn declared(record: Record) -> Layout {
   claim result.fields == record.fields and not result.is_split() and not result.is_parallel()
-  claim result.main_size == record.size
+  claim result.size(:main) == record.size
   claim every i, field in record.fields { result.slots[i].offset == field.offset }
 
   slots = record.fields.map(field => declared_slot(field))
-  Layout { fields: record.fields, slots, pointer: none, main_size: record.size, cold_size: 0 }
+  Layout { fields: Frozen.of(record.fields), slots, pointer: none, part_sizes: [record.size] }
 }
 
 fn declared_slot(field: Field) -> Slot {
@@ -99,17 +111,10 @@ pub fn Layout.is_split(self) -> Bool {
 pub fn Layout.is_parallel(self) -> Bool {
   claim result == any slot in @slots { slot.part is :numbered(_) }
 
-  not @numbered_sizes.is_empty()
+  @part_sizes.size > Part.numbered(0).position()
 }
 
-// A part that holds nothing has a size of 0.
-pub fn Layout.size(self, part: Part) -> Size {
-  match part {
-    :main => @main_size
-    :cold => @cold_size
-    :numbered(number) => @numbered_sizes.get(number) else 0
-  }
-}
+pub fn Layout.size(self, part: Part) -> Size { @part_sizes.get(part.position()) else 0 }
 
 // The parts that hold anything, in order.
 pub fn Layout.parts(self) -> List<Part> {
@@ -119,8 +124,7 @@ pub fn Layout.parts(self) -> List<Part> {
     every j in 0..i { result[j].position() < result[i].position() }
   }
 
-  var all: List<Part> = [:main, :cold]
-  all.append(List.filled_by(@numbered_sizes.size, number => Part.numbered(u32(number))))
+  all = List.filled_by(@part_sizes.size, position => Part.at(position))
   prove every slot in @slots { all.get(slot.part.position()) == slot.part }
   all.filter(part => @size(part) > 0)
 }
@@ -131,11 +135,7 @@ pub fn Layout.sizes(self) -> List<Size> { @parts().map(part => @size(part)) }
 pub fn Layout.pad_to(edit self, part: Part, size: Size) {
   require size >= @size(part) and (size % 8 == 0 or size is 1 | 2 | 4)
 
-  match part {
-    :main => @main_size = size
-    :cold => @cold_size = size
-    :numbered(number) => @numbered_sizes[number] = size
-  }
+  @part_sizes[part.position()] = size
 }
 
 // A layout in which some fields have no slot yet.
@@ -254,17 +254,7 @@ pub fn Draft.finish(take self, rest: Part) -> Layout {
     occupied.push(slot)
   }
 
-  numbered_count =
-    slots.map(slot => if slot.part is :numbered(number) { Int(number) + 1 } else { 0 }).max() else 0
-  Layout {
-    fields: @fields,
-    slots,
-    pointer,
-    main_size: size_needed(occupied, :main),
-    cold_size: size_needed(occupied, :cold),
-    numbered_sizes: List.filled_by(
-      numbered_count,
-      number => size_needed(slots, :numbered(u32(number))),
-    ),
-  }
+  last = slots.map(slot => slot.part.position()).max() else 0
+  part_sizes = List.filled_by(last + 1, position => size_needed(occupied, Part.at(position)))
+  Layout { fields: Frozen.of(copy @fields), slots, pointer, part_sizes }
 }

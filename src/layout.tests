@@ -8,7 +8,7 @@ test "fields fill the gaps around a fixed one" {
 
   packed = Draft(record).finish(:main)
   expect packed.offsets() == [22, 8, 20, 0, 16]
-  expect packed.main_size == 24 and not packed.is_split()
+  expect packed.size(:main) == 24 and not packed.is_split()
 }
 
 test "a field goes at or after the offset asked for, and is placed only once" {
@@ -26,7 +26,7 @@ test "a split keeps fixed fields in the main record, and pays for a pointer" {
   split = draft.finish(:cold)
   expect split.slots.map(slot => slot.part) == [:cold, :main, :cold, :main]
   expect split.offsets() == [4, 2, 0, 0] and split.pointer?.offset == 8
-  expect split.main_size == 16 and split.cold_size == 8
+  expect split.size(:main) == 16 and split.size(:cold) == 8
 }
 
 test "a record whose fields are all fixed can't be split" {

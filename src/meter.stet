@@ -252,7 +252,7 @@ spec fn is_within(chosen: Layout, profile: Profile, reach: Int, line_size: Int) 
   every field, slot in chosen.slots {
     if profile.uses.get(field) != 0 {
       is_enough_reach(reach, chosen.size(slot.part), line_size)
-        and if slot.part == :cold { is_enough_reach(reach, chosen.main_size, line_size) }
+        and if slot.part == :cold { is_enough_reach(reach, chosen.size(:main), line_size) }
     }
   }
 }
@@ -279,7 +279,7 @@ fn layout_reach(chosen: Layout, profile: Profile, line_size: LineSize) -> Int {
     if profile.uses[field] == 0 { continue }
     farthest = max(farthest, reach_of(chosen.size(slot.part), line_size))
     if slot.part is :cold {
-      farthest = max(farthest, reach_of(chosen.main_size, line_size))
+      farthest = max(farthest, reach_of(chosen.size(:main), line_size))
     }
   }
 

@@ -31,14 +31,12 @@ pub fn count_lines(
 // Records that are this far apart begin at the same place in a line.
 fn period_of(layout: Layout, line_size: LineSize) -> Size {
   claim result > 0 and line_size % result == 0
-  claim result * layout.main_size % line_size == 0 and result * layout.cold_size % line_size == 0
-  claim every size in layout.numbered_sizes { result * size % line_size == 0 }
+  claim every size in layout.part_sizes { result * size % line_size == 0 }
 
-  var common = line_size.gcd(layout.main_size).gcd(layout.cold_size)
-  for at, size in layout.numbered_sizes {
+  var common = Int(line_size)
+  for at, size in layout.part_sizes {
     invariant common > 0 and line_size % common == 0
-    invariant layout.main_size % common == 0 and layout.cold_size % common == 0
-    invariant every done in layout.numbered_sizes[..at] { done % common == 0 }
+    invariant every done in layout.part_sizes[..at] { done % common == 0 }
 
     common = common.gcd(size)
   }

@@ -79,7 +79,7 @@ spec fn is_apart_within(proposed: Layout, limit: Int) -> Bool {
 spec fn is_line_aligned(proposed: Layout, line_size: Int) -> Bool {
   not proposed.is_split()
     and not proposed.is_parallel()
-    and suits_lines(proposed.main_size, line_size)
+    and suits_lines(proposed.size(:main), line_size)
 }
 
 // Whether a record is a whole number of lines, or a line a whole number of records.
@@ -110,7 +110,7 @@ fn Planner.arrange(self, record: Record, in_order: [Cluster], cold_heat: Int?) -
 
   var arranged = draft.finish(rest: if cold_heat is none { :main } else { :cold })
   if @style is :line_aligned {
-    arranged.pad_to(:main, aligned_size(arranged.main_size, @line_size))
+    arranged.pad_to(:main, aligned_size(arranged.size(:main), @line_size))
   }
 
   arranged

@@ -20,25 +20,25 @@ fn offsets(chosen: Layout, fields: [Int]) -> List<Int> {
 test "a cluster's fields end up side by side, the hottest cluster first" {
   packed =
     proposed(scalars([8; 20]), [visits(5, [1, 18]), visits(9, [0, 9, 19])], :reordered(:packed))
-  expect offsets(packed, [0, 9, 19, 1, 18]) == [0, 8, 16, 24, 32] and packed.main_size == 160
+  expect offsets(packed, [0, 9, 19, 1, 18]) == [0, 8, 16, 24, 32] and packed.size(:main) == 160
 }
 
 test "a cluster gathers beside its fixed field, without growing the record" {
   packed = proposed(scalars([8; 20], fixed: [19]), [visits(9, [0, 9, 19])], :reordered(:packed))
-  expect offsets(packed, [0, 9, 19]) == [136, 144, 152] and packed.main_size == 160
+  expect offsets(packed, [0, 9, 19]) == [136, 144, 152] and packed.size(:main) == 160
 }
 
 test "a cluster isn't cut in two by other fixed fields" {
   record = scalars([8; 12], fixed: [1, 2, 3, 4, 5, 6, 7, 8, 9])
   packed = proposed(record, [visits(9, [0, 11])], :reordered(:packed))
-  expect offsets(packed, [0, 11]) == [80, 88] and packed.main_size == 96
+  expect offsets(packed, [0, 11]) == [80, 88] and packed.size(:main) == 96
 }
 
 test "a line-aligned layout starts a new line for a cluster that would straddle two" {
   passes = [visits(9, [0, 2, 4, 6, 8]), visits(5, [1, 3, 5, 7, 9])]
   aligned = proposed(scalars([8; 10]), passes, :reordered(:line_aligned))
-  expect offsets(aligned, [0, 1]) == [0, 64] and aligned.main_size == 128
-  expect proposed(scalars([8; 3]), [visits(9, [0])], :reordered(:line_aligned)).main_size == 32
+  expect offsets(aligned, [0, 1]) == [0, 64] and aligned.size(:main) == 128
+  expect proposed(scalars([8; 3]), [visits(9, [0])], :reordered(:line_aligned)).size(:main) == 32
 }
 
 test "a record of any size is padded to the first size that suits the lines" {
@@ -50,7 +50,7 @@ test "a record of any size is padded to the first size that suits the lines" {
   profile = profile_of(record, [visits(9, [0])])
   in_one_piece = propose(record, profile.uses, clusters.find(profile), line_size)
     .filter(proposal => not proposal.layout.is_split())
-  expect in_one_piece.last()?.layout.main_size == padded
+  expect in_one_piece.last()?.layout.size(:main) == padded
 }
 
 test "there's nothing to propose for a record that's unused, or that's already ideal" {

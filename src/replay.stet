@@ -9,24 +9,21 @@ pub data Geometry { line_size: LineSize, cache_lines: Capacity }
 // `lines` includes the lines that the pointer loads touch.
 pub data Cost { lines: Int, pointer_loads: Int }
 
-// Where each of an array's records would be.
-data Records { base: Int where it >= 0, stride: Size }
+// Where one part of each of an array's records would be. Each part is an array of its own.
+data MovedPart { base: Int where it >= 0, stride: Size }
 
-// Each of its parts is an array of its own, in the same order.
-data MovedArray {
-  first_field: Size,
-  main: Records,
-  cold: Records,
-  first_numbered: Size,
-  pointer_offset: Size,
-}
+inline fn MovedPart.address(self, index: Size) -> Int { @base + index * @stride }
 
-data MovedField { offset: Size, part: Part }
+// Most uses are of the main part, and a replay is about 3% faster for having a copy of it here.
+data MovedArray { first_field: Size, first_part: Size, main: MovedPart, pointer_offset: Size }
+
+// `position` is that of its part.
+data MovedField { offset: Size, position: Size }
 
 pub type Replay {
   arrays: List<MovedArray>,
   fields: List<MovedField>,  // of every type of record
-  numbered: List<Records>,   // the numbered parts of every array
+  parts: List<MovedPart>,    // of every array
   line_bits: Int where 0 <= it < 64,
   cache: Cache,
   pointer_loads: Int = 0,
@@ -34,42 +31,40 @@ pub type Replay {
 }
   claim 1 << @line_bits == @setup.geometry.line_size
   claim @arrays.size == @setup.memory.arrays.size
-  claim every at, array in @arrays { array.is_moved(@setup, at, @fields, @numbered) }
+  claim every at, array in @arrays { array.is_moved(@setup, at, @fields, @parts) }
 
 spec fn MovedArray.is_moved(
   self,
   setup: Setup,
   at: Int,
   fields: [MovedField],
-  numbered: [Records],
+  parts: [MovedPart],
 ) -> Bool {
   array = setup.memory.arrays.get(at) else return false
   chosen = setup.layouts.get(array.record) else return false
   has_slots_at(fields, @first_field, chosen)
+    and has_parts_at(parts, @first_part, setup, at, chosen.part_sizes)
     and @main.base == setup.start(at)
-    and @main.stride == chosen.main_size
-    and @cold.base == setup.start(at) + setup.room(at, 1)
-    and @cold.stride == chosen.cold_size
-    and has_parts_at(numbered, @first_numbered, setup, at, chosen.numbered_sizes)
+    and @main.stride == chosen.size(:main)
     and if chosen.pointer is some(pointer) { @pointer_offset == pointer.offset }
 }
 
 spec fn has_slots_at(fields: [MovedField], first: Int, chosen: Layout) -> Bool {
   0 <= first <= fields.size - chosen.slots.size and every at, slot in chosen.slots {
-    fields[first + at] == MovedField { offset: slot.offset, part: slot.part }
+    fields[first + at].offset == slot.offset and fields[first + at].position == slot.part.position()
   }
 }
 
 spec fn has_parts_at(
-  numbered: [Records],
+  parts: [MovedPart],
   first: Int,
   setup: Setup,
   array: Int,
   sizes: [Size],
 ) -> Bool {
-  0 <= first <= numbered.size - sizes.size and every k, size in sizes {
-    numbered[first + k].base == setup.start(array) + setup.room(array, 2 + k)
-      and numbered[first + k].stride == size
+  0 <= first <= parts.size - sizes.size and every position, size in sizes {
+    parts[first + position].base == setup.start(array) + setup.room(array, position)
+      and parts[first + position].stride == size
   }
 }
 
@@ -99,31 +94,31 @@ pub fn Replay.new(memory: Memory, layouts: [Layout], geometry: Geometry) -> Repl
     invariant every done, first in first_fields { has_slots_at(fields, first, layouts[done]) }
 
     first_fields.push(fields.size)
-    fields.append(layout.slots.map(slot => MovedField { offset: slot.offset, part: slot.part }))
+    fields.append(layout.slots.map(slot => MovedField {
+      offset: slot.offset,
+      position: slot.part.position(),
+    }))
   }
 
-  var arrays = List<MovedArray>(), numbered = List<Records>(), base = 0
+  var arrays = List<MovedArray>(), parts = List<MovedPart>(), base = 0
   for at, array in memory.arrays {
     invariant base == setup.start(at) and arrays.size == at
 
     layout = layouts[array.record]
-    cold_base = base + (array.count * layout.main_size).round_up(page_size)
     arrays.push(MovedArray {
       first_field: first_fields[array.record],
-      main: Records { base, stride: layout.main_size },
-      cold: Records { base: cold_base, stride: layout.cold_size },
-      first_numbered: numbered.size,
+      first_part: parts.size,
+      main: MovedPart { base, stride: layout.size(:main) },
       pointer_offset: layout.pointer?.offset else 0,
     })
 
-    base = cold_base + (array.count * layout.cold_size).round_up(page_size)
-    spec earlier = numbered
-    for k, size in layout.numbered_sizes {
-      invariant base == setup.start(at) + setup.room(at, 2 + k)
-      invariant earlier.is_prefix_of(numbered) and numbered.size == earlier.size + k
-      invariant has_parts_at(numbered, earlier.size, setup, at, layout.numbered_sizes[..k])
+    spec earlier = parts
+    for position, size in layout.part_sizes {
+      invariant base == setup.start(at) + setup.room(at, position)
+      invariant earlier.is_prefix_of(parts) and parts.size == earlier.size + position
+      invariant has_parts_at(parts, earlier.size, setup, at, layout.part_sizes[..position])
 
-      numbered.push(Records { base, stride: size })
+      parts.push(MovedPart { base, stride: size })
       base += (array.count * size).round_up(page_size)
     }
   }
@@ -131,7 +126,7 @@ pub fn Replay.new(memory: Memory, layouts: [Layout], geometry: Geometry) -> Repl
   Replay {
     arrays,
     fields,
-    numbered,
+    parts,
     line_bits: u64(geometry.line_size).trailing_zeros(),
     cache: Cache(geometry.cache_lines),
     setup: proof_only(setup),
@@ -165,26 +160,18 @@ inline fn Replay.touch(edit self, use: Use, index: Size) {
 
   array = @arrays[use.array]
   field = @fields[array.first_field + use.field]
-  var record_address = array.main.base + index * array.main.stride
-  if field.part is :cold {
-    // The pointer is aligned, so it's on one line.
-    pointer = record_address + array.pointer_offset
-    prove if @setup.has_field(use) {
-      array.main.stride % 8 == 0 and array.pointer_offset % 8 == 0 and array.main.base % 8 == 0
+  var record_address = array.main.address(index)
+  if field.position != Part.main.position() {
+    if field.position == Part.cold.position() {
+      prove if @setup.has_field(use) {
+        array.main.stride % 8 == 0 and array.pointer_offset % 8 == 0 and array.main.base % 8 == 0
+      }
+
+      prove if @setup.has_field(use) { (record_address + array.pointer_offset) % 8 == 0 }
+      @load_pointer(record_address + array.pointer_offset)
     }
 
-    prove if @setup.has_field(use) { pointer % 8 == 0 }
-    proof shift_finds_line(pointer, @line_bits, @setup.geometry.line_size)
-    @pointer_loads += 1
-    @cache.touch(pointer >> @line_bits)
-    prove if @setup.has_field(use) {
-      @cache.plain == @setup.after_bytes(old @cache.plain, pointer, 8)
-    }
-
-    record_address = array.cold.base + index * array.cold.stride
-  } else if field.part is :numbered(number) {
-    records = @numbered[array.first_numbered + number]
-    record_address = records.base + index * records.stride
+    record_address = @parts[array.first_part + field.position].address(index)
   }
 
   address = record_address + field.offset + use.skip
@@ -194,6 +181,19 @@ inline fn Replay.touch(edit self, use: Use, index: Size) {
   }
 
   @touch_bytes(address, use.size)
+}
+
+// The pointer is aligned, so it's on one line.
+inline fn Replay.load_pointer(edit self, address: Int) {
+  proved require address >= 0
+  claim @setup == old @setup and @pointer_loads == old @pointer_loads + 1
+  claim if address % 8 == 0 {
+    @cache.plain == @setup.after_bytes(old @cache.plain, address, 8)
+  }
+
+  proof shift_finds_line(address, @line_bits, @setup.geometry.line_size)
+  @pointer_loads += 1
+  @cache.touch(address >> @line_bits)
 }
 
 inline fn Replay.touch_bytes(edit self, address: Int, size: Size) {

@@ -14,7 +14,7 @@ proof fn is_on_an_earlier_line(setup: Setup, low: Byte, high: Byte) {
   if low.array == high.array {
     rooms_grow(setup, low.array, next, high.slot.part.position())
   } else {
-    rooms_grow(setup, low.array, next, 2 + low.chosen.numbered_sizes.size)
+    rooms_grow(setup, low.array, next, low.chosen.part_sizes.size)
     starts_grow(setup, low.array + 1, high.array)
   }
 
@@ -28,7 +28,7 @@ proof fn is_on_an_earlier_line(setup: Setup, low: Byte, high: Byte) {
 
 proof fn stays_in_its_room(setup: Setup, byte: Byte) {
   require setup.has_byte(byte)
-  claim byte.slot.part.position() < 2 + byte.chosen.numbered_sizes.size
+  claim byte.slot.part.position() < byte.chosen.part_sizes.size
   claim 0
     <= setup.address_of(byte)
     < setup.start(byte.array) + setup.room(byte.array, byte.slot.part.position() + 1)
