@@ -62,9 +62,9 @@ pub fn Allowance.charge_excerpt(edit self, neighbor_count: Size, copied_time: In
 // it's a later charge that finds the allowance overspent.
 pub inline fn Allowance.charge_passing_entry(edit self) { @spent_searching += 1 }
 
-// An entry of the array that's being searched has to be read as well, with any picks that it has.
+// An entry of the array that's being searched can't just be passed, and nor can its picks.
 pub inline fn Allowance.charge_reading_entry(edit self, pick_count: Int) {
-  @spent_searching += 1 + pick_count
+  @spent_searching += 2 + pick_count
 }
 
 // Returns how much more is unspent than at the last call, which may be negative. Each summary has

@@ -125,9 +125,11 @@ pub fn History.neighbors(self, visit: Visit, edit effort: Allowance) -> List<Pas
   var found = List<PastVisit>(), later_uses = 0
   for entry in reverse @entries[@horizon..] {
     about = @sites[entry.site]
-    effort.charge_passing_entry()
     later_uses += entry.count * about.use_count
-    if about.array != array { continue }
+    if about.array != array {
+      effort.charge_passing_entry()
+      continue
+    }
 
     effort.charge_reading_entry(entry.picks_held(about))
     if about.is_scattered {
@@ -178,8 +180,10 @@ pub fn History.lowest_index(self, visit: Visit, until: Int, edit effort: Allowan
   var lowest: Int? = none
   for entry in reverse recent[..recent.partition_point(each => each.time < until)] {
     about = @sites[entry.site]
-    effort.charge_passing_entry()
-    if about.array != array { continue }
+    if about.array != array {
+      effort.charge_passing_entry()
+      continue
+    }
 
     effort.charge_reading_entry(entry.picks_held(about))
     if about.is_scattered {
