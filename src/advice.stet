@@ -4,12 +4,14 @@ part proofs/advice
 import ./affinity { Profile }
 import ./cache { LineSize }
 import ./clusters { Cluster }
+import ./costs { lines_with, setup_for }
 import ./layout { Layout }
 import ./machine { Program, Trace }
-import ./meter { Meter, Settings, is_measured_on, lines_with, setup_for }
+import ./meter { Meter, is_measured_on }
 import ./proposals { Proposal }
 import ./records { Record }
 import ./replay { Cost }
+import ./settings { Settings }
 import ./warnings { Warning, as_declared }
 
 // A record that's never used has no comparison.

@@ -4,8 +4,10 @@ part proofs/costs
 
 import ./cache { LineSize, PlainCache }
 import ./layout { Layout, Slot }
+import ./machine { Program, Trace }
 import ./memory { Memory, Use, page_size }
 import ./replay { Cost, Geometry }
+import ./settings { Settings }
 
 // A machine whose types of record have been given these layouts, one for each.
 pub spec data Setup { memory: Memory, layouts: List<Layout>, geometry: Geometry }
@@ -89,6 +91,32 @@ pub spec fn Setup.room(self, array: Int, position: Int) -> Int {
   chosen = @layouts.get(about.record) else return 0
   size = about.count * (chosen.part_sizes.get(position - 1) else 0)
   @room(array, position - 1) + (size + page_size - 1) / page_size * page_size
+}
+
+pub spec fn setup_for(program: Program, settings: Settings, layouts: [Layout]) -> Setup {
+  Setup { memory: program.memory, layouts, geometry: settings.geometry }
+}
+
+pub spec fn lines_with(
+  program: Program,
+  settings: Settings,
+  trace: Trace,
+  layouts: [Layout],
+) -> Int {
+  setup_for(program, settings, layouts).lines(trace.uses)
+}
+
+// Whether each choice of layouts has been given its true cost on a trace.
+pub spec fn are_exact(
+  program: Program,
+  settings: Settings,
+  trace: Trace,
+  choices: [List<Layout>],
+  found: [Cost],
+) -> Bool {
+  found.size == choices.size and every at, layouts in choices {
+    setup_for(program, settings, layouts).has_cost(trace.uses, found[at])
+  }
 }
 
 // One byte of one field of one record.

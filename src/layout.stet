@@ -2,7 +2,7 @@
 // make, so the code that chooses where fields go can't break them.
 import ./records { Alignment, Field, Record, Shape }
 
-const pointer_shape = Shape { size: 8, alignment: 8 }
+pub const pointer_shape = Shape { size: 8, alignment: 8 }
 
 // A split record's rarely used fields are in a cold record, which the main one points to. A
 // parallel layout's parts are numbered from 0, and are found by the record's index alone. A wider

@@ -8,10 +8,11 @@ import ./cache { Capacity, LineSize }
 import ./declarations
 import ./irregular { Irregular }
 import ./machine
-import ./meter { Notices, Settings }
+import ./meter { Notices }
 import ./parser
 import ./replay { Geometry }
 import ./report
+import ./settings { Settings }
 
 // Runs a simulated program, learns which record fields it uses together, and proposes layouts that
 // touch fewer cache lines.

@@ -1,29 +1,22 @@
 // Takes the measurements that advice rests on. It works from a summary of the trace if it can make
 // one, and otherwise runs the program again for each measurement. The answers are the same.
 import parallel
-import ./affinity { Profile, Profiler, Window }
-import ./cache { LineSize }
+import ./affinity { Profile, Profiler }
 import ./compiler
-import ./costs { Setup }
-import ./footprint { Footprint, is_enough_reach, reach_of }
+import ./costs { are_exact, setup_for }
+import ./footprint { Footprint }
 import ./irregular { Irregular }
 import ./layout { Layout }
 import ./machine { Program, Trace, Tracer }
 import ./memory { Use }
 import ./plan { Site }
 import ./pricing
-import ./records { Record }
-import ./replay { Cost, Geometry, Replay }
+import ./reaches
+import ./replay { Cost, Replay }
 import ./segments
+import ./settings { Settings }
 import ./summary { Total }
 import ./survey { Survey }
-
-pub data Settings {
-  window: Window,
-  geometry: Geometry,
-  seed: Int,
-  min_segment_time: Int = 1 << 20,  // about the fewest uses that are worth giving to another core
-}
 
 pub port Notices {
   // A long trace is being replayed. Only the first replay after a summary is given up says so.
@@ -40,32 +33,6 @@ pub type Meter {
   shortcut: Shortcut?,
   coming_reaches: Map<Size, Int> = Map(),   // what some types' layouts are known to need later
   latest: List<(List<Layout>, Cost)> = [],  // what the last call measured
-}
-
-pub spec fn setup_for(program: Program, settings: Settings, layouts: [Layout]) -> Setup {
-  Setup { memory: program.memory, layouts, geometry: settings.geometry }
-}
-
-pub spec fn lines_with(
-  program: Program,
-  settings: Settings,
-  trace: Trace,
-  layouts: [Layout],
-) -> Int {
-  setup_for(program, settings, layouts).lines(trace.uses)
-}
-
-// Whether each choice of layouts has been given its true cost on a trace.
-pub spec fn are_exact(
-  program: Program,
-  settings: Settings,
-  trace: Trace,
-  choices: [List<Layout>],
-  found: [Cost],
-) -> Bool {
-  found.size == choices.size and every at, layouts in choices {
-    setup_for(program, settings, layouts).has_cost(trace.uses, found[at])
-  }
 }
 
 // What the claims about counts suppose: that this is the program's trace, and that any costs which
@@ -105,7 +72,7 @@ pub fn Meter.new(program: Program, settings: Settings) -> Meter {
 // Says that a layout is going to be measured. If several types need the summary to be redone,
 // that's then done once for all of them.
 pub fn Meter.anticipate(edit self, record: Size, coming: Layout) {
-  reach = layout_reach(coming, @profiles[record], @settings.geometry.line_size)
+  reach = reaches.of_layout(coming, @profiles[record], @settings.geometry.line_size)
   @coming_reaches[record] = max(@coming_reaches.get(record) else 0, reach)
 }
 
@@ -148,7 +115,10 @@ fn Meter.measure_afresh(edit self, choices: [List<Layout>]) -> List<Cost> {
   var new_reason: Irregular? = none
   if @shortcut is some(found) {
     needed = List.filled_by(found.reaches.size, at => {
-      max(max(found.reaches[at], @coming_reaches.get(at) else 0), @reach(choices, at))
+      max(
+        max(found.reaches[at], @coming_reaches.get(at) else 0),
+        reaches.of_choices(choices, at, @profiles, @settings.geometry.line_size),
+      )
     })
 
     if needed != found.reaches {
@@ -167,7 +137,9 @@ fn Meter.measure_afresh(edit self, choices: [List<Layout>]) -> List<Cost> {
 }
 
 fn Meter.price(self, shortcut: Shortcut, choices: [List<Layout>]) -> List<Cost> {
-  proved require @are_within(shortcut.reaches, choices)
+  proved require reaches.are_within(
+    choices, @profiles, shortcut.reaches, @settings.geometry.line_size,
+  )
   claim result.size == choices.size
 
   Shortcut { sites, total, .. } = shortcut
@@ -194,14 +166,14 @@ fn summarize(program: Program, settings: Settings, min_reaches: [Int]) -> Shortc
   }
 
   compiled = compiler.compile(program)
-  reaches = List.filled_by(min_reaches.size, record => {
+  allowed = List.filled_by(min_reaches.size, record => {
     sites = compiled.sites.filter(site => program.memory.arrays[site.array].record == record)
-    size = likely_smallest_part(program.memory.records[record], sites)
-    max(reach_of(size, settings.geometry.line_size), min_reaches[record])
+    likely = reaches.guess(program.memory.records[record], sites, settings.geometry.line_size)
+    max(likely, min_reaches[record])
   })
 
   footprints = compiled.sites.map(site => {
-    reach = reaches[program.memory.arrays[site.array].record]
+    reach = allowed[program.memory.arrays[site.array].record]
     Footprint(site, program.memory, reach, settings.geometry.line_size)
   })
 
@@ -212,78 +184,7 @@ fn summarize(program: Program, settings: Settings, min_reaches: [Int]) -> Shortc
     settings.min_segment_time,
   )
 
-  Shortcut { sites: compiled.sites, reaches, total }
-}
-
-// A survey comes before the proposals, so it has to guess. If one has a smaller part, it's redone.
-fn likely_smallest_part(record: Record, sites: [Site]) -> Int {
-  var site_counts = List.filled(record.fields.size, 0)
-  for site in sites {
-    for field in Set.of(site.uses.map(use => use.field)) { site_counts[field] += 1 }
-  }
-
-  // A main record has a pointer, and keeps the fields that every site uses.
-  var main = 8, cold = 0, whole = 0
-  for at, field in record.fields {
-    whole += field.shape.size
-    if field.is_fixed or site_counts[at] == sites.size {
-      main += field.shape.size
-    } else if site_counts[at] == 0 {
-      cold += field.shape.size
-    }
-  }
-
-  min(whole, max(min(main.round_up(8), cold), 16))
-}
-
-// Whether no two records that are out of reach can share a line, in any of these layouts.
-spec fn Meter.are_within(self, reaches: [Int], choices: [List<Layout>]) -> Bool {
-  every record, reach in reaches {
-    every layouts in choices {
-      layouts.get(record) is some(chosen)
-        and @profiles.get(record) is some(profile)
-        and is_within(chosen, profile, reach, @settings.geometry.line_size)
-    }
-  }
-}
-
-// A use touches its field's part, and for a cold field the main record too.
-spec fn is_within(chosen: Layout, profile: Profile, reach: Int, line_size: Int) -> Bool {
-  every field, slot in chosen.slots {
-    if profile.uses.get(field) != 0 {
-      is_enough_reach(reach, chosen.size(slot.part), line_size)
-        and if slot.part == :cold { is_enough_reach(reach, chosen.size(:main), line_size) }
-    }
-  }
-}
-
-// The farthest reach of any part of a record that's used.
-fn Meter.reach(self, choices: [List<Layout>], record: Size) -> Int {
-  claim every layouts in choices {
-    layouts.get(record) is some(chosen)
-      and @profiles.get(record) is some(profile)
-      and is_within(chosen, profile, result, @settings.geometry.line_size)
-  }
-
-  reaches = choices.map(
-    layouts => layout_reach(layouts[record], @profiles[record], @settings.geometry.line_size)
-  )
-  reaches.max() else 0
-}
-
-fn layout_reach(chosen: Layout, profile: Profile, line_size: LineSize) -> Int {
-  claim is_within(chosen, profile, result, line_size)
-
-  var farthest = 0
-  for field, slot in chosen.slots {
-    if profile.uses[field] == 0 { continue }
-    farthest = max(farthest, reach_of(chosen.size(slot.part), line_size))
-    if slot.part is :cold {
-      farthest = max(farthest, reach_of(chosen.size(:main), line_size))
-    }
-  }
-
-  farthest
+  Shortcut { sites: compiled.sites, reaches: allowed, total }
 }
 
 fn Meter.count_cold_uses(self, layouts: [Layout]) -> Int {

@@ -4,6 +4,8 @@ import ./layout { Draft, Part }
 import ./parser
 import ./plain
 import ./programs { any_program }
+import ./records { Record }
+import ./replay { Geometry }
 
 fn any_layout(record: Record, parts: [Part]) -> Layout {
   var draft = Draft(record)

@@ -1,10 +1,12 @@
 // Finds the ways of following only part of the advice that are worse than following none of it.
 part proofs/warnings
 
+import ./costs { lines_with, setup_for }
 import ./layout { Layout }
 import ./machine { Program, Trace }
-import ./meter { Meter, Settings, is_measured_on, lines_with, setup_for }
+import ./meter { Meter, is_measured_on }
 import ./replay { Cost }
+import ./settings { Settings }
 
 // Each choice that's being measured has its own cache, and its own copy of every type's layout. So
 // this is no more than the proposals that even an unmarked type can have.
