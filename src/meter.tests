@@ -255,7 +255,7 @@ fn reason_for(
   declarations = "record R; u32 a; u8[18] b; u16 c; end; array rs R 9_000_000; ; ; ;"
   program = parser.parse("{declarations}{code}".replace(";", "\n"))
   settings = Settings { window, geometry: Geometry { line_size, cache_lines }, seed: 1 }
-  _ = summarize(program, settings, [0]) catch reason { return reason }
+  _ = Shortcut(program, settings, [0]) catch reason { return reason }
   none
 }
 
