@@ -112,7 +112,7 @@ pub fn Program.trace(self, seed: Int, on_long: fn(), consume: nonblocking fn([Us
 // `on_long` at the moment that the run becomes long.
 pub type Tracer {
   run: Box<Run>,  // On the stack, it could share a cache line with what the consumer writes.
-  pub readonly ready: List<Use>,  // the next batch, which is empty only at the end
+  pub readonly ready: List<Use> = [],  // the next batch, which is empty only at the end
   upcoming: List<Use> = [],
 }
 
@@ -129,13 +129,9 @@ pub fn Tracer.new(program: Program, seed: Int, on_long: fn()) -> Tracer uses not
     }
   }
 
-  var run = Run(program, seed), ready = List<Use>()
-  if run.fill(program, edit ready) is :became_long {
-    on_long()
-    _ = run.fill(program, edit ready)
-  }
-
-  Tracer { run: Box.of(run), ready }
+  var tracer = Tracer { run: Box.of(Run(program, seed)) }
+  tracer.refill(program, on_long, meanwhile: _ => {})
+  tracer
 }
 
 // Consumes the batch that's ready, while another core makes the next.
@@ -154,9 +150,19 @@ pub inline fn Tracer.advance(
     }
   }
 
+  @refill(program, on_long, meanwhile: consume)
+}
+
+// Makes the next batch ready. `meanwhile` is given the one that it replaces.
+inline fn Tracer.refill(
+  edit self,
+  program: Program,
+  on_long: fn(),
+  meanwhile: nonblocking fn([Use]),
+) uses nothing {
   @upcoming.clear()
   (_, pause) =
-    parallel.both_complete(() => consume(@ready), () => @run.fill(program, edit @upcoming))
+    parallel.both_complete(() => meanwhile(@ready), () => @run.fill(program, edit @upcoming))
   if pause is :became_long {
     on_long()
     _ = @run.fill(program, edit @upcoming)
