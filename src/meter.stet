@@ -34,6 +34,12 @@ pub spec fn is_measured_on(program: Program, settings: Settings, trace: Trace) -
     }
 }
 
+// Claims that compare layouts also suppose that the trace names only fields that exist, so that
+// every layout has a place for each use. That's only tested too.
+pub spec fn is_trusted(program: Program, settings: Settings, trace: Trace) -> Bool {
+  is_measured_on(program, settings, trace) and program.memory.has_fields_for(trace.uses)
+}
+
 pub spec fn Meter.remembers_rightly(self, trace: Trace) -> Bool {
   every (layouts, cost) in @latest {
     setup_for(@program, @settings, layouts).has_cost(trace.uses, cost)

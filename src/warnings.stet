@@ -4,7 +4,7 @@ part proofs/warnings
 import ./costs { lines_with, setup_for }
 import ./layout { Layout }
 import ./machine { Program, Trace }
-import ./meter { Meter, is_measured_on }
+import ./meter { Meter, is_measured_on, is_trusted }
 import ./replay { Cost }
 import ./settings { Settings }
 
@@ -25,9 +25,8 @@ pub fn find(advised: [Layout], declared_lines: Int, edit measurements: Meter) ->
   proved require are_layouts_of(measurements.program, advised)
   claim every trace: Trace {
     if succeeds
-        and is_measured_on(program, settings, trace)
+        and is_trusted(program, settings, trace)
         and (old measurements).remembers_rightly(trace)
-        and program.memory.has_fields_for(trace.uses)
         and lines_with(program, settings, trace, as_declared(program)) == declared_lines
         and lines_with(program, settings, trace, advised) <= declared_lines {
       cover_all_harm(program, settings, trace, advised, result)
@@ -78,9 +77,8 @@ fn count_lines(
   proved require are_layouts_of(measurements.program, advised)
   claim every trace: Trace {
     if succeeds
-        and is_measured_on(program, settings, trace)
-        and (old measurements).remembers_rightly(trace)
-        and program.memory.has_fields_for(trace.uses) {
+        and is_trusted(program, settings, trace)
+        and (old measurements).remembers_rightly(trace) {
       result.size == choices.size and every at, choice in choices {
         result[at] == lines_with(program, settings, trace, choice.outcome(declared, advised))
       }

@@ -3,7 +3,7 @@ part of advice
 
 proof fn big_changes_win(program: Program, settings: Settings, trace: Trace, all_advice: [Advice]) {
   require is_about(program, all_advice), program.memory.has_fields_for(trace.uses)
-  require every at in 0..all_advice.size { is_up_to_date(program, settings, trace, all_advice, at) }
+  require are_up_to_date(program, settings, trace, all_advice)
   claim has_only_winning_splits(program, settings, trace, all_advice)
   claim has_only_winning_parallels(program, settings, trace, all_advice)
 
