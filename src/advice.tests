@@ -29,7 +29,7 @@ fn scan_of(name: Str) -> Text {
 
 test "reordering halves the lines, and a split does better still" {
   compared = comparisons(scan_of("R"))[0]
-  expect compared.lines() == [200, 100, 38] and compared.winner() == :split(0)
+  expect compared.lines() == [200, 100, 38] and compared.winner() == :split(:unused)
 }
 
 test "a tie keeps the declared layout" {
@@ -40,8 +40,8 @@ test "a tie keeps the declared layout" {
 
 test "each type of record is measured with the other's advice followed" {
   [first, second] = comparisons(scan_of("A") + scan_of("B")) else panic("both are used")
-  expect first.lines() == [200 + 38, 100 + 38, 38 + 38] and first.winner() == :split(0)
-  expect second.lines() == [38 + 200, 38 + 100, 38 + 38] and second.winner() == :split(0)
+  expect first.lines() == [200 + 38, 100 + 38, 38 + 38] and first.winner() == :split(:unused)
+  expect second.lines() == [38 + 200, 38 + 100, 38 + 38] and second.winner() == :split(:unused)
 }
 
 // Reads `hot` in each of 640 records, and then `rare` in every fourth.
@@ -80,7 +80,7 @@ test "a split that wins only if its pointer loads are free isn't recommended" {
 
   // With more to move out of the scan's way, the same split is worth its pointer.
   larger = two_passes("u64[7]", rare_reads: 160)
-  expect larger.lines() == [640 + 160, 480] and larger.winner() == :split(50)
+  expect larger.lines() == [640 + 160, 480] and larger.winner() == :split(:percent(50))
 }
 
 // As declared, the two arrays overflow the cache. Splitting A alone helps a little, but splitting B
@@ -137,12 +137,14 @@ fn Comparison.tied_for_best(self) -> List<proposals.Strategy> {
 
 test "a parallel layout loses a tie with a split, whose pointer fits in a gap" {
   compared = marked_scan("u64 unused; u64 hot fixed; u64[14] more")
-  expect compared.tied_for_best() == [:split(0), :parallel(:by_cluster), :parallel(:line_aligned)]
-  expect compared.winner() == :split(0)
+  expect compared.tied_for_best()
+    == [:split(:unused), :parallel(:by_cluster, :packed), :parallel(:by_cluster, :line_aligned)]
+  expect compared.winner() == :split(:unused)
 }
 
 test "among parallel layouts that tie, the first wins" {
   compared = marked_scan("u64 hot; u64[15] unused")
-  expect compared.tied_for_best() == [:parallel(:by_cluster), :parallel(:line_aligned)]
-  expect compared.winner() == :parallel(:by_cluster)
+  expect compared.tied_for_best()
+    == [:parallel(:by_cluster, :packed), :parallel(:by_cluster, :line_aligned)]
+  expect compared.winner() == :parallel(:by_cluster, :packed)
 }

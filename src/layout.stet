@@ -131,7 +131,9 @@ pub fn Layout.parts(self) -> List<Part> {
 
 pub fn Layout.sizes(self) -> List<Size> { @parts().map(part => @size(part)) }
 
-// Adds padding to the end of a part.
+// Adds padding to the end of a part. For its fields to stay aligned in an array, the size has to be
+// a multiple of each one's alignment. Every alignment divides 8, and a field that fits in 1, 2 or 4
+// bytes has one that divides that. So these sizes are safe whatever the part holds.
 pub fn Layout.pad_to(edit self, part: Part, size: Size) {
   require size >= @size(part) and (size % 8 == 0 or size is 1 | 2 | 4)
 

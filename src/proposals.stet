@@ -4,16 +4,20 @@ import ./clusters { Cluster }
 import ./layout { Draft, Layout, Part }
 import ./records { PartLimit, Record }
 
-const cold_percents = [0, 1, 10, 50]
-
-// `packed` keeps a record small. `line_aligned` spends padding to keep clusters within lines.
+// `packed` keeps a record small. `line_aligned` spends padding to keep clusters and parts within
+// lines.
 pub type Style = packed | line_aligned
 
-// `line_aligned` has the same parts as `by_cluster`, with padding.
-pub type Grouping = by_cluster | line_aligned | by_field
+// What a split moves to the cold record: just the unused fields, or also each cluster whose heat is
+// at most some percent of the hottest one's.
+pub type Cutoff = unused | percent(Int)
 
-// A split moves each cluster whose heat is at most `cold_percent` of the hottest one's.
-pub type Strategy = declared | reordered(Style) | split(cold_percent: Int) | parallel(Grouping)
+// Which fields share a part of a parallel layout.
+pub type Grouping = by_cluster | by_field
+
+pub type Strategy = declared | reordered(Style) | split(Cutoff) | parallel(Grouping, Style)
+
+const cutoffs: List<Cutoff> = [:unused, :percent(1), :percent(10), :percent(50)]
 
 pub data Proposal { strategy: Strategy, layout: Layout }
 
@@ -42,11 +46,10 @@ pub fn propose(
     add_if_new(edit proposals, Proposal { strategy: :reordered(style), layout: arranged })
   }
 
-  for percent in cold_percents {
-    cold_heat = hottest * percent / 100
-    arranged = Planner { style: :packed, line_size }.arrange(record, found, cold_heat)
+  for cutoff in cutoffs {
+    arranged = Planner { style: :packed, line_size }.arrange(record, found, cutoff.heat(hottest))
     if arranged.is_split() {
-      add_if_new(edit proposals, Proposal { strategy: :split(percent), layout: arranged })
+      add_if_new(edit proposals, Proposal { strategy: :split(cutoff), layout: arranged })
     }
   }
 
@@ -55,6 +58,14 @@ pub fn propose(
   }
 
   proposals
+}
+
+// The most heat that a cold cluster may have. Every cluster has some.
+fn Cutoff.heat(self, hottest: Int) -> Int {
+  match self {
+    :unused => 0
+    :percent(percent) => hottest * percent / 100
+  }
 }
 
 // Only a marked type is taken apart. Then just its fixed fields are in `main`, the others are in
@@ -108,12 +119,24 @@ fn Planner.arrange(self, record: Record, in_order: [Cluster], cold_heat: Int?) -
     @place_cluster(edit draft, cluster, if is_cold { :cold } else { :main })
   }
 
-  var arranged = draft.finish(rest: if cold_heat is none { :main } else { :cold })
-  if @style is :line_aligned {
-    arranged.pad_to(:main, aligned_size(arranged.size(:main), @line_size))
+  arranged = draft.finish(rest: if cold_heat is none { :main } else { :cold })
+  if @style is :line_aligned { padded_for_lines(arranged, @line_size) } else { arranged }
+}
+
+fn padded_for_lines(plain: Layout, line_size: LineSize) -> Layout {
+  claim result.fields == plain.fields and result.slots == plain.slots
+  claim every size in result.part_sizes { suits_lines(size, line_size) }
+
+  var padded = copy plain
+  for position, size in plain.part_sizes {
+    invariant padded.fields == plain.fields and padded.slots == plain.slots
+    invariant padded.part_sizes.size == plain.part_sizes.size
+    invariant every done in padded.part_sizes[..position] { suits_lines(done, line_size) }
+
+    padded.pad_to(Part.at(position), aligned_size(size, line_size))
   }
 
-  arranged
+  padded
 }
 
 // The next size that suits the lines.
@@ -194,18 +217,16 @@ fn propose_parallel(
   used = List.filled_by(uses.size, field => field).filter(field => uses[field] > 0)
   singles: List<List<Size>> = used.sorted_by(field => -uses[field]).map(field => [field])
 
-  var proposals = List<Proposal>()
-  for grouping in Grouping.all {
-    apart = match grouping {
-      :by_cluster => by_cluster
-      :line_aligned => padded_for_lines(by_cluster, line_size)
-      :by_field => take_apart(record, limit, singles)
-    }
+  candidates: List<(Strategy, Layout)> = [
+    (:parallel(:by_cluster, :packed), by_cluster),
+    (:parallel(:by_cluster, :line_aligned), padded_for_lines(by_cluster, line_size)),
+    (:parallel(:by_field, :packed), take_apart(record, limit, singles)),
+  ]
 
+  var proposals = List<Proposal>()
+  for (strategy, apart) in take candidates {
     is_new = proposals.all(earlier => division(earlier.layout) != division(apart))
-    if is_new and apart.sizes().size >= 2 {
-      proposals.push(Proposal { strategy: :parallel(grouping), layout: apart })
-    }
+    if is_new and apart.sizes().size >= 2 { proposals.push(Proposal { strategy, layout: apart }) }
   }
 
   proposals
@@ -242,17 +263,6 @@ spec fn has_parts_up_to(draft: Draft, last: Int) -> Bool {
     field.is_fixed
       or if draft.slots[i] is some(slot) { slot.part is :numbered(number) and number <= last }
   }
-}
-
-fn padded_for_lines(apart: Layout, line_size: LineSize) -> Layout {
-  claim result.fields == apart.fields and result.slots == apart.slots
-
-  var padded = copy apart
-  for slot in apart.slots {
-    padded.pad_to(slot.part, aligned_size(apart.size(slot.part), line_size))
-  }
-
-  padded
 }
 
 // For each field, the first field in its part and that part's size. So layouts that have the same

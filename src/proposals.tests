@@ -64,17 +64,18 @@ test "there's nothing to propose for a record that's unused, or that's already i
 test "each split moves the clusters that are rare enough, apart from fixed fields" {
   record = scalars([8; 6], fixed: [5])
   passes = [visits(100, [0]), visits(50, [1]), visits(10, [2]), visits(1, [3, 5])]
-  (percent, first_cold) = each((0, 4), (1, 3), (10, 2), (50, 1))
-  for field, slot in proposed(record, passes, :split(percent)).slots {
+  (cutoff, first_cold): (Cutoff, Int) =
+    each((:unused, 4), (:percent(1), 3), (:percent(10), 2), (:percent(50), 1))
+  for field, slot in proposed(record, passes, :split(cutoff)).slots {
     expect (slot.part is :cold) == (first_cold <= field < 5)
   }
 }
 
-// Each parallel proposal's grouping, and the sizes of its parts.
-fn parallel_sizes(record: Record, all_visits: [Visits]) -> List<(Grouping, List<Size>)> {
+// Each parallel proposal's grouping and style, and the sizes of its parts.
+fn parallel_sizes(record: Record, all_visits: [Visits]) -> List<(Grouping, Style, List<Size>)> {
   proposals_for(record, all_visits).filter_map(proposal => {
-    :parallel(grouping) = proposal.strategy else return none
-    (grouping, proposal.layout.sizes())
+    :parallel(grouping, style) = proposal.strategy else return none
+    (grouping, style, proposal.layout.sizes())
   })
 }
 
@@ -82,22 +83,23 @@ test "only a type that's marked and used gets parallel proposals" {
   expect parallel_sizes(scalars([8, 4]), [visits(9, [0])]).is_empty()
   marked = scalars([8, 4], part_limit: no_limit)
   expect parallel_sizes(marked, []).is_empty()
-  expect parallel_sizes(marked, [visits(9, [0])]) == [(:by_cluster, [8, 4])]
+  expect parallel_sizes(marked, [visits(9, [0])]) == [(:by_cluster, :packed, [8, 4])]
 }
 
 test "parts go by cluster or by use, with the unused fields last" {
   record = scalars([1, 8, 2, 1, 4, 1, 2], part_limit: no_limit)
   passes = [visits(9, [0, 1, 4]), visits(2, [4]), visits(5, [3, 5])]
   expect parallel_sizes(record, passes)
-    == [(:by_cluster, [16, 2, 4]), (:by_field, [4, 1, 8, 1, 1, 4])]
-  expect offsets(proposed(record, passes, :parallel(:by_cluster)), [1, 4, 0, 3, 5, 2, 6])
+    == [(:by_cluster, :packed, [16, 2, 4]), (:by_field, :packed, [4, 1, 8, 1, 1, 4])]
+  expect offsets(proposed(record, passes, :parallel(:by_cluster, :packed)), [1, 4, 0, 3, 5, 2, 6])
     == [0, 8, 12, 0, 1, 0, 2]
 }
 
 test "padding for lines takes each part to the next size that suits them" {
   (count, padded) = each((3, 4), (5, 8), (33, 64), (65, 128), (129, 192))
   record = scalars(List.filled(3 + count, 1), fixed: [2], part_limit: 3)
-  expect proposed(record, [visits(9, [0, 1])], :parallel(:line_aligned)).sizes() == [4, 2, padded]
+  expect proposed(record, [visits(9, [0, 1])], :parallel(:by_cluster, :line_aligned)).sizes()
+    == [4, 2, padded]
 }
 
 test "main counts toward the limit, but a group of only fixed fields doesn't" {
@@ -110,19 +112,20 @@ test "main counts toward the limit, but a group of only fixed fields doesn't" {
     (6, [16, 1, 2, 4, 8]),
   )
   expect parallel_sizes(scalars([1, 8, 2, 4, 8], fixed: [1], part_limit: limit), passes)
-    == [(:by_cluster, sizes)]
+    == [(:by_cluster, :packed, sizes)]
 }
 
 test "a parallel layout with one part is left out" {
   expect parallel_sizes(scalars([8, 4], fixed: [0, 1], part_limit: 2), [visits(9, [0])]).is_empty()
   expect parallel_sizes(scalars([8, 4], part_limit: 2), [visits(9, [0, 1])])
-    == [(:by_field, [8, 4])]
+    == [(:by_field, :packed, [8, 4])]
 }
 
 test "so is one with an earlier one's parts in another order, but not with just its sizes" {
   // The last field's cluster comes second, since it's used with the first.
   passes = [visits(20, [0]), visits(2, [0, 2]), visits(9, [1])]
-  expect parallel_sizes(scalars([8, 4, 2], part_limit: 3), passes) == [(:by_cluster, [8, 2, 4])]
+  expect parallel_sizes(scalars([8, 4, 2], part_limit: 3), passes)
+    == [(:by_cluster, :packed, [8, 2, 4])]
   expect parallel_sizes(scalars([4; 4], part_limit: 3), passes)
-    == [(:by_cluster, [4, 4, 8]), (:by_field, [4, 4, 8])]
+    == [(:by_cluster, :packed, [4, 4, 8]), (:by_field, :packed, [4, 4, 8])]
 }

@@ -154,11 +154,11 @@ fn strategy_name(strategy: Strategy) -> Text {
     :declared => "declared"
     :reordered(:packed) => "packed"
     :reordered(:line_aligned) => "line-aligned"
-    :split(0) => "split off unused"
-    :split(percent) => "split at {percent}%"
-    :parallel(:by_cluster) => "parallel by cluster"
-    :parallel(:line_aligned) => "parallel line-aligned"
-    :parallel(:by_field) => "parallel by field"
+    :split(:unused) => "split off unused"
+    :split(:percent(percent)) => "split at {percent}%"
+    :parallel(:by_cluster, :packed) => "parallel by cluster"
+    :parallel(:by_cluster, :line_aligned) => "parallel line-aligned"
+    :parallel(:by_field, _) => "parallel by field"
   }
 }
 
