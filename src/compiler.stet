@@ -1,17 +1,11 @@
 // Turns a program into a plan, by running its code once with sums in place of numbers.
 import ./draws { Odds, Range }
-import ./irregular { Flaw, Irregular }
+import ./irregular { Flaw, Irregular, max_nesting, max_records_spanned, max_work }
 import ./machine { Instruction, Program, Register, Sum, Term }
 import ./memory { Access, Use }
 import ./plan { Body, Branch, Loop, Plan, Site, Step, Target }
 import ./records { ByteCount }
 import ./variables { Variables }
-
-// A plan's statements run, and access bytes, at most this often, so no count of them overflows.
-const max_work = 1 << 48
-
-// An access is written out as a visit for each record that it spans, up to this many.
-const max_records_spanned = 16
 
 type Compiler {
   program: read Program,
@@ -41,7 +35,7 @@ data OpenVisit { site: Site, index: Sum }
 
 // `runs` is the most times that the block can run.
 fn Compiler.block(edit self, start: Size, end: Size, runs: Int) -> List<Step> {
-  max_depth 32
+  max_depth max_nesting
 
   var steps = List<Step>(), visits = List<OpenVisit>(), at = start
   while at < end {
@@ -243,7 +237,7 @@ fn Compiler.line_advancing(self, register: Register, start: Size, end: Size) -> 
 // Returns each register that a block sets, with the constant that the block adds to it if that's
 // all it does, as with a running pointer.
 fn Compiler.changes(self, start: Size, end: Size) -> Map<Register, Int?> {
-  max_depth 32
+  max_depth max_nesting
 
   var found = Map<Register, Int?>(), at = start
   while at < end {

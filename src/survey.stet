@@ -9,16 +9,14 @@ import ./allowance { Allowance }
 import ./excerpt { Excerpt }
 import ./footprint { Footprint }
 import ./history { History, PastVisit }
-import ./irregular { Irregular }
+import ./irregular { Irregular, max_scattered_arrays, max_window }
 import ./replay { Geometry }
 import ./runner { Visitor }
 import ./sieve { Sieve, has_near }
 import ./streaks { Streaks }
 import ./summary { Meeting, Pattern, Summary, Visit, excerpt_allowance }
 
-// A survey's tables grow with these.
-const max_window = 1024
-const max_scattered_arrays = 64
+// A survey keeps a count for each site and phase.
 const max_site_phases = 1 << 17
 
 pub type Survey {

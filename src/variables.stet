@@ -1,13 +1,9 @@
 // What's known about a plan's variables, and so about any sum of them.
-import ./irregular { Flaw }
+import ./irregular { Flaw, max_terms }
 import ./machine { Sum, Term }
 
 // A sum whose parts add up to no more than this, ignoring their signs, can't overflow in any order.
 const max_magnitude = 1 << 62
-
-// Each statement copies the sums that it uses, so ones that kept growing would take quadratic
-// memory.
-const max_terms = 64
 
 // It's always from 0 to `highest`.
 data Variable { highest: Int, is_random: Bool }
