@@ -1,10 +1,9 @@
-import ./parser
 import ./plain
-import ./replay { Geometry }
+import ./samples { geometry_of, program_of, settings_of }
 
 fn comparisons(source: Str, cache_lines: Int = 16) -> List<Comparison> {
-  settings = Settings { window: 8, geometry: Geometry { line_size: 64, cache_lines }, seed: 1 }
-  advise(parser.parse(source), settings).all_advice.filter_map(advice => advice.comparison)
+  advise(program_of(source), settings_of(cache_lines)).all_advice
+    .filter_map(advice => advice.comparison)
 }
 
 fn Comparison.winner(self) -> proposals.Strategy { @proposals[@recommended].strategy }
@@ -114,9 +113,9 @@ const rivals = """
   """
 
 test "a split isn't recommended if it loses once the rest of the advice is followed" {
-  program = parser.parse(rivals)
+  program = program_of(rivals)
   all = plain.trace_of(program, 1)
-  geometry = Geometry { line_size: 64, cache_lines: 32 }
+  geometry = geometry_of(cache_lines: 32)
   advised = comparisons(rivals, geometry.cache_lines)
     .map(compared => compared.proposals[compared.recommended].layout)
   without_a = [layout.declared(program.memory.records[0]), advised[1]]
@@ -127,7 +126,7 @@ test "a split isn't recommended if it loses once the rest of the advice is follo
 // Reads one field in each of 8 records of a marked type.
 fn marked_scan(fields: Str) -> Comparison {
   scan = "array rs R 8; for i 8; load u8 rs + i * sizeof(R) + R.hot; end"
-  comparisons("record R parallel; {fields}; end; {scan}".replace(";", "\n"))[0]
+  comparisons("record R parallel; {fields}; end; {scan}")[0]
 }
 
 fn Comparison.tied_for_best(self) -> List<proposals.Strategy> {

@@ -1,6 +1,4 @@
-import ./samples { Visits, profile_of, scalars }
-
-fn visits(records: Int, fields: [Int]) -> Visits { Visits { records, fields } }
+import ./samples { Visits, profile_of, scalars, visits }
 
 fn clusters_of(all_visits: [Visits]) -> Text {
   "{find(profile_of(scalars([4; 6]), all_visits)).map(cluster => cluster.fields)}"

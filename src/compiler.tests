@@ -1,6 +1,7 @@
-import ./parser
+import ./plain
 import ./programs { any_program }
 import ./runner { Runner, Visitor }
+import ./samples { program_of }
 
 type Recorder { sites: List<Site>, found: List<Use> = [] }
 
@@ -20,14 +21,13 @@ Recorder is Visitor {
 
 // Returns whether the program compiles. If so, it checks that the machine makes the same uses.
 fn compiles(source: Str, seed: Int = 1) -> Bool {
-  program = parser.parse(source)
+  program = program_of(source)
   compiled = compile(program) catch _ { return false }
 
-  var expected = List<Use>(), recorder = Recorder { sites: compiled.sites }
-  program.trace(seed, () => {}, batch => expected.extend(batch))
+  var recorder = Recorder { sites: compiled.sites }
   var running = Runner(compiled, seed)
   running.run(compiled.steps, edit recorder)
-  expect recorder.found == expected
+  expect recorder.found == plain.trace_of(program, seed)
   true
 }
 
@@ -37,9 +37,8 @@ test "a plan makes the same uses as the machine" (seed: Int) {
   _ = compiles(source, seed)
 }
 
-// The statements are separated by semicolons.
 fn compiles_code(code: Str) -> Bool {
-  compiles("record R\nu8 a\nu32 b\nend\narray rs R 60\n{code.replace(";", "\n")}")
+  compiles("record R; u8 a; u32 b; end; array rs R 60; {code}")
 }
 
 test "registers are followed through loops" {

@@ -1,3 +1,5 @@
+import ./samples { geometry_of }
+
 fn transition_for(count: Int) -> Transition {
   about = Footprint {
     array: 0,
@@ -9,7 +11,7 @@ fn transition_for(count: Int) -> Transition {
     time: 10,
   }
 
-  var machine = Contexts(8, Geometry { line_size: 64, cache_lines: 100 })
+  var machine = Contexts(8, geometry_of(cache_lines: 100))
   id = machine.find([about], Move { state: empty_state, site: 0, ahead: 1, gap: 0, count })
   machine.transitions[id]
 }
@@ -30,7 +32,7 @@ test "a machine is given up before its ids outgrow 16 bits" {
     time: 2,
   }
 
-  var machine = Contexts(8, Geometry { line_size: 8, cache_lines: 100 })
+  var machine = Contexts(8, geometry_of(cache_lines: 100, line_size: 8))
   for gap in 0..1 << 16 {
     move = Move { state: empty_state, site: 0, ahead: 0, gap: u16(gap), count: 1 }
     id = machine.find([about], move) catch :many_patterns { break }

@@ -1,12 +1,11 @@
+import ./plain
 import ./samples { memory_of, scalars }
 
 // Returns the index of each record that's used, in an array of 70,000 words at address 4096.
 fn indexes_used(operations: [Operation], seed: Int = 1) -> List<Int> {
   code = List.filled_by(operations.size, i => Instruction { operation: operations[i], line: i + 1 })
   program = Program { memory: memory_of(scalars([8]), [70_000]), code, register_names: ["i"] }
-  var indexes = List<Int>()
-  program.trace(seed, () => {}, batch => indexes.append(batch.map(use => Int(use.index))))
-  indexes
+  plain.trace_of(program, seed).map(use => Int(use.index))
 }
 
 fn number(constant: Int) -> Sum { Sum { constant } }

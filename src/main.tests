@@ -1,5 +1,6 @@
 // These tests run the real main on a simulated machine.
 import server/scenarios { CommandResult, run_command }
+import ./samples { source_of }
 
 const particles: Str = embed "../examples/particles.sim"
 
@@ -600,9 +601,8 @@ test "a limit of one part is a mistake in the program" with scenarios {
 }
 
 test "small parts can force a replay, which gets the usual notice" with scenarios {
-  source = "record R; u8 a; u8[63] b; end; array rs R 9_000_000; for i 1_000_001; load u8 rs + 384 * i; end".replace(
-    ";",
-    "\n",
+  source = source_of(
+    "record R; u8 a; u8[63] b; end; array rs R 9_000_000; for i 1_000_001; load u8 rs + 384 * i; end"
   )
   with_tool(() => {
     expect run_command("--cache-lines 3", input: source).stderr == ""

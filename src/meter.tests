@@ -1,11 +1,10 @@
 import sim
 import ./irregular { Flaw, Irregular }
 import ./layout { Draft, Part }
-import ./parser
 import ./plain
 import ./programs { any_program }
 import ./records { Record }
-import ./replay { Geometry }
+import ./samples { program_of, settings_of, with_short_segments }
 
 fn any_layout(record: Record, parts: [Part]) -> Layout {
   var draft = Draft(record)
@@ -32,22 +31,15 @@ fn agrees(program: Program, settings: Settings, choices: [List<Layout>]) -> Bool
 
 fn compare_any_program(seed: Int, parts: [Part]) {
   source = any_program(sim.one_of([30, 300, 2000]))
-  geometry = Geometry {
-    line_size: sim.one_of([8, 16, 64, 64, 64, 256]),
-    cache_lines: sim.one_of([1, 5, 12, 20, 32, 64, 512]),
-  }
-
-  settings = Settings {
-    window: sim.one_of([1, 2, 3, 8, 8, 40]),
-    geometry,
-    seed,
-    min_segment_time: 1,
-  }
+  (line_size, cache_lines) =
+    (sim.one_of([8, 16, 64, 64, 64, 256]), sim.one_of([1, 5, 12, 20, 32, 64, 512]))
+  window = sim.one_of([1, 2, 3, 8, 8, 40])
+  settings = with_short_segments(settings_of(cache_lines, line_size, window, seed))
 
   trace(source)
   trace(settings)
 
-  program = parser.parse(source)
+  program = program_of(source)
   _ = agrees(
     program,
     settings,
@@ -63,21 +55,14 @@ test "measurements agree with the plain ones for parallel layouts too" (seed: In
   compare_any_program(seed, List.filled_by(5, number => Part.numbered(u32(number))))
 }
 
-// The statements are separated by semicolons.
 fn is_summarized(code: Str, window: Int = 8, cache_lines: Int = 64) -> Bool {
   declarations =
     "record R; u32 a; u8[18] b; u16 c; end; array rs R 9_000_000; array others R 9_000_000"
-  program = parser.parse("{declarations}; {code}".replace(";", "\n"))
+  program = program_of("{declarations}; {code}")
   record = program.memory.records[0]
   var draft = Draft(record)
   _ = draft.place(0, :main, 0)
-  settings = Settings {
-    window,
-    geometry: Geometry { line_size: 64, cache_lines },
-    seed: 1,
-    min_segment_time: 1,
-  }
-
+  settings = with_short_segments(settings_of(cache_lines, window: window))
   agrees(program, settings, [[layout.declared(record)], [draft.finish(:cold)]])
 }
 
@@ -155,27 +140,28 @@ test "a trace that a survey gives up on is replayed" {
 }
 
 test "main records that hold only a pointer can share a line with far neighbors" {
-  program = parser.parse("record R\nu64[9] a\nend\narray rs R 8\nload u8 rs\nload u8 rs + 7 * 72")
-  settings = Settings { window: 8, geometry: Geometry { line_size: 64, cache_lines: 64 }, seed: 1 }
-  expect agrees(program, settings, [[Draft(program.memory.records[0]).finish(:cold)]])
+  program = program_of("record R\nu64[9] a\nend\narray rs R 8\nload u8 rs\nload u8 rs + 7 * 72")
+  expect agrees(program, settings_of(cache_lines: 64), [
+    [Draft(program.memory.records[0]).finish(:cold)],
+  ])
 }
 
 test "a parallel layout's smallest used part sets how far apart neighbors can be" {
   source =
     "record R; u64[9] a; u8 b; end; array rs R 64; load u8 rs + R.b; load u8 rs + 63 * 80 + R.b"
-  program = parser.parse(source.replace(";", "\n"))
+  program = program_of(source)
   record = program.memory.records[0]
   var draft = Draft(record)
   _ = draft.place(0, :numbered(0), 0)
-  var measured = Meter(program, usual)
+  var measured = Meter(program, settings_of())
   expect measured.measure([[draft.finish(:numbered(1))]]) == [Cost { lines: 1, pointer_loads: 0 }]
   expect measured.shortcut is not none
 }
 
 test "a summary is redone for every layout that's anticipated, at the first measurement" {
   source = "record R; u8 a; u8[63] b; end; record S; u16 a; u8[62] b; end; array rs R 9; array ss S 9; load u8 rs; load u8 ss"
-  program = parser.parse(source.replace(";", "\n"))
-  var measured = Meter(program, usual)
+  program = program_of(source)
+  var measured = Meter(program, settings_of())
   for at, record in program.memory.records {
     var draft = Draft(record)
     _ = draft.place(0, :numbered(0), 0)
@@ -199,9 +185,8 @@ fn doubtful_loops(loop_count: Int, passes: Int) -> Shortcut? {
 
     """
   declarations = "record R; u64[8] a; end; array rs R 9_000_000; array others R 90_000_000;"
-  program = parser.parse((declarations + code.repeat(loop_count)).replace(";", "\n"))
-  geometry = Geometry { line_size: 64, cache_lines: 2 }
-  Meter(program, Settings { window: 1, geometry, seed: 1, min_segment_time: 1 }).shortcut
+  program = program_of(declarations + code.repeat(loop_count))
+  Meter(program, with_short_segments(settings_of(cache_lines: 2, window: 1))).shortcut
 }
 
 test "a summary is given up once its segments' excerpts outgrow the limit between them" {
@@ -219,9 +204,8 @@ test "counts are exact for records that are just within reach, however small the
     "for i 40; random j 90; load u8[{size}] rs + {size} * j; end",
   )
 
-  program =
-    parser.parse("record R; u8[{size}] a; end; array rs R 9000; {visits}".replace(";", "\n"))
-  settings = Settings { window: 8, geometry: Geometry { line_size, cache_lines: 64 }, seed: 1 }
+  program = program_of("record R; u8[{size}] a; end; array rs R 9000; {visits}")
+  settings = settings_of(cache_lines: 64, line_size: line_size)
   record = program.memory.records[0]
   expect agrees(program, settings, [[each(layout.declared(record), Draft(record).finish(:cold))]])
 }
@@ -239,13 +223,12 @@ test "counts are exact when a visit goes back to just within reach of an earlier
   )
 
   source = "record R; u8[{size}] a; end; array rs R 9000; for i 40; {visits}; end"
-  program = parser.parse(source.replace(";", "\n"))
-  geometry = Geometry { line_size: 32, cache_lines: 64 }
+  program = program_of(source)
   layouts = [layout.declared(program.memory.records[0])]
-  expect agrees(program, Settings { window: 8, geometry, seed: 1 }, [layouts])
+  expect agrees(program, settings_of(cache_lines: 64, line_size: 32), [layouts])
 }
 
-// The statements are separated by semicolons, and the first is on line 10.
+// The first statement is on line 10.
 fn reason_for(
   code: Str,
   window: Int = 8,
@@ -253,8 +236,8 @@ fn reason_for(
   cache_lines: Int = 64,
 ) -> Irregular? {
   declarations = "record R; u32 a; u8[18] b; u16 c; end; array rs R 9_000_000; ; ; ;"
-  program = parser.parse("{declarations}{code}".replace(";", "\n"))
-  settings = Settings { window, geometry: Geometry { line_size, cache_lines }, seed: 1 }
+  program = program_of("{declarations}{code}")
+  settings = settings_of(cache_lines, line_size, window)
   _ = Shortcut(program, settings, [0]) catch reason { return reason }
   none
 }
@@ -316,13 +299,7 @@ test "a forward scan is never replayed for a reason that blames only its trace" 
 fn repeated(count: Int, statement: Str, odds_of_fault: Str) -> Program {
   declarations = "record R; u8 a; u32 b; end; array rs R 9"
   code = "for i {count}; {statement}; end; chance {odds_of_fault}; load u8 0; end"
-  parser.parse("{declarations}; {code}".replace(";", "\n"))
-}
-
-const usual = Settings {
-  window: 8,
-  geometry: Geometry { line_size: 64, cache_lines: 512 },
-  seed: 1,
+  program_of("{declarations}; {code}")
 }
 
 fn reasons_given() -> List<Irregular> { Notices.slow_replay.calls.map(call => call.args.reason) }
@@ -331,7 +308,7 @@ test "there's one notice for more than a million accesses, however many fields e
   count = each(1_000_000, 1_000_001, 2_000_002)
   program = repeated(count, each("load u8 rs", "store u64 rs", "load u8 rs + 1"), "0/1")
   expected: List<Irregular> = if count > 1_000_000 { [:statement(10, :might_fault)] } else { [] }
-  var measured = Meter(program, usual)
+  var measured = Meter(program, settings_of())
   expect reasons_given() == expected
 
   _ = measured.measure([[layout.declared(program.memory.records[0])]])
@@ -341,17 +318,16 @@ test "there's one notice for more than a million accesses, however many fields e
 test "a notice comes before a fault in the very next access, which doesn't count itself" {
   count = each(1_000_000, 1_000_001)
   program = repeated(count, each("load u8 rs", "load u8 rs + 1"), "1/1")
-  expect Meter(program, usual) fails machine.Fault { line: 10, .. }
+  expect Meter(program, settings_of()) fails machine.Fault { line: 10, .. }
   expect reasons_given().size == count - 1_000_000
 }
 
 test "there's one notice if a summary is only given up for a later layout" {
   source =
     "record R; u64[9] a; end; array rs R 9_000_000; for i 1_000_001; load u8 rs + 432 * i; end"
-  program = parser.parse(source.replace(";", "\n"))
+  program = program_of(source)
   record = program.memory.records[0]
-  var measured =
-    Meter(program, Settings { ..usual, geometry: Geometry { line_size: 64, cache_lines: 3 } })
+  var measured = Meter(program, settings_of(cache_lines: 3))
   expect reasons_given().is_empty()
 
   _ = measured.measure([[Draft(record).finish(:cold)]])

@@ -1,3 +1,5 @@
+import ./plain
+
 const declarations = """
   record Hit  # a comment
     u8 layer fixed
@@ -11,16 +13,7 @@ const declarations = """
 
 // Runs the code, and returns each use's index and field.
 fn uses_of(code: Str) -> List<(Int, Int)> {
-  var found = List<(Int, Int)>()
-  parse(declarations + code).trace(
-    1,
-    () => {},
-    batch => {
-      for use in batch { found.push((use.index, use.field)) }
-    },
-  )
-
-  found
+  plain.trace_of(parse(declarations + code), 1).map(use => (Int(use.index), Int(use.field)))
 }
 
 fn error_in(source: Str) -> Text {

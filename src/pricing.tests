@@ -1,14 +1,19 @@
 import ./layout { declared }
 import ./memory { Use }
-import ./samples { memory_of, scalars }
+import ./samples { geometry_of, memory_of, scalars }
 
 // The only site reads the first word of a 24-byte record.
 fn lines_of(counts: Summary, cache_lines: Int = 4) -> Int {
   record = scalars([8; 3])
   use = Use { array: 0, index: 0, field: 0, skip: 0, size: 8 }
   site = Site { array: 0, uses: [use], is_scattered: false, step: 100 }
-  geometry = Geometry { line_size: 64, cache_lines }
-  count_lines(counts, [site], memory_of(record, [1000]), [declared(record)], geometry)
+  count_lines(
+    counts,
+    [site],
+    memory_of(record, [1000]),
+    [declared(record)],
+    geometry_of(cache_lines),
+  )
 }
 
 fn pattern_of(earlier: Int, counted: Int) -> Pattern {

@@ -1,7 +1,5 @@
 import ./records { no_limit }
-import ./samples { Visits, profile_of, scalars }
-
-fn visits(records: Int, fields: [Int]) -> Visits { Visits { records, fields } }
+import ./samples { Visits, profile_of, scalars, visits }
 
 fn proposals_for(record: Record, all_visits: [Visits]) -> List<Proposal> {
   profile = profile_of(record, all_visits)

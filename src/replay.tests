@@ -1,6 +1,6 @@
 import ./layout { Draft, declared }
 import ./records { Record }
-import ./samples { memory_of, scalars }
+import ./samples { geometry_of, memory_of, scalars }
 
 // Uses these fields of each of 64 records, in each pass.
 fn scan_cost(
@@ -10,7 +10,7 @@ fn scan_cost(
   passes: Int = 1,
   cache_lines: Capacity = 4,
 ) -> Cost {
-  var replay = Replay(memory_of(record, [64]), [chosen], Geometry { line_size: 64, cache_lines })
+  var replay = Replay(memory_of(record, [64]), [chosen], geometry_of(cache_lines))
   for step in 0..64 * passes {
     replay.observe(fields.map(field => Use { array: 0, index: step % 64, field, skip: 0, size: 8 }))
   }

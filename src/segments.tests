@@ -3,8 +3,7 @@
 import sim
 import ./compiler
 import ./footprint { Footprint }
-import ./parser
-import ./replay { Geometry }
+import ./samples { geometry_of, program_of }
 
 const cuts = Cuts { count: 1220, size: 40, overlap: 20 }
 
@@ -17,11 +16,11 @@ fn loop_with(statement: Str) -> (Loop, Runner, Survey) {
       random j 400; load u64 others + 24 * j
     end
     """
-  program = parser.parse(source.replace(";", "\n"))
+  program = program_of(source)
   compiled = compiler.compile(program)
   [:repeat(repeated)] = compiled.steps else panic("the program is one loop")
   sites = compiled.sites.map(site => Footprint(site, program.memory, 3, 64))
-  (repeated, Runner(compiled, 1), Survey(sites, 4, Geometry { line_size: 64, cache_lines: 6 }))
+  (repeated, Runner(compiled, 1), Survey(sites, 4, geometry_of(cache_lines: 6)))
 }
 
 // `choose` picks which of the running jobs finishes next. Also returns the most segments that ever

@@ -1,3 +1,5 @@
+import ./samples { geometry_of }
+
 // In a cache of two lines, coming back to a record after two others puts the visit in doubt.
 fn doubt_often(edit surveyed: Survey, from: Int, to: Int) {
   for pass in from..to {
@@ -20,7 +22,7 @@ test "a survey gives up when its own excerpts outgrow the limit, until they've b
   }
 
   sites = [single, Footprint { ..single, array: 1, step: 10 }]
-  var surveyed = Survey(sites, 1, Geometry { line_size: 64, cache_lines: 2 })
+  var surveyed = Survey(sites, 1, geometry_of(cache_lines: 2))
   doubt_often(edit surveyed, 0, 30_000)
   expect surveyed.take_summary().excerpts.size == 30_000
 
