@@ -2,9 +2,9 @@
 import server/scenarios { CommandResult, run_command }
 import ./samples { source_of }
 
-const particles: Str = embed "../examples/particles.sim"
+pub const particles: Str = embed "../examples/particles.sim"
 
-fn with_tool(scene: fn()) {
+pub fn with_tool(scene: fn()) {
   scenarios.run(
     main,
     autostart: false,
@@ -13,7 +13,7 @@ fn with_tool(scene: fn()) {
   )
 }
 
-const pair_scan = """
+pub const pair_scan = """
   record R
     u32 a fixed
     u8[120] unused
@@ -25,176 +25,6 @@ const pair_scan = """
     store u32 rs + i * sizeof(R) + R.b
   end
   """
-
-test "a whole report, worked out by hand" with scenarios {
-  expected = """
-    record R: 128 bytes
-
-    Fields as declared
-      offset  size  field      uses
-           0     4  a (fixed)    16
-           4   120  unused        0
-         124     4  b            16
-
-    Used together
-      a  b  16
-
-    Clusters
-      a b
-
-    Proposal: packed, size 128
-      part  offset  size  field
-      main       0     4  a (fixed)
-      main       4     4  b
-      main       8   120  unused
-
-    Proposal: split off unused, size 16 + 120
-      part  offset  size  field
-      main       0     4  a (fixed)
-      main       4     4  b
-      main       8     8  (pointer to cold)
-      cold       0   120  unused
-
-    Lines touched by the whole trace
-      layout                size  lines  pointer loads
-      declared               128     32              0
-      packed                 128     16              0
-      split off unused  16 + 120      4              0
-
-    Recommended: split off unused, which saves 28 of 32 lines (87.5%)
-
-    """
-  with_tool(() => {
-    expect run_command("", input: pair_scan) == CommandResult { stdout: expected }
-    expect run_command("-", input: pair_scan) == CommandResult { stdout: expected }
-  })
-}
-
-test "a report on several types ends with what all of its advice saves" with scenarios {
-  two_scans = pair_scan + "\n" + pair_scan.replace("R", "S").replace("rs", "ss")
-  ending = """
-    Recommended: split off unused, which saves 28 of 36 lines (77.8%)
-
-    Each type's counts suppose that the other types are laid out as recommended.
-    Following all of the advice saves 56 of 64 lines (87.5%).
-
-    """
-  with_tool(() => {
-    expect run_command("", input: two_scans).stdout.ends_with(ending)
-  })
-}
-
-// Declares a type whose fields have these numbers of words, and an array of it.
-fn array_of(name: Str, count: Int, field_words: [Int]) -> Text {
-  var text = "record {name}\n"
-  for i, words in field_words { text.add("u64[{words}] f{i}\n") }
-  "{text}end\narray all_{name} {name} {count}\n"
-}
-
-fn scan(name: Str, count: Int, fields: [Int]) -> Text {
-  loads = fields.map(i => "load u64 all_{name} + i * sizeof({name}) + {name}.f{i}\n")
-  "for i {count}\n{loads.join("")}end\n"
-}
-
-// Runs the scans ten times, and checks the report from its total saving on.
-fn expect_ending(cache_lines: Int, declarations: [Text], scans: [Text], ending: [Str]) {
-  source = "{declarations.join("")}for pass 10\n{scans.join("")}end"
-  ran = run_command("--cache-lines {cache_lines}", input: source)
-  expect ran.exit_code == 0 and ran.stderr == ""
-  expect ran.stdout.cut_text("Following all of the advice ").1 == "{ending.join("\n")}\n"
-}
-
-test "a report warns if the first type's advice does harm alone" with scenarios {
-  types = [array_of("A", 16, [5, 1, 5, 7]), array_of("B", 16, [5, 3]), array_of("C", 16, [6, 2])]
-  scans = [
-    scan("A", 16, [1]),
-    scan("B", 16, [0]),
-    scan("A", 8, [3, 0]),
-    scan("C", 8, [0, 1]),
-    scan("B", 16, [0]),
-    scan("A", 16, [2, 3]),
-  ]
-  with_tool(() => expect_ending(40, types, scans, [
-    "saves 167 of 532 lines (31.4%).",
-    "Warning: changing only A touches 762 lines, against 532 as declared.",
-  ]))
-}
-
-test "a type that keeps its layout isn't one of the first few that change" with scenarios {
-  types = [
-    array_of("A", 8, [1, 5, 1]),
-    array_of("B", 24, [6, 5, 5]),
-    array_of("C", 16, [5, 3, 5, 3]),
-  ]
-  scans = [
-    scan("B", 24, [1, 2]),
-    scan("A", 8, [2, 1]),
-    scan("A", 8, [1, 0]),
-    scan("B", 24, [1, 0]),
-    scan("C", 8, [0]),
-  ]
-  with_tool(() => expect_ending(48, types, scans, [
-    "saves 54 of 547 lines (9.9%).",
-    "Warning: changing only B touches 810 lines, against 547 as declared.",
-  ]))
-}
-
-test "a report warns if the first few types' advice does harm" with scenarios {
-  types = [
-    array_of("A", 16, [2, 7, 6, 1]),
-    array_of("B", 24, [1, 1, 6, 1]),
-    array_of("C", 16, [1, 5, 6, 7]),
-  ]
-  scans = [
-    scan("A", 16, [1, 0]),
-    scan("C", 16, [0]),
-    scan("B", 12, [0, 2]),
-    scan("A", 8, [0, 3]),
-    scan("A", 16, [3]),
-    scan("C", 16, [0]),
-  ]
-  with_tool(() => expect_ending(32, types, scans, [
-    "saves 306 of 706 lines (43.3%).",
-    "Warning: changing only A touches 821 lines, against 706 as declared.",
-    "Warning: changing only the types up to B touches 811 lines, against 706 as declared.",
-  ]))
-}
-
-test "a report warns if a later type's advice does harm alone" with scenarios {
-  types = [array_of("A", 16, [2, 1, 1]), array_of("B", 16, [6, 2]), array_of("C", 24, [1, 2, 3])]
-  scans = [
-    scan("C", 24, [1]),
-    scan("B", 16, [0]),
-    scan("A", 16, [0]),
-    scan("A", 16, [0]),
-    scan("B", 16, [1, 0]),
-  ]
-  with_tool(() => expect_ending(24, types, scans, [
-    "saves 135 of 420 lines (32.1%).",
-    "Warning: changing only B touches 500 lines, against 420 as declared.",
-  ]))
-}
-
-test "warnings come in the order that the types were declared" with scenarios {
-  types = [
-    array_of("A", 24, [5, 2, 3, 5]),
-    array_of("B", 8, [5, 5, 1]),
-    array_of("C", 8, [5, 1, 1]),
-  ]
-  scans = [
-    scan("C", 4, [0]),
-    scan("A", 12, [3, 0]),
-    scan("B", 8, [2]),
-    scan("A", 24, [3, 2]),
-    scan("C", 8, [1]),
-    scan("A", 24, [2]),
-  ]
-  with_tool(() => expect_ending(48, types, scans, [
-    "saves 180 of 223 lines (80.7%).",
-    "Warning: changing only A touches 267 lines, against 223 as declared.",
-    "Warning: changing only C touches 275 lines, against 223 as declared.",
-  ]))
-}
 
 const notice = "affinity: replaying the trace, which is slow:"
 
@@ -265,15 +95,6 @@ test "each option changes the report" with scenarios {
       changed = run_command("particles.sim {option}")
       expect changed.exit_code == 0 and changed != usual
     }
-  })
-}
-
-test "a program that uses nothing gets no proposals" with scenarios {
-  with_tool(() => {
-    expect run_command("", input: "")
-      == CommandResult { stdout: "The program declares no records.\n" }
-    expect run_command("", input: "record R\nu8 a\nend")
-      == CommandResult { stdout: "record R: 1 byte, never used\n" }
   })
 }
 
@@ -614,355 +435,6 @@ test "small parts can force a replay, which gets the usual notice" with scenario
   })
 }
 
-// Checks that --declare adds these records to the report, and changes nothing else.
-fn expect_declarations(source: Str, expected: Str) {
-  usual = run_command("", input: source)
-  stdout = "{usual.stdout}\n# Recommended declarations\n{expected}\n"
-  expect run_command("--declare", input: source) == CommandResult { stdout }
-}
-
-test "a split is declared as two records, with a pointer" with scenarios {
-  expected = """
-    record Particle
-      u64 id fixed
-      f32 px
-      f32 py
-      f32 pz
-      i8 charge
-      u64 cold
-    end
-
-    record Particle_cold
-      f64[3] vertex
-      f64 weight
-      f32[15] covariance
-      f64 time
-      u8[20] detector_hits
-    end
-    """
-  with_tool(() => expect_declarations(particles, expected))
-}
-
-test "a parallel layout is declared as a record for each part, without its mark" with scenarios {
-  source = """
-    record Track parallel 3
-      u64 id fixed
-      f32 pt
-      f64[6] fit
-      i32 charge
-      u16[3] layers
-    end
-    array tracks Track 2_000
-    for i 2000
-      load f32 tracks + i * sizeof(Track) + Track.pt
-      load i32 tracks + i * sizeof(Track) + Track.charge
-    end
-    """
-  expected = """
-    record Track
-      u64 id fixed
-    end
-
-    record Track_p1
-      f32 pt
-      i32 charge
-    end
-
-    record Track_p2
-      f64[6] fit
-      u16[3] layers
-    end
-    """
-  with_tool(() => expect_declarations(source, expected))
-}
-
-test "a declaration keeps each length, in plain digits" with scenarios {
-  source = """
-    record Wave
-      i16 peak
-      u8[1_000] samples
-      u8[1] flag
-      f32 area
-    end
-    array waves Wave 50
-    for i 50
-      load i16 waves + i * sizeof(Wave) + Wave.peak
-      load u8 waves + i * sizeof(Wave) + Wave.flag
-      load f32 waves + i * sizeof(Wave) + Wave.area
-    end
-    """
-  expected = """
-    record Wave
-      f32 area
-      i16 peak
-      u8[1] flag
-      u64 cold
-    end
-
-    record Wave_cold
-      u8[1000] samples
-    end
-    """
-  with_tool(() => expect_declarations(source, expected))
-}
-
-test "only the types that change are declared, in order" with scenarios {
-  source = """
-    record Idle
-      u8 a
-      u64 b
-    end
-    record Point parallel
-      f32 x
-      f64 mass
-      f32 y
-    end
-    record Tight
-      u32 a
-      i32 b
-    end
-    record Loose parallel
-      u8 a
-      i64 b
-      i8 c
-      u16[3] d
-    end
-    array loose Loose 400
-    array tight Tight 400
-    array points Point 400
-    for i 400
-      load u8 loose + i * sizeof(Loose) + Loose.a
-      load i64 loose + i * sizeof(Loose) + Loose.b
-      load i8 loose + i * sizeof(Loose) + Loose.c
-      load u16[3] loose + i * sizeof(Loose) + Loose.d
-    end
-    for i 400
-      load u32 tight + i * sizeof(Tight) + Tight.a
-      load i32 tight + i * sizeof(Tight) + Tight.b
-    end
-    for i 400
-      load f32 points + i * sizeof(Point) + Point.x
-      load f32 points + i * sizeof(Point) + Point.y
-    end
-    """
-  expected = """
-    record Point_p1
-      f32 x
-      f32 y
-    end
-
-    record Point_p2
-      f64 mass
-    end
-
-    record Loose
-      i64 b
-      u16[3] d
-      u8 a
-      i8 c
-    end
-    """
-  with_tool(() => expect_declarations(source, expected))
-}
-
-test "a new name that's taken gets underscores" with scenarios {
-  source = """
-    record Hit
-      u32 cold
-      u8[200] raw
-      f32 energy
-      u8 cold_
-    end
-    record Hit_cold
-      u8 a
-    end
-    array Hit_cold_ Hit 1_000
-    for i 1000
-      load u32 Hit_cold_ + i * sizeof(Hit) + Hit.cold
-      load f32 Hit_cold_ + i * sizeof(Hit) + Hit.energy
-    end
-    """
-  expected = """
-    record Hit
-      u32 cold
-      f32 energy
-      u64 cold__
-    end
-
-    record Hit_cold__
-      u8[200] raw
-      u8 cold_
-    end
-    """
-  with_tool(() => expect_declarations(source, expected))
-}
-
-test "a register's name is taken too, even if it's never set" with scenarios {
-  source = "{pair_scan}\nchance 0/1\nset R_cold 1\nrandom R_cold_ 2\nfor R_cold__ 1\nend\nend"
-  expected = """
-    record R
-      u32 a fixed
-      u32 b
-      u64 cold
-    end
-
-    record R_cold___
-      u8[120] unused
-    end
-    """
-  with_tool(() => expect_declarations(source, expected))
-}
-
-test "nothing is declared if no type changes, or after a mistake or a fault" with scenarios {
-  ideal = """
-    record Pair
-      f64 a
-      f64 b
-    end
-    array pairs Pair 100
-    for i 100
-      load f64 pairs + i * sizeof(Pair) + Pair.a
-      load f64 pairs + i * sizeof(Pair) + Pair.b
-    end
-    """
-  faulty = """
-    record Hit
-      f32 x
-      u8[200] raw
-    end
-    array hits Hit 100
-    for i 101
-      load f32 hits + i * sizeof(Hit) + Hit.x
-    end
-    """
-  (source, exit_code): (Str, u8) = each((ideal, 0), ("", 0), (faulty, 1), ("jump", 1))
-  with_tool(() => {
-    ran = run_command("--declare", input: source)
-    expect ran.exit_code == exit_code and ran == run_command("", input: source)
-  })
-}
-
-test "padding keeps a fixed field at its offset" with scenarios {
-  source = """
-    record T
-      u8[40] pad1
-      u32 id fixed
-      f32 x
-      u8[100] raw
-    end
-    array ts T 1000
-    for i 1000
-      load f32 ts + i * sizeof(T) + T.x
-      load u32 ts + i * sizeof(T) + T.id
-    end
-    """
-  split = """
-    record T
-      u64 cold
-      u8[28] pad1_
-      f32 x
-      u32 id fixed
-    end
-
-    record T_cold
-      u8[40] pad1
-      u8[100] raw
-    end
-    """
-  with_tool(() => expect_declarations(source, split))
-}
-
-test "padding gives each part the size that was counted" with scenarios {
-  source = """
-    record Hit parallel
-      f64 x
-      u64 id fixed
-      f32[24] samples
-      f64 y
-      u8[40] raw
-      f64 z
-    end
-    array hits Hit 5_000
-    for step 50_000
-      random i 5_000
-      load f64 hits + i * sizeof(Hit) + Hit.x
-      load f64 hits + i * sizeof(Hit) + Hit.y
-      load f64 hits + i * sizeof(Hit) + Hit.z
-    end
-    """
-  expected = """
-    record Hit
-      u8[8] pad1
-      u64 id fixed
-    end
-
-    record Hit_p1
-      f64 x
-      f64 y
-      f64 z
-      u8[8] pad2
-    end
-
-    record Hit_p2
-      f32[24] samples
-      u8[40] raw
-      u8[56] pad3
-    end
-    """
-  with_tool(() => expect_declarations(source, expected))
-}
-
-test "a layout that's too large for the machine leaves its type as declared" with scenarios {
-  record = """
-    record R
-      u8 a
-      u8[150000000000000] big
-      u8 key fixed
-      u8 b
-    end
-    """
-  source = "{record}\narray rs R 1\nload u8 rs + R.a\nload u8 rs + R.b"
-  reason = "its recommended layout doesn't fit in the machine's 48-bit address space"
-  with_tool(() => expect_declarations(source, "# R is unchanged, since {reason}.\n{record}"))
-}
-
-test "a 6-byte record is padded to 8 if that saves lines" with scenarios {
-  source = """
-    record Point
-      u16[3] xyz
-    end
-    array points Point 100_000
-    for i 1_000
-      load u16[3] points + 97 * i * sizeof(Point)
-    end
-    """
-  ending = """
-    Proposal: line-aligned, size 8
-      part  offset  size  field
-      main       0     6  xyz
-
-    Lines touched by the whole trace
-      layout        size  lines  pointer loads
-      declared         6  1,062              0
-      line-aligned     8  1,000              0
-
-    Recommended: line-aligned, which saves 62 of 1,062 lines (5.8%)
-
-    """
-  losing_ending = """
-      declared         6     94              0
-      line-aligned     8    125              0
-
-    Recommended: keep the declared layout
-
-    """
-  with_tool(() => {
-    expect run_command("", input: source).stdout.ends_with(ending)
-    expect_declarations(source, "record Point\n  u16[3] xyz\n  u8[2] pad1\nend")
-    expect run_command("", input: source.replace("97 * ", "")).stdout.ends_with(losing_ending)
-  })
-}
-
 const hit_scan = """
   record Hit
     f32 x
@@ -1030,150 +502,6 @@ test "a window of 1 pairs only consecutive uses, in a file that moves a pointer 
   with_tool(() => {
     scenarios.write_file("hits.sim", hit_scan)
     expect run_command("--window 1 hits.sim") == CommandResult { stdout }
-  })
-}
-
-test "a fixed field can leave gaps in every proposal, which the declarations fill" with scenarios {
-  source = """
-    record Track
-      u8[40] notes
-      u32 id fixed
-      f32 pt
-      u8[100] raw
-    end
-    array tracks Track 1_000
-    for i 1_000
-      load f32 tracks + i * sizeof(Track) + Track.pt
-      load u32 tracks + i * sizeof(Track) + Track.id
-    end
-    """
-  stdout = """
-    record Track: 148 bytes
-
-    Fields as declared
-      offset  size  field        uses
-           0    40  notes           0
-          40     4  id (fixed)  1,000
-          44     4  pt          1,000
-          48   100  raw             0
-
-    Used together
-      id  pt  1,000
-
-    Clusters
-      id pt
-
-    Proposal: packed, size 184
-      part  offset  size  field
-      main      36     4  pt
-      main      40     4  id (fixed)
-      main      44    40  notes
-      main      84   100  raw
-
-    Proposal: line-aligned, size 192
-      part  offset  size  field
-      main      36     4  pt
-      main      40     4  id (fixed)
-      main      44    40  notes
-      main      84   100  raw
-
-    Proposal: split off unused, size 48 + 140
-      part  offset  size  field
-      main       0     8  (pointer to cold)
-      main      36     4  pt
-      main      40     4  id (fixed)
-      cold       0    40  notes
-      cold      40   100  raw
-
-    Lines touched by the whole trace
-      layout                size  lines  pointer loads
-      declared               148  1,063              0
-      packed                 184  1,125              0
-      line-aligned           192  1,000              0
-      split off unused  48 + 140    750              0
-
-    Recommended: split off unused, which saves 313 of 1,063 lines (29.4%)
-
-    # Recommended declarations
-    record Track
-      u64 cold
-      u8[28] pad1
-      f32 pt
-      u32 id fixed
-    end
-
-    record Track_cold
-      u8[40] notes
-      u8[100] raw
-    end
-
-    """
-  with_tool(() => {
-    expect run_command("--declare", input: source) == CommandResult { stdout }
-  })
-}
-
-test "an access may span two records, and one to padding leaves its type unused" with scenarios {
-  source = """
-    record Cell
-      u8 kind
-      f64 mass
-    end
-    record Gap
-      u8 a
-      u64 b
-    end
-    array cells Cell 10
-    array gaps Gap 10
-    for i 8
-      store f64 cells + i * sizeof(Cell) + Cell.mass
-      load u8[7] gaps + i * sizeof(Gap) + 1
-    end
-    load u8[12] cells + i * sizeof(Cell) + 12
-    """
-  stdout = """
-    record Cell: 16 bytes
-
-    Fields as declared
-      offset  size  field  uses
-           0     1  kind      1
-           8     8  mass      9
-
-    Clusters
-      mass
-      kind
-
-    Proposal: packed, size 16
-      part  offset  size  field
-      main       0     8  mass
-      main       8     1  kind
-
-    Proposal: split at 50%, size 16 + 1
-      part  offset  size  field
-      main       0     8  mass
-      main       8     8  (pointer to cold)
-      cold       0     1  kind
-
-    Lines touched by the whole trace
-      layout          size  lines  pointer loads
-      declared          16     10              0
-      packed            16     10              0
-      split at 50%  16 + 1     11              1
-
-    Recommended: keep the declared layout
-
-    record Gap: 16 bytes, never used
-
-    """
-  with_tool(() => {
-    expect run_command("--line-size 16 --cache-lines 4", input: source) == CommandResult { stdout }
-  })
-}
-
-test "nothing is declared for a program that has no records" with scenarios {
-  with_tool(() => {
-    expect run_command("--declare", input: "# Nothing is declared yet.\nset n 3\n")
-      == CommandResult { stdout: "The program declares no records.\n" }
   })
 }
 
