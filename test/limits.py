@@ -3,10 +3,10 @@
 
 Each random program is brought exactly to one limit, or one past it, and then faults.
 """
-import os
 import random
-import subprocess
 from collections import Counter
+
+from command import run
 
 LIMITS = {"accesses": 1_000_000, "uses": 10_000_000, "statements": 100_000_000}
 
@@ -59,7 +59,7 @@ for seed in range(10):
     for name, limit in LIMITS.items():
         for excess in [0, 1]:
             source = "\n".join(DECLARATIONS + lines + topping_up(name, limit + excess - counts[name]) + ["load u8 0"])
-            ran = subprocess.run([os.environ["PROGRAM"]], input=source, capture_output=True, text=True)
+            ran = run(source)
             *notices, fault = ran.stderr.splitlines()
             assert ran.returncode == 1 and "isn't wholly inside an array" in fault, ran.stderr
             assert ["replaying" in line for line in notices] == [True] * excess, f"{limit + excess} {name}:\n{source}"

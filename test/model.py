@@ -1,16 +1,14 @@
-#!/usr/bin/env python3
-"""Checks what the built program prints for random programs against a slow, plain model.
+"""A slow, plain model of what the built program prints, which the scripts check random programs against.
 
 The model works a byte at a time, and knows each layout only from the report's own text.
 """
-import os
 import random
 import re
-import subprocess
 from collections import Counter, namedtuple
 
+import command
 import parts
-import programs
+from command import FORCE_REPLAY
 from parts import POINTER
 from simulator import Field, Run
 
@@ -18,9 +16,6 @@ Slot = namedtuple("Slot", "part offset size")
 Layout = namedtuple("Layout", "slots sizes")
 Options = namedtuple("Options", "window line_size cache_lines seed")
 COSTS = "Lines touched by the whole trace"
-
-# This never runs, but a program that might fault is always replayed a use at a time.
-FORCE_REPLAY = "chance 0/1\nload u8 0\nend\n"
 
 
 def cost_of(uses, layouts, options):
@@ -174,8 +169,7 @@ def warnings_of(uses, as_declared, chosen, options):
 
 def report_of(source, options, cores, flags=()):
     flags = [*flags, *(f"--{name.replace('_', '-')}={value}" for name, value in options._asdict().items())]
-    environment = os.environ | {"STET_CORES": str(cores)}
-    return subprocess.check_output([os.environ["PROGRAM"], *flags], input=source, text=True, env=environment)
+    return command.report(source, *flags, cores=cores)
 
 
 def lines_as_written(source, options):
@@ -247,17 +241,3 @@ def check_many(write_program, choose_options, seeds):
     for seed in seeds:
         print(write_program.__name__, "seed", seed)
         yield check(random.Random(seed), write_program, choose_options)
-
-
-if __name__ == "__main__":
-    for write_program, count in [(programs.straight_line, 500), (programs.with_loops, 300)]:
-        outcomes = [winners for winners, _ in check_many(write_program, any_options, range(count))]
-        kinds = {name for winners in outcomes for name in winners}
-        assert kinds == {"declared", "packed", "line-aligned", "split"}, "each kind wins sometimes"
-
-    assert any(len(winners) == 3 and "declared" not in winners for winners in outcomes), "advice adds up"
-
-    # Few programs get a warning about their first few types, so these seeds add some that change four or more.
-    seeds = [*range(150), 961, 5552, 7919]
-    given = [warning for _, warnings in check_many(programs.rivals, tight_cache, seeds) for warning in warnings]
-    assert {"up to" in warning for warning in given} == {False, True}, "each form of warning is given sometimes"

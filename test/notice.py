@@ -2,13 +2,12 @@
 """Checks that the notice of a slow replay arrives early, and that losing it changes nothing else."""
 import os
 import select
-import subprocess
 from pathlib import Path
-from subprocess import PIPE
 
-PROGRAM = os.environ["PROGRAM"]
+from command import example, lines_of, report, run, start
+
 NOTICE = "affinity: replaying the trace, which is slow: "
-PARTICLES = (Path(__file__).resolve().parent.parent / "examples/particles.sim").read_text()
+PARTICLES = example("particles.sim")
 
 
 def by_element(count):
@@ -26,15 +25,6 @@ def one_wide_load(count):
     return f"{record}array particles Particle {count};load u8[{160 * count}] particles"
 
 
-def command_for(source):
-    Path("scan.sim").write_text(source.replace(";", "\n"))
-    return [PROGRAM, "scan.sim"]
-
-
-def run(source):
-    return subprocess.run(command_for(source), capture_output=True, text=True)
-
-
 WIDE = NOTICE + "an access spans more than 16 records"
 for write, count, notice, saving in [
     (rare_selection, 100_000_000, NOTICE + "line 8: ", "line-aligned, which saves 141 of 1,152 lines (12.2%)"),
@@ -46,7 +36,7 @@ for write, count, notice, saving in [
     assert [line.startswith(notice) for line in usual.stderr.splitlines()] == [True], write.__name__
 
     # This replay would take hours.
-    with subprocess.Popen(command_for(write(1_000_000_000_000)), stderr=PIPE, text=True) as running:
+    with start(write(1_000_000_000_000)) as running:
         try:
             assert select.select([running.stderr], [], [], 30)[0], "the notice comes near the start"
             assert running.stderr.readline().startswith(notice)
@@ -57,11 +47,14 @@ faulted = run(one_wide_load(2_000_000) + ";load u8 particles + 320_000_000")
 fault = "affinity: line 16: the access at address 320004096 isn't wholly inside an array"
 assert (faulted.returncode, faulted.stdout, faulted.stderr.splitlines()) == (1, "", [WIDE, fault]), faulted
 
-usual = run(by_element(300_000))
+Path("scan.sim").write_text(lines_of(by_element(300_000)))
+usual = report("", "scan.sim")
 
-# Standard error is a pipe whose reader has gone, unless it's redirected to a full disk or closed.
-reader, writer = os.pipe()
+reader, broken_pipe = os.pipe()
 os.close(reader)
-for redirection in ["", "2> /dev/full", "2>&-"]:
-    report = subprocess.check_output(f'"$PROGRAM" scan.sim {redirection}', shell=True, stderr=writer, text=True)
-    assert report == usual.stdout, redirection
+for fate, settings in [
+    ("a pipe whose reader has gone", dict(stderr=broken_pipe)),
+    ("a full disk", dict(stderr=os.open("/dev/full", os.O_WRONLY))),
+    ("closed", dict(preexec_fn=lambda: os.close(2))),
+]:
+    assert report("", "scan.sim", **settings) == usual, f"standard error is {fate}"

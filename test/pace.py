@@ -2,7 +2,7 @@
 """Checks that a long run takes no more than about twice as long as a forced replay."""
 import random
 
-from model import FORCE_REPLAY
+from command import FORCE_REPLAY
 from timing import TooSlow, timed
 
 

@@ -1,22 +1,11 @@
 #!/usr/bin/env python3
 """Checks reports that come from a summary of the trace against replays, on several numbers of cores."""
-import os
 import re
-import subprocess
-from pathlib import Path
 
-EXAMPLES = Path(__file__).resolve().parent.parent / "examples"
-PARTICLES = (EXAMPLES / "particles.sim").read_text()
-ANALYSIS = (EXAMPLES / "analysis.sim").read_text()
+from command import FORCE_REPLAY, example, report, run
 
-# This never runs, but a program that might fault is always replayed a use at a time.
-FORCE_REPLAY = "chance 0/1\nload u8 0\nend\n"
-
-
-def report(source, *options, cores=None, timeout=None):
-    environment = os.environ | ({"STET_CORES": str(cores)} if cores else {})
-    command = [os.environ["PROGRAM"], *options]
-    return subprocess.check_output(command, input=source, text=True, env=environment, timeout=timeout)
+PARTICLES = example("particles.sim")
+ANALYSIS = example("analysis.sim")
 
 
 def marked(source, mark="parallel"):
@@ -25,7 +14,7 @@ def marked(source, mark="parallel"):
 
 def verdicts(source):
     """Returns the recommendations for a long trace, which mustn't be replayed."""
-    ran = subprocess.run([os.environ["PROGRAM"]], input=source, text=True, capture_output=True, check=True)
+    ran = run(source, check=True)
     assert ran.stderr == "", ran.stderr
     prefix = "Recommended: "
     return [line.removeprefix(prefix) for line in ran.stdout.splitlines() if line.startswith(prefix)]

@@ -1,8 +1,8 @@
 """Times the built program. It counts processor time on one core, since scripts run side by side."""
-import os
 import resource
-import subprocess
 from collections import namedtuple
+
+from command import run
 
 Timed = namedtuple("Timed", "report notice seconds")
 
@@ -12,16 +12,8 @@ class TooSlow(AssertionError):
 
 
 def timed(source, *options, limit=60):
-    """Runs a program whose statements may be separated by semicolons."""
     before = resource.getrusage(resource.RUSAGE_CHILDREN).ru_utime
-    ran = subprocess.run(
-        [os.environ["PROGRAM"], *options],
-        input=source.replace(";", "\n"),
-        capture_output=True,
-        text=True,
-        env=os.environ | {"STET_CORES": "1"},
-        preexec_fn=lambda: resource.setrlimit(resource.RLIMIT_CPU, (int(limit) + 1,) * 2),
-    )
+    ran = run(source, *options, cores=1, preexec_fn=lambda: resource.setrlimit(resource.RLIMIT_CPU, (int(limit) + 1,) * 2))
     seconds = resource.getrusage(resource.RUSAGE_CHILDREN).ru_utime - before
     if seconds > limit:
         raise TooSlow(f"this took over {limit:.1f} s: {options} {source}")
