@@ -152,3 +152,22 @@ test "a loop whose count turns negative is a fault" with scenarios {
     expect run_command("", input: source) == CommandResult { exit_code: 1, stderr }
   })
 }
+
+const readme: Str = embed "../README.md"
+const hits: Str = embed "../examples/hits.sim"
+
+fn is_in_readme(text: Str) -> Bool {
+  indented = text.lines().map(line => if line.is_empty() { "\n" } else { "    {line}\n" })
+  not indented.is_empty() and readme.contains(indented.join(""))
+}
+
+test "README.md's example runs as shown" with scenarios {
+  with_tool(() => {
+    report = run_command("", input: hits).stdout
+    declared = run_command("--declare", input: hits).stdout
+    marked = run_command("", input: hits.replace("record Hit", "record Hit parallel")).stdout
+    expect is_in_readme(hits) and is_in_readme(report)
+    expect is_in_readme(declared[report.size..])
+    expect is_in_readme(marked.lines().last_items(5).join("\n"))
+  })
+}
