@@ -129,8 +129,6 @@ fn padded_for_lines(plain: Layout, line_size: LineSize) -> Layout {
 
   var padded = copy plain
   for position, size in plain.part_sizes {
-    invariant padded.fields == plain.fields and padded.slots == plain.slots
-    invariant padded.part_sizes.size == plain.part_sizes.size
     invariant every done in padded.part_sizes[..position] { suits_lines(done, line_size) }
 
     padded.pad_to(Part.at(position), aligned_size(size, line_size))
